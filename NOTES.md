@@ -1,0 +1,25 @@
+# Notes
+
+## Open questions about the spec
+
+- **Which occurrence is "the second" if a move wasn't announced?** An alarm that fires at the second
+  occurrence of 07:00 has to fire in London if, as far as it knows, there's only one. If the traveler
+  then flies west into another 07:00, it could fire twice or miss the second. It stays silent, since
+  a repeated reminder to take a pill is the worse mistake. A move that's announced ahead is exact.
+- **What if a local time occurs three times,** as it can for a traveler? `second` means the last of
+  them, and `both` means all of them.
+- **Is a once-only alarm allowed to fire at `both` occurrences?** No. It fires at the first, and ends.
+- **What are "days"?** Days of the month, weekdays and months. A date has to be allowed by all three,
+  unlike in cron, where either the day or the weekday will do.
+
+## Rules that must always hold
+
+1. Each time that my alarm fires is strictly later than the time before.
+2. When a local time occurs twice, my alarm fires at the first, the second or both, as I chose.
+3. When the clocks skip my alarm's time, it does what I chose, and it's only dropped if I chose that.
+4. A once-only alarm that has fired never fires again, wherever I go.
+5. The next firing really is the next, and the previous one the previous. None is missed or made up.
+6. An alarm that's tied to a zone ignores my travels, and one that follows me goes by the local time
+   where I am.
+
+## Other rules
