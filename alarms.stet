@@ -2,3 +2,13 @@
 // changes of time zone.
 
 pub module
+
+import ./calendar
+import ./patterns
+
+pub type Weekday = calendar.Weekday
+pub type Pattern = patterns.Pattern
+pub type Field = patterns.Field
+pub type PatternError = patterns.PatternError
+pub const every_hour: List<Int> = patterns.every_hour
+pub const every_minute: List<Int> = patterns.every_minute

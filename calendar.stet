@@ -1,0 +1,38 @@
+// Local times, counted in minutes so that they're easy to compare and to step through.
+
+import time { Date, TimeOfDay }
+import zone { LocalTime }
+
+pub const minutes_per_day = 24 * 60
+
+// The calendar runs from the start of the year 0 to the end of 9999, as a Date does.
+pub const first_minute = -719_528 * minutes_per_day
+pub const last_minute = 2_932_897 * minutes_per_day - 1
+
+// A time on a wall clock, in minutes since it read 1970-01-01 00:00. Only a zone makes it an
+// instant.
+pub type WallTime = Int where first_minute <= it <= last_minute
+
+pub type Weekday = monday | tuesday | wednesday | thursday | friday | saturday | sunday
+
+// Which way a search goes through time.
+pub type Direction = forward | backward
+
+// Whether a search in this direction meets a before b.
+pub fn Direction.precedes<T: Ordered>(self, a: T, b: T) -> Bool {
+  match self {
+    :forward => a < b
+    :backward => b < a
+  }
+}
+
+pub fn date_of(wall: WallTime) -> Date { Date.from_day_number(wall.floor_div(minutes_per_day)) }
+pub fn hour_of(wall: WallTime) -> time.Hour { wall.floor_mod(minutes_per_day) / 60 }
+pub fn minute_of(wall: WallTime) -> time.MinuteOrSecond { wall.floor_mod(60) }
+
+pub fn local_time(wall: WallTime) -> LocalTime {
+  LocalTime {
+    date: date_of(wall),
+    time: TimeOfDay { hour: hour_of(wall), minute: minute_of(wall), second: 0, ms: 0 },
+  }
+}
