@@ -23,3 +23,5 @@
    where I am.
 
 ## Other rules
+
+- An alarm's local times run from the year 0 to 9999. Past those there's no next or previous firing.

@@ -36,3 +36,21 @@ pub fn local_time(wall: WallTime) -> LocalTime {
     time: TimeOfDay { hour: hour_of(wall), minute: minute_of(wall), second: 0, ms: 0 },
   }
 }
+
+// Within a month, moving by some days only changes the day, by that much.
+pub proof fn days_of_one_month(from: WallTime) {
+  spec date = date_of(from)
+
+  claim every wall: WallTime {
+    day = date.day + wall.floor_div(minutes_per_day) - from.floor_div(minutes_per_day)
+    if 1 <= day <= time.month_length(date.year, date.month) {
+      date_of(wall).month == date.month and date_of(wall).day == day
+    }
+  } by {
+    day = date.day + wall.floor_div(minutes_per_day) - from.floor_div(minutes_per_day)
+    time.date_round_trip_from_day(from.floor_div(minutes_per_day))
+    if 1 <= day <= time.month_length(date.year, date.month) {
+      time.epoch_day_round_trip(Date { year: date.year, month: date.month, day })
+    }
+  }
+}

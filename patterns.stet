@@ -1,7 +1,7 @@
 // The local times that an alarm is set for. Nothing here knows about zones.
 
 import time
-import ./calendar { WallTime, Weekday, date_of, hour_of, minute_of }
+import ./calendar { Direction, WallTime, Weekday, date_of, hour_of, minute_of, minutes_per_day }
 
 pub table Field | first: Int | last: Int {
   minute        | 0          | 59
@@ -43,6 +43,26 @@ fn Allowed.new(field: Field, values: [Int]) -> Allowed fails PatternError {
   }
 
   allowed
+}
+
+// Counts the steps from this value to the nearest one that's allowed, or else to just outside the
+// range from first to last.
+fn Allowed.steps_from(self, value: Int, direction: Direction, first: Int, last: Int) -> Int {
+  require 0 <= first <= value <= last < 64
+  claim (result == 0) == @has(value)
+  claim 0 <= result <= 1 + if direction is :forward { last - value } else { value - first }
+  claim every other in 0..64 {
+    if direction is :forward and value <= other < value + result { not @has(other) }
+  }
+
+  claim every other in 0..64 {
+    if direction is :backward and value - result < other <= value { not @has(other) }
+  }
+
+  match direction {
+    :forward => min((@bits >> value).trailing_zeros(), last - value + 1)
+    :backward => min((@bits <<% (63 - value)).leading_zeros(), value - first + 1)
+  }
 }
 
 pub const every_minute = List.filled_by(60, i => i)
@@ -102,4 +122,90 @@ internal fn Pattern.matches(self, wall: WallTime) -> Bool {
     and @days.has(date.day)
     and @months.has(date.month)
     and @weekdays.has(date.weekday())
+}
+
+// Returns the matching time that's nearest to start, from there through limit.
+internal fn Pattern.seek(self, start: Int, limit: Int, direction: Direction) -> WallTime? {
+  claim if result is some(found) {
+    @matches(found)
+      and not direction.precedes(found, start)
+      and not direction.precedes(limit, found)
+  }
+
+  claim every wall: WallTime {
+    if @matches(wall)
+        and not direction.precedes(wall, start)
+        and not direction.precedes(limit, wall) {
+      result is some(found) and not direction.precedes(wall, found)
+    }
+  }
+
+  var at = match direction {
+    :forward => max(start, calendar.first_minute)
+    :backward => min(start, calendar.last_minute)
+  }
+
+  while not direction.precedes(limit, at) {
+    invariant not direction.precedes(at, start)
+    invariant if direction is :forward {
+      at >= calendar.first_minute
+    } else {
+      at <= calendar.last_minute
+    }
+
+    invariant every wall: WallTime {
+      if @matches(wall) and not direction.precedes(wall, start) { not direction.precedes(wall, at) }
+    }
+
+    decreases (limit - at).abs()
+
+    here = try WallTime.of(at)
+    at = @jump(here, direction)
+    if at == here { return here }
+  }
+
+  none
+}
+
+// Finds the largest field that rules this time out, and jumps to where that field is next allowed.
+// A time that matches stays where it is.
+fn Pattern.jump(self, from: WallTime, direction: Direction) -> Int {
+  claim (result == from) == @matches(from)
+  claim not direction.precedes(result, from)
+  claim every wall: WallTime {
+    if not direction.precedes(wall, from) and direction.precedes(wall, result) {
+      not @matches(wall)
+    }
+  }
+
+  date = date_of(from)
+  month_length = time.days_in_month(date.year, date.month)
+  proof calendar.days_of_one_month(from)
+
+  // Months differ in length, so they're passed one at a time.
+  if not @months.has(date.month) {
+    days_left = if direction is :forward { month_length - date.day + 1 } else { date.day }
+    return step(from, direction, days_left, minutes_per_day)
+  }
+
+  days = @days.steps_from(date.day, direction, 1, month_length)
+  if days > 0 { return step(from, direction, days, minutes_per_day) }
+
+  weekdays = @weekdays.steps_from(date.weekday(), direction, 1, 7)
+  if weekdays > 0 { return step(from, direction, weekdays, minutes_per_day) }
+
+  hours = @hours.steps_from(hour_of(from), direction, 0, 23)
+  if hours > 0 { return step(from, direction, hours, 60) }
+
+  step(from, direction, @minutes.steps_from(minute_of(from), direction, 0, 59), 1)
+}
+
+// Moves by some days, hours or minutes. It lands on the first minute of that unit if it's going
+// forward, and on the last if it's going backward, so that the smaller fields start afresh.
+inline fn step(from: WallTime, direction: Direction, count: Int, unit: Int) -> Int {
+  start = from - from.floor_mod(unit)
+  match direction {
+    :forward => start + count * unit
+    :backward => start + unit - 1 - count * unit
+  }
 }

@@ -38,3 +38,31 @@ test "a pattern that could never match is refused" {
   expect Pattern([0], [0], days: [29], months: [2]) succeeds
   expect Pattern([0], [0], days: [31], months: [2, 3]) succeeds
 }
+
+fn nearest(pattern: Pattern, start: Str, direction: Direction) -> WallTime? {
+  limit = if direction is :forward { calendar.last_minute } else { calendar.first_minute }
+  pattern.seek(wall(start), limit, direction)
+}
+
+test "a search carries from one field into the next" {
+  pattern = Pattern([6, 18], [15, 45], days: [1, 31])
+  expect nearest(pattern, "2027-01-31 18:45", :forward) == wall("2027-01-31 18:45")
+  expect nearest(pattern, "2027-01-31 18:46", :forward) == wall("2027-02-01 06:15")
+  expect nearest(pattern, "2027-02-01 18:46", :forward) == wall("2027-03-01 06:15")
+  expect nearest(pattern, "2027-03-01 06:14", :backward) == wall("2027-02-01 18:45")
+  expect nearest(pattern, "2027-01-01 06:14", :backward) == wall("2026-12-31 18:45")
+}
+
+test "a Monday that's February 29 can be forty years away" {
+  pattern = Pattern([12], [0], weekdays: [:monday], days: [29], months: [2])
+  expect nearest(pattern, "2072-03-01 00:00", :forward) == wall("2112-02-29 12:00")
+  expect nearest(pattern, "2112-02-29 11:59", :backward) == wall("2072-02-29 12:00")
+}
+
+test "a search ends with the calendar" {
+  noon = Pattern([12], [0])
+  expect nearest(noon, "9999-12-31 12:01", :forward) is none
+  expect nearest(noon, "0000-01-01 11:59", :backward) is none
+  expect noon.seek(Int.min_value(), Int.max_value(), :forward) == wall("0000-01-01 12:00")
+  expect noon.seek(Int.max_value(), Int.min_value(), :backward) == wall("9999-12-31 12:00")
+}
