@@ -25,3 +25,7 @@
 ## Other rules
 
 - An alarm's local times run from the year 0 to 9999. Past those there's no next or previous firing.
+- A zone's offsets are within 26 hours of UTC. Its changes can come in any order, but two at the same
+  instant are refused.
+- A local time only counts as skipped if the zone's clocks never show it. One that's jumped over, and
+  then shown once the clocks go back, fires when it's shown.

@@ -5,6 +5,7 @@ pub module
 
 import ./calendar
 import ./patterns
+import ./zones
 
 pub type Weekday = calendar.Weekday
 pub type Pattern = patterns.Pattern
@@ -12,3 +13,7 @@ pub type Field = patterns.Field
 pub type PatternError = patterns.PatternError
 pub const every_hour: List<Int> = patterns.every_hour
 pub const every_minute: List<Int> = patterns.every_minute
+
+pub type Zone = zones.Zone
+pub type Change = zones.Change
+pub type ZoneError = zones.ZoneError

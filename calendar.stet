@@ -54,3 +54,8 @@ pub proof fn days_of_one_month(from: WallTime) {
     }
   }
 }
+
+// The instant at which a clock with this offset from UTC reads this time.
+pub fn instant_of(wall: WallTime, offset: Duration) -> Moment {
+  Moment.from_seconds(wall * 60) - offset
+}

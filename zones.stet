@@ -1,0 +1,145 @@
+// Tables of offset changes, and what they do to a local time: show it once, repeat it or skip it.
+
+import ./calendar { WallTime, instant_of }
+
+// The most that a zone can be ahead of UTC or behind it. It covers all that RFC 8536 recommends for
+// real zones, and it limits how far from an instant a search has to look.
+pub const max_offset = 26h
+
+// From this instant on, the local time is UTC plus this offset.
+pub data Change { at: Moment, offset: Duration }
+
+pub type ZoneError = offset_too_large(Duration) | two_changes_at(Moment)
+
+pub ZoneError is Shown {
+  fn text(self) -> Text {
+    match self {
+      :offset_too_large(offset) => "an offset of {offset} is over {max_offset / 1h} hours from UTC"
+      :two_changes_at(at) => "there are two changes at {at}"
+    }
+  }
+}
+
+fn is_offset(offset: Duration) -> Bool { -max_offset <= offset <= max_offset }
+
+// The changes cut time into periods, which are numbered from 0 for the one before the first change.
+// They're frozen so that any number of alarms can share one table.
+pub type Zone { pub readonly first: Duration, pub readonly changes: Frozen<List<Change>> }
+  claim is_offset(@first) and @changes.all(change => is_offset(change.offset))
+  claim every j in 0..@changes.size {
+    every i in 0..j { @changes[i].at < @changes[j].at }
+  }
+
+// The first offset applies until the earliest change, and the latest change lasts forever. The
+// changes can be in any order.
+pub fn Zone.new(first: Duration, changes: [Change] = []) -> Zone fails ZoneError {
+  claim if succeeds {
+    result.first == first and is_permutation(result.changes.value, changes)
+  }
+
+  if not is_offset(first) { fail :offset_too_large(first) }
+  in_order = changes.sorted_by(change => change.at)
+  for i, change in in_order {
+    invariant every j in 0..i { is_offset(in_order[j].offset) }
+    invariant every k in 0..i {
+      every j in 0..k { in_order[j].at < in_order[k].at }
+    }
+
+    if not is_offset(change.offset) { fail :offset_too_large(change.offset) }
+    if i > 0 and in_order[i - 1].at == change.at { fail :two_changes_at(change.at) }
+  }
+
+  Zone { first, changes: Frozen.of(in_order) }
+}
+
+fn Zone.period_at(self, at: Moment) -> Size {
+  claim result <= @changes.size
+  claim every i in 0..@changes.size { (i < result) == (@changes[i].at <= at) }
+
+  @changes.partition_point(change => change.at <= at)
+}
+
+fn Zone.offset_in(self, period: Size) -> Duration {
+  if period == 0 { @first } else { @changes[period - 1].offset }
+}
+
+// Returns the offset of the latest change that isn't after this instant.
+pub fn Zone.offset_at(self, at: Moment) -> Duration {
+  claim is_offset(result)
+  claim if @changes.all(change => change.at > at) { result == @first }
+  claim every i, change in @changes.value {
+    if change.at <= at and (i + 1 == @changes.size or at < @changes[i + 1].at) {
+      result == change.offset
+    }
+  }
+
+  @offset_in(@period_at(at))
+}
+
+// Whether the zone's clocks turn to this local time at this instant.
+internal spec fn Zone.shows(self, wall: WallTime, at: Moment) -> Bool {
+  at == instant_of(wall, @offset_at(at))
+}
+
+// Whether the zone's clocks read later than this local time at this instant.
+internal spec fn Zone.is_past(self, wall: WallTime, at: Moment) -> Bool {
+  at > instant_of(wall, @offset_at(at))
+}
+
+// Whether this is the first instant at which the zone's clocks read later than this local time.
+internal spec fn Zone.first_passes(self, wall: WallTime, at: Moment) -> Bool {
+  @is_past(wall, at) and every earlier: Moment {
+    if earlier < at { not @is_past(wall, earlier) }
+  }
+}
+
+// Lists the instants at which the clocks turn to this local time, in order. There are none if it's
+// skipped, and several if it's repeated.
+internal fn Zone.showings(self, wall: WallTime) -> List<Moment> {
+  claim every at: Moment { result.has(at) == @shows(wall, at) }
+  claim every j in 0..result.size {
+    every i in 0..j { result[i] < result[j] }
+  }
+
+  var found = List<Moment>()
+  for period in @period_at(instant_of(wall, max_offset))
+      ..@period_at(instant_of(wall, -max_offset)) + 1 {
+    invariant every at: Moment {
+      found.has(at) == (@shows(wall, at) and @period_at(at) < period)
+    }
+
+    invariant every j in 0..found.size {
+      every i in 0..j { found[i] < found[j] }
+    }
+
+    at = instant_of(wall, @offset_in(period))
+    has_begun = period == 0 or @changes[period - 1].at <= at
+    has_ended = period < @changes.size and @changes[period].at <= at
+    if has_begun and not has_ended { found.push(at) }
+  }
+
+  found
+}
+
+// Returns the instant at which the clocks first jump over a local time that they never show.
+internal fn Zone.jump_over(self, wall: WallTime) -> Moment {
+  proved require every at: Moment { not @shows(wall, at) }
+  claim @first_passes(wall, result)
+
+  var at = instant_of(wall, max_offset), period = @period_at(at)
+  while at <= instant_of(wall, @offset_in(period)) {
+    invariant period == @period_at(at)
+    invariant every earlier: Moment {
+      if earlier < at { not @is_past(wall, earlier) }
+    }
+
+    decreases @changes.size - period
+
+    // There's another change to come, or else the clocks would go on to show the time.
+    prove not @shows(wall, instant_of(wall, @offset_in(period)))
+    at = @changes[period].at
+    period += 1
+  }
+
+  at
+}

@@ -1,0 +1,47 @@
+import ./helpers { berlin, change, utc, wall }
+
+test "an offset applies from the very instant of its change" {
+  expect berlin().offset_at(utc("1900-01-01 00:00")) == 1h
+  expect berlin().offset_at(utc("2027-03-28 01:00") - 1us) == 1h
+  expect berlin().offset_at(utc("2027-03-28 01:00")) == 2h
+  expect berlin().offset_at(utc("9000-07-01 00:00")) == 1h
+}
+
+test "changes can be listed in any order" {
+  expect Zone(1h, berlin().changes.reversed()) == berlin()
+}
+
+test "a table that makes no sense is refused" {
+  expect Zone(26h, [change("2027-01-01 00:00", -26h)]) succeeds
+  expect Zone(26h + 1us) fails :offset_too_large(_)
+  expect Zone(0h, [change("2027-01-01 00:00", -27h)]) fails :offset_too_large(_)
+
+  tied = [
+    change("2027-01-01 00:00", 1h),
+    change("2028-01-01 00:00", 0h),
+    change("2027-01-01 00:00", 2h),
+  ]
+  expect Zone(0h, tied) fails ZoneError.two_changes_at(utc("2027-01-01 00:00"))
+}
+
+test "a gap includes its first minute, and not its end" {
+  expect berlin().showings(wall("2027-03-28 01:59")) == [utc("2027-03-28 00:59")]
+  expect berlin().showings(wall("2027-03-28 03:00")) == [utc("2027-03-28 01:00")]
+
+  skipped = wall(each("2027-03-28 02:00", "2027-03-28 02:59"))
+  expect berlin().showings(skipped).is_empty()
+  expect berlin().jump_over(skipped) == utc("2027-03-28 01:00")
+}
+
+test "a repeat includes its first minute, and not its end" {
+  expect berlin().showings(wall("2027-10-31 01:59")) == [utc("2027-10-30 23:59")]
+  expect berlin().showings(wall("2027-10-31 02:00"))
+    == [utc("2027-10-31 00:00"), utc("2027-10-31 01:00")]
+  expect berlin().showings(wall("2027-10-31 03:00")) == [utc("2027-10-31 02:00")]
+}
+
+test "a time that's jumped over isn't skipped if the clocks come back to it" {
+  there_and_back = Zone(0h, [change("2027-01-01 02:00", 1h), change("2027-01-01 02:10", 0h)])
+  expect there_and_back.showings(wall("2027-01-01 02:05")).is_empty()
+  expect there_and_back.showings(wall("2027-01-01 02:30")) == [utc("2027-01-01 02:30")]
+}
