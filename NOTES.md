@@ -29,3 +29,4 @@
   instant are refused.
 - A local time only counts as skipped if the zone's clocks never show it. One that's jumped over, and
   then shown once the clocks go back, fires when it's shown.
+- If the clocks jump over a local time more than once, the gap policy goes by the first jump.

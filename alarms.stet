@@ -5,6 +5,7 @@ pub module
 
 import ./calendar
 import ./patterns
+import ./schedules
 import ./zones
 
 pub type Weekday = calendar.Weekday
@@ -17,3 +18,7 @@ pub const every_minute: List<Int> = patterns.every_minute
 pub type Zone = zones.Zone
 pub type Change = zones.Change
 pub type ZoneError = zones.ZoneError
+
+pub type Schedule = schedules.Schedule
+pub type Gap = schedules.Gap
+pub type Repeat = schedules.Repeat
