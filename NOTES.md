@@ -30,3 +30,4 @@
 - A local time only counts as skipped if the zone's clocks never show it. One that's jumped over, and
   then shown once the clocks go back, fires when it's shown.
 - If the clocks jump over a local time more than once, the gap policy goes by the first jump.
+- Local times that are due at the same instant make one firing, which names the earliest of them.

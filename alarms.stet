@@ -22,3 +22,4 @@ pub type ZoneError = zones.ZoneError
 pub type Schedule = schedules.Schedule
 pub type Gap = schedules.Gap
 pub type Repeat = schedules.Repeat
+pub type Firing = schedules.Firing

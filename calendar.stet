@@ -18,6 +18,10 @@ pub type Weekday = monday | tuesday | wednesday | thursday | friday | saturday |
 // Which way a search goes through time.
 pub type Direction = forward | backward
 
+pub fn Direction.opposite(self) -> Direction {
+  if self is :forward { :backward } else { :forward }
+}
+
 // Whether a search in this direction meets a before b.
 pub fn Direction.precedes<T: Ordered>(self, a: T, b: T) -> Bool {
   match self {
@@ -58,4 +62,9 @@ pub proof fn days_of_one_month(from: WallTime) {
 // The instant at which a clock with this offset from UTC reads this time.
 pub fn instant_of(wall: WallTime, offset: Duration) -> Moment {
   Moment.from_seconds(wall * 60) - offset
+}
+
+// The minute that a clock with this offset reads at this instant. It may be outside the calendar.
+pub fn reading_at(at: Moment, offset: Duration) -> Int {
+  (at.micros() + offset.micros()).floor_div(60_000_000)
 }

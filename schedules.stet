@@ -1,6 +1,7 @@
 // Turns a pattern's local times into instants, by a zone and the policies for gaps and repeats.
 
-import ./calendar { WallTime, instant_of }
+import zone { LocalTime }
+import ./calendar { Direction, WallTime, instant_of, reading_at }
 import ./patterns { Pattern }
 import ./zones { Zone }
 
@@ -15,6 +16,13 @@ pub type Gap =
 pub type Repeat = first | second | both
 
 pub data Schedule { pattern: Pattern, gap: Gap, repeat: Repeat }
+
+// An instant at which an alarm fires, and the local time that it fires for.
+pub type Firing { pub readonly at: Moment, internal wall: WallTime }
+
+// Returns the local time that the alarm was set for, which the clocks may have skipped. If several
+// are due at one instant, they make one firing, and this is the earliest of them.
+pub fn Firing.local(self) -> LocalTime { calendar.local_time(@wall) }
 
 // The rule itself: whether an alarm that's set for this local time is due at this instant.
 internal spec fn Schedule.is_due_for(self, zone: Zone, wall: WallTime, at: Moment) -> Bool {
@@ -42,6 +50,7 @@ internal spec fn Schedule.is_due_for(self, zone: Zone, wall: WallTime, at: Momen
 // Lists the instants at which an alarm that's set for this local time is due, in order.
 internal fn Schedule.instants_for(self, zone: Zone, wall: WallTime) -> List<Moment> {
   claim every at: Moment { result.has(at) == @is_due_for(zone, wall, at) }
+  claim result.is_sorted()
 
   // Nobody is woken twice, or not at all, unless that's what they chose.
   claim if @repeat is not :both { result.size <= 1 }
@@ -62,4 +71,151 @@ internal fn Schedule.instants_for(self, zone: Zone, wall: WallTime) -> List<Mome
     :second => [showings[showings.size - 1]]
     :both => showings
   }
+}
+
+// Whether this local time matches the pattern, and is due at this instant.
+internal spec fn Schedule.fires(self, zone: Zone, wall: WallTime, at: Moment) -> Bool {
+  @pattern.matches(wall) and @is_due_for(zone, wall, at)
+}
+
+// Returns the first firing that's later than `after`, or none if there's none by the end of 9999.
+pub fn Schedule.next(self, zone: Zone, after: Moment) -> Firing? {
+  claim if result is some(firing) { firing.at > after and @fires(zone, firing.wall, firing.at) }
+  claim every wall: WallTime {
+    every at: Moment {
+      if at > after and @fires(zone, wall, at) { result is some(firing) and firing.at <= at }
+    }
+  }
+
+  @search(zone, after, :forward)
+}
+
+// Returns the last firing that's earlier than `before`, or none if there's none since the year 0.
+pub fn Schedule.previous(self, zone: Zone, before: Moment) -> Firing? {
+  claim if result is some(firing) { firing.at < before and @fires(zone, firing.wall, firing.at) }
+  claim every wall: WallTime {
+    every at: Moment {
+      if at < before and @fires(zone, wall, at) { result is some(firing) and firing.at >= at }
+    }
+  }
+
+  @search(zone, before, :backward)
+}
+
+// Around a change of offset, local times aren't due in their own order. So the search goes on past
+// its first find, until no other local time could be due sooner. Away from a change, that's at
+// once.
+fn Schedule.search(self, zone: Zone, from: Moment, direction: Direction) -> Firing? {
+  claim if result is some(firing) {
+    direction.precedes(from, firing.at) and @fires(zone, firing.wall, firing.at)
+  }
+
+  claim every wall: WallTime {
+    every at: Moment {
+      if direction.precedes(from, at) and @fires(zone, wall, at) {
+        is_as_near(result, at, direction)
+      }
+    }
+  }
+
+  var best: Firing? = none
+  var start = @farthest_local_time(zone, from, direction.opposite())
+  var limit = if direction is :forward { calendar.last_minute } else { calendar.first_minute }
+  while @pattern.seek(start, limit, direction) is some(wall) {
+    invariant if best is some(firing) {
+      direction.precedes(from, firing.at) and @fires(zone, firing.wall, firing.at)
+    }
+
+    invariant every other: WallTime {
+      every at: Moment {
+        if direction.precedes(from, at)
+            and @fires(zone, other, at)
+            and (direction.precedes(other, start) or direction.precedes(limit, other)) {
+          is_as_near(best, at, direction)
+        }
+      }
+    }
+
+    decreases if direction is :forward {
+      calendar.last_minute - start
+    } else {
+      start - calendar.first_minute
+    }
+
+    if @nearest_instant(zone, wall, from, direction) is some(at) {
+      firing = Firing { at, wall }
+      if best is none or best is some(other) and firing.is_better_than(other, direction) {
+        best = firing
+        limit = @farthest_local_time(zone, at, direction)
+      }
+    }
+
+    start = if direction is :forward { wall + 1 } else { wall - 1 }
+  }
+
+  best
+}
+
+spec fn is_as_near(best: Firing?, at: Moment, direction: Direction) -> Bool {
+  best is some(firing) and not direction.precedes(at, firing.at)
+}
+
+// A tie goes to the earlier local time, so that a firing is the same from either direction.
+fn Firing.is_better_than(self, other: Firing, direction: Direction) -> Bool {
+  direction.precedes(@at, other.at) or @at == other.at and @wall < other.wall
+}
+
+fn Schedule.nearest_instant(
+  self,
+  zone: Zone,
+  wall: WallTime,
+  from: Moment,
+  direction: Direction,
+) -> Moment? {
+  claim if result is some(found) {
+    direction.precedes(from, found) and @is_due_for(zone, wall, found)
+  }
+
+  claim every at: Moment {
+    if direction.precedes(from, at) and @is_due_for(zone, wall, at) {
+      result is some(found) and not direction.precedes(at, found)
+    }
+  }
+
+  instants = @instants_for(zone, wall)
+  match direction {
+    :forward => instants.first_where(at => at > from)
+    :backward => instants.last_where(at => at < from)
+  }
+}
+
+// Going forward, no local time after the result is due by this instant. Going backward, no local
+// time before the result is due from this instant on.
+fn Schedule.farthest_local_time(self, zone: Zone, edge: Moment, direction: Direction) -> Int {
+  claim every wall: WallTime {
+    every at: Moment {
+      if @is_due_for(zone, wall, at) and not direction.precedes(edge, at) {
+        not direction.precedes(result, wall)
+      }
+    }
+  }
+
+  (least, greatest) = zone.offsets_near(edge)
+  prove every wall: WallTime {
+    every at: Moment {
+      if @is_due_for(zone, wall, at) {
+        (at < edge or instant_of(wall, least) >= edge)
+          and (at > edge or instant_of(wall, greatest) <= edge)
+      }
+    }
+  } by {
+    if not (any shown: Moment { zone.shows(wall, shown) }) {
+      // The time lies between what the clocks read just before the jump and just after it.
+      jump = zone.jump_over(wall)
+      prove not zone.is_past(wall, jump - 1us)
+      prove at == jump or at == instant_of(wall, zone.offset_at(jump - 1us))
+    }
+  }
+
+  reading_at(edge, if direction is :forward { greatest } else { least })
 }

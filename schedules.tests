@@ -45,3 +45,60 @@ test "a time that's jumped over twice is due at the first jump" {
   expect instants(:at_jump, :both, Zone(0h, changes), "2027-01-01 02:30")
     == [utc("2027-01-01 02:00")]
 }
+
+// Lists the firings that follow an instant, each as "UTC time for local time".
+fn upcoming(schedule: Schedule, zone: Zone, after: Str, count: Size) -> List<Text> {
+  var lines = List<Text>(), at = utc(after)
+  for _ in 0..count {
+    firing = schedule.next(zone, at) else break
+    expect schedule.previous(zone, firing.at + 1us) == firing
+    lines.push("{"{firing.at}"[5..16]} for {"{firing.local()}"[5..16]}")
+    at = firing.at
+  }
+
+  lines
+}
+
+test "a search passes over a skipped time, in either direction" {
+  schedule = half_past_two(:skip, :first)
+  expect schedule.next(berlin(), utc("2027-03-27 01:30"))?.at == utc("2027-03-29 00:30")
+  expect schedule.previous(berlin(), utc("2027-03-29 00:30"))?.at == utc("2027-03-27 01:30")
+}
+
+test "a search from between two occurrences knows which is which" {
+  between = utc("2027-10-31 01:00")
+  expect half_past_two(:skip, :first).next(berlin(), between)?.at == utc("2027-11-01 01:30")
+  expect half_past_two(:skip, :second).previous(berlin(), between)?.at == utc("2027-10-30 00:30")
+}
+
+test "local times that are due at one instant make one firing" {
+  schedule = Schedule { pattern: Pattern([2, 3], [0, 30]), gap: :at_jump, repeat: :first }
+  expect upcoming(schedule, berlin(), "2027-03-28 00:00", 2)
+    == ["03-28T01:00 for 03-28T02:00", "03-28T01:30 for 03-28T03:30"]
+}
+
+test "a shifted time can fire after a later one" {
+  // These clocks skip from 02:00 to 02:30.
+  zone = Zone(0h, [change("2027-01-01 02:00", 30m)])
+  schedule = Schedule { pattern: Pattern([2], [20, 40]), gap: :shifted, repeat: :first }
+  expect upcoming(schedule, zone, "2027-01-01 00:00", 2)
+    == ["01-01T02:10 for 01-01T02:40", "01-01T02:20 for 01-01T02:20"]
+}
+
+test "firing at both occurrences goes through the hour twice" {
+  schedule = Schedule { pattern: Pattern([2], [0, 30]), gap: :skip, repeat: :both }
+  expect upcoming(schedule, berlin(), "2027-10-30 12:00", 4) == [
+    "10-31T00:00 for 10-31T02:00",
+    "10-31T00:30 for 10-31T02:30",
+    "10-31T01:00 for 10-31T02:00",
+    "10-31T01:30 for 10-31T02:30",
+  ]
+}
+
+test "a search can start from any instant" {
+  schedule = half_past_two(:skip, :first)
+  (dawn, doom) = (Moment.epoch() - 200_000_000h, Moment.epoch() + 200_000_000h)
+  expect schedule.next(berlin(), dawn)?.at == utc("0000-01-01 01:30")
+  expect schedule.previous(berlin(), doom)?.at == utc("9999-12-31 01:30")
+  expect schedule.previous(berlin(), dawn) is none and schedule.next(berlin(), doom) is none
+}

@@ -76,6 +76,29 @@ pub fn Zone.offset_at(self, at: Moment) -> Duration {
   @offset_in(@period_at(at))
 }
 
+// Returns the least and the greatest offset that are in force around this instant. It looks as far
+// each way as two offsets can differ.
+internal fn Zone.offsets_near(self, at: Moment) -> (Duration, Duration) {
+  claim is_offset(result.0) and is_offset(result.1)
+  claim every near: Moment {
+    if at - max_offset * 2 <= near <= at + max_offset * 2 {
+      result.0 <= @offset_at(near) <= result.1
+    }
+  }
+
+  start = @period_at(at - max_offset * 2)
+  var least = @offset_in(start), greatest = least
+  for period in start..@period_at(at + max_offset * 2) + 1 {
+    invariant is_offset(least) and is_offset(greatest)
+    invariant every seen in start..period { least <= @offset_in(seen) <= greatest }
+
+    least = min(least, @offset_in(period))
+    greatest = max(greatest, @offset_in(period))
+  }
+
+  (least, greatest)
+}
+
 // Whether the zone's clocks turn to this local time at this instant.
 internal spec fn Zone.shows(self, wall: WallTime, at: Moment) -> Bool {
   at == instant_of(wall, @offset_at(at))
