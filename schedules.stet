@@ -102,6 +102,55 @@ pub fn Schedule.previous(self, zone: Zone, before: Moment) -> Firing? {
   @search(zone, before, :backward)
 }
 
+// Lists the firings that are later than `after` and no later than `through`, in order.
+pub fn Schedule.between(self, zone: Zone, after: Moment, through: Moment) -> List<Firing> {
+  claim every j in 0..result.size {
+    every i in 0..j { result[i].at < result[j].at }
+  }
+
+  claim every firing in result {
+    after < firing.at <= through and @fires(zone, firing.wall, firing.at)
+  }
+
+  claim @all_are_listed(zone, after, through, result)
+
+  var firings = List<Firing>(), at = after
+  while @next(zone, at) is some(firing) and firing.at <= through {
+    invariant at >= after
+    invariant every j in 0..firings.size {
+      every i in 0..j { firings[i].at < firings[j].at }
+    }
+
+    invariant every listed in firings {
+      after < listed.at <= min(at, through) and @fires(zone, listed.wall, listed.at)
+    }
+
+    invariant @all_are_listed(zone, after, at, firings)
+    decreases through.micros() - at.micros()
+
+    firings.push(firing)
+    at = firing.at
+  }
+
+  firings
+}
+
+spec fn Schedule.all_are_listed(
+  self,
+  zone: Zone,
+  after: Moment,
+  through: Moment,
+  firings: [Firing],
+) -> Bool {
+  every wall: WallTime {
+    every at: Moment {
+      if after < at <= through and @fires(zone, wall, at) {
+        any firing in firings { firing.at == at }
+      }
+    }
+  }
+}
+
 // Around a change of offset, local times aren't due in their own order. So the search goes on past
 // its first find, until no other local time could be due sooner. Away from a change, that's at
 // once.
