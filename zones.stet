@@ -1,5 +1,6 @@
 // Tables of offset changes, and what they do to a local time: show it once, repeat it or skip it.
 
+import zone as tz
 import ./calendar { WallTime, instant_of }
 
 // The most that a zone can be ahead of UTC or behind it. It covers all that RFC 8536 recommends for
@@ -50,6 +51,22 @@ pub fn Zone.new(first: Duration, changes: [Change] = []) -> Zone fails ZoneError
   }
 
   Zone { first, changes: Frozen.of(in_order) }
+}
+
+// Makes a table from one of the library's zones, such as `tzdata.load("Europe/Berlin")` returns. By
+// default it has every change through the year 9999, which is about 16,000 for a zone with summer
+// time. If you give `through`, the offset at that instant lasts forever.
+pub fn Zone.from_tz(source: tz.Zone, through: Moment? = none) -> Zone fails ZoneError {
+  start = instant_of(calendar.first_minute, max_offset)
+  var changes = List<Change>(), at = start
+  while source.next_change(at) is some(next) and next <= (through else next) {
+    decreases (1 << 59) - at.micros()
+
+    changes.push(Change { at: next, offset: Duration.from_seconds(source.offset_at(next).seconds) })
+    at = next
+  }
+
+  Zone(Duration.from_seconds(source.offset_at(start).seconds), changes)
 }
 
 fn Zone.period_at(self, at: Moment) -> Size {
