@@ -69,6 +69,20 @@ pub fn Zone.from_tz(source: tz.Zone, through: Moment? = none) -> Zone fails Zone
   Zone(Duration.from_seconds(source.offset_at(start).seconds), changes)
 }
 
+// Returns the time that's kept by someone who leaves this zone for another at this instant. Going
+// east makes a gap and going west makes a repeat, just as a change within one zone does.
+pub fn Zone.then(self, destination: Zone, at: Moment) -> Zone {
+  claim every instant: Moment {
+    result.offset_at(instant)
+      == if instant < at { @offset_at(instant) } else { destination.offset_at(instant) }
+  }
+
+  kept = @changes.partition_point(change => change.at < at)
+  arrival = Change { at, offset: destination.offset_at(at) }
+  changes = @changes[..kept] + [arrival] + destination.changes[destination.period_at(at)..]
+  Zone { first: @first, changes: Frozen.of(changes) }
+}
+
 fn Zone.period_at(self, at: Moment) -> Size {
   claim result <= @changes.size
   claim every i in 0..@changes.size { (i < result) == (@changes[i].at <= at) }

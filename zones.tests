@@ -45,3 +45,14 @@ test "a time that's jumped over isn't skipped if the clocks come back to it" {
   expect there_and_back.showings(wall("2027-01-01 02:05")).is_empty()
   expect there_and_back.showings(wall("2027-01-01 02:30")) == [utc("2027-01-01 02:30")]
 }
+
+test "a journey keeps each zone's changes for as long as it's there" {
+  journey = berlin().then(Zone(9h), utc("2027-06-01 00:00")).then(berlin(), utc("2027-09-01 00:00"))
+  expect journey.changes.map(change => change.offset) == [2h, 9h, 2h, 1h]
+}
+
+test "a move at the instant of a change takes the destination's new offset" {
+  at = utc("2027-03-28 01:00")
+  expect berlin().then(Zone(9h), at) == Zone(1h, [Change { at, offset: 9h }])
+  expect Zone(1h).then(berlin(), at) == berlin()
+}

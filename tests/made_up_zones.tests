@@ -1,4 +1,4 @@
-import ./model { Due, Setting, Table, in_ticks, instant, reach }
+import ./model { Due, Setting, Table, Tick, in_ticks, instant, reach }
 
 test "going forward finds what a watched clock shows" (setting: Setting, table: Table) {
   found = setting.schedule().between(table.zone(), instant(-reach - 1), instant(reach))
@@ -14,4 +14,21 @@ test "going backward finds the same" (setting: Setting, table: Table) {
   }
 
   expect found.reversed() == setting.firings(table.timeline())
+}
+
+type Legs = List<(Tick, Table)> where it.size <= 4
+
+test "a journey fires as the traveler's own clock does" (
+  setting: Setting,
+  home: Table,
+  legs: Legs,
+) {
+  var zone = home.zone(), timeline = home.timeline()
+  for (at, destination) in legs {
+    zone = zone.then(destination.zone(), instant(at))
+    timeline = timeline.then(destination.timeline(), at)
+  }
+
+  found = setting.schedule().between(zone, instant(-reach - 1), instant(reach))
+  expect found.map(in_ticks) == setting.firings(timeline)
 }

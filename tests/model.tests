@@ -53,6 +53,10 @@ pub fn Table.timeline(self) -> Timeline {
   Timeline { offsets }
 }
 
+pub fn Timeline.then(self, destination: Timeline, at: Int) -> Timeline {
+  Timeline { offsets: @offsets[..at + watched] + destination.offsets[at + watched..] }
+}
+
 // Each mask has a bit for each value that's left out, so that small numbers make busy alarms.
 pub data Setting { quarters: Quarters, hours: Hours, days: Days, gap: Gap, repeat: Repeat }
 type Quarters = Int where 0 <= it < 15
