@@ -31,3 +31,5 @@
   then shown once the clocks go back, fires when it's shown.
 - If the clocks jump over a local time more than once, the gap policy goes by the first jump.
 - Local times that are due at the same instant make one firing, which names the earliest of them.
+- An alarm doesn't fire at the very instant that it's set.
+- Firings never expire. A caller that asks late gets each one in turn, with its original instant.

@@ -23,3 +23,55 @@ pub type Schedule = schedules.Schedule
 pub type Gap = schedules.Gap
 pub type Repeat = schedules.Repeat
 pub type Firing = schedules.Firing
+
+pub type Recurrence = recurring | once
+
+// An alarm that's been set, and remembers how far it has got. It never reads a clock or waits: ask
+// `next` when to wake up, and then call `fire`.
+pub type Alarm {
+  pub readonly schedule: Schedule,
+  pub readonly zone: Zone,
+  pub readonly recurrence: Recurrence,
+  pub readonly set_at: Moment,
+  pub readonly last: Firing?,
+}
+
+// Sets an alarm, which fires at the schedule's instants that are later than `now`.
+pub fn Alarm.new(
+  take schedule: Schedule,
+  take zone: Zone,
+  now: Moment,
+  recurrence: Recurrence = :recurring,
+) -> Alarm {
+  claim result.schedule == schedule and result.zone == zone and result.recurrence == recurrence
+  claim result.set_at == now and result.last is none
+
+  Alarm { schedule, zone, recurrence, set_at: now, last: none }
+}
+
+// Whether it's a once-only alarm that has fired.
+pub fn Alarm.is_finished(self) -> Bool { @recurrence is :once and @last is not none }
+
+// The alarm has no firings left at this instant or before it.
+internal fn Alarm.done_through(self) -> Moment { @last?.at else @set_at }
+
+// Returns the firing that `fire` will give next. It's in the past if the caller has fallen behind.
+pub fn Alarm.next(self) -> Firing? {
+  claim if result is some(firing) { not @is_finished() and firing.at > @done_through() }
+
+  if @is_finished() { return none }
+  @schedule.next(@zone, @done_through())
+}
+
+// Returns the next firing if it's due by `now`, and records that it has happened. If several are
+// due, each call gives the oldest.
+pub fn Alarm.fire(edit self, now: Moment) -> Firing? {
+  claim result
+    == if (old self).next() is some(firing) and firing.at <= now { some(firing) } else { none }
+  claim self == Alarm { ..old self, last: result else old @last }
+
+  firing = try @next()
+  if firing.at > now { return none }
+  @last = firing
+  firing
+}
