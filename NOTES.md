@@ -33,3 +33,5 @@
 - Local times that are due at the same instant make one firing, which names the earliest of them.
 - An alarm doesn't fire at the very instant that it's set.
 - Firings never expire. A caller that asks late gets each one in turn, with its original instant.
+- A move that's reported late takes effect just after the alarm's last firing, or after it was set.
+- A move replaces any that were planned for the same instant or later.

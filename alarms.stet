@@ -26,12 +26,16 @@ pub type Firing = schedules.Firing
 
 pub type Recurrence = recurring | once
 
+// Whether an alarm stays with its zone or follows its owner.
+pub type Anchor = tied | traveling
+
 // An alarm that's been set, and remembers how far it has got. It never reads a clock or waits: ask
 // `next` when to wake up, and then call `fire`.
 pub type Alarm {
   pub readonly schedule: Schedule,
   pub readonly zone: Zone,
   pub readonly recurrence: Recurrence,
+  pub readonly anchor: Anchor,
   pub readonly set_at: Moment,
   pub readonly last: Firing?,
 }
@@ -42,11 +46,12 @@ pub fn Alarm.new(
   take zone: Zone,
   now: Moment,
   recurrence: Recurrence = :recurring,
+  anchor: Anchor = :tied,
 ) -> Alarm {
   claim result.schedule == schedule and result.zone == zone and result.recurrence == recurrence
-  claim result.set_at == now and result.last is none
+  claim result.anchor == anchor and result.set_at == now and result.last is none
 
-  Alarm { schedule, zone, recurrence, set_at: now, last: none }
+  Alarm { schedule, zone, recurrence, anchor, set_at: now, last: none }
 }
 
 // Whether it's a once-only alarm that has fired.
@@ -74,4 +79,36 @@ pub fn Alarm.fire(edit self, now: Moment) -> Firing? {
   if firing.at > now { return none }
   @last = firing
   firing
+}
+
+// Tells the alarm that its owner is in another zone from this instant on. A tied alarm ignores it,
+// so a caller can tell all of its alarms.
+pub fn Alarm.travel(edit self, destination: Zone, at: Moment) {
+  claim if @anchor is :tied { self == old self } else { @has_moved(old self, destination, at) }
+
+  if @anchor is :traveling { @change_zone(destination, at) }
+}
+
+// Puts any alarm in another zone from this instant on, as when a zone's table is revised. The
+// instant may be in the future, and the call replaces any moves that were planned from then on.
+// What has happened stays as it was, so the change comes no sooner than just after the last firing.
+pub fn Alarm.change_zone(edit self, destination: Zone, at: Moment) {
+  claim @has_moved(old self, destination, at)
+
+  @zone = @zone.then(destination, max(at, @done_through() + 1us))
+}
+
+// A move changes the alarm's offsets from then on, and none of its settings or its record.
+internal spec fn Alarm.has_moved(self, before: Alarm, destination: Zone, at: Moment) -> Bool {
+  start = max(at, before.done_through() + 1us)
+  (@schedule, @recurrence, @anchor) == (before.schedule, before.recurrence, before.anchor)
+    and (@set_at, @last) == (before.set_at, before.last)
+    and every instant: Moment {
+      @zone.offset_at(instant)
+        == if instant < start {
+          before.zone.offset_at(instant)
+        } else {
+          destination.offset_at(instant)
+        }
+    }
 }

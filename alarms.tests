@@ -44,3 +44,75 @@ test "a once-only alarm fires once, even if it's set for both occurrences" {
   expect alarm.run_until("2028-01-01 00:00") == [utc("2027-10-31 00:30")]
   expect alarm.is_finished() and alarm.next() is none
 }
+
+// Sets an alarm in London, at midnight on January 6.
+fn in_london(
+  schedule: Schedule,
+  recurrence: Recurrence = :recurring,
+  anchor: Anchor = :traveling,
+) -> Alarm {
+  Alarm(schedule, Zone(0h), utc("2027-01-06 00:00"), recurrence, anchor)
+}
+
+fn new_york() -> Zone { Zone(-5h) }
+fn tokyo() -> Zone { Zone(9h) }
+
+test "a tied alarm stays behind, and a traveling one comes along" {
+  var tied = in_london(daily(20, 0), anchor: :tied), traveling = in_london(daily(20, 0))
+  tied.travel(new_york(), utc("2027-01-06 10:00"))
+  traveling.travel(new_york(), utc("2027-01-06 10:00"))
+  expect tied.next()?.at == utc("2027-01-06 20:00")
+  expect traveling.next()?.at == utc("2027-01-07 01:00")
+}
+
+test "a tied alarm can be given a revised table" {
+  var alarm = in_london(daily(20, 0), anchor: :tied)
+  alarm.change_zone(Zone(1h), utc("2027-01-06 10:00"))
+  expect alarm.next()?.at == utc("2027-01-06 19:00")
+}
+
+test "going east over the alarm's time is a gap" {
+  (gap, due) = each(
+    (Gap.skip, "2027-01-06 22:00"),
+    (Gap.at_jump, "2027-01-06 05:00"),
+    (Gap.shifted, "2027-01-06 07:00"),
+  )
+  var alarm = in_london(daily(7, 0, gap))
+  alarm.travel(tokyo(), utc("2027-01-06 05:00"))
+  expect alarm.next()?.at == utc(due)
+}
+
+test "a planned trip west over the alarm's time is a repeat" {
+  repeat = each(Repeat.all)
+  var alarm = in_london(daily(7, 0, repeat: repeat))
+  alarm.travel(new_york(), utc("2027-01-06 09:00"))
+  (here, there) = (utc("2027-01-06 07:00"), utc("2027-01-06 12:00"))
+  expected: List<Moment> = match repeat {
+    :first => [here]
+    :second => [there]
+    :both => [here, there]
+  }
+
+  expect alarm.run_until("2027-01-07 00:00") == expected
+}
+
+test "a once-only alarm that has fired doesn't fire again in another zone" {
+  var alarm = in_london(daily(7, 0, repeat: each(Repeat.all)), :once)
+  expect alarm.run_until("2027-01-06 08:00") == [utc("2027-01-06 07:00")]
+  alarm.travel(new_york(), utc(each("2027-01-06 09:00", "2027-01-05 00:00")))
+  expect alarm.run_until("2028-01-01 00:00").is_empty()
+}
+
+test "a move that's reported late doesn't rewrite the past" {
+  var alarm = in_london(Schedule { pattern: Pattern([7, 8], [0]), gap: :at_jump, repeat: :first })
+  expect alarm.run_until("2027-01-06 07:30") == [utc("2027-01-06 07:00")]
+  alarm.travel(tokyo(), utc("2027-01-06 05:00"))
+  expect alarm.run_until("2027-01-06 07:30") == [utc("2027-01-06 07:00") + 1us]
+}
+
+test "a move replaces those that were planned after it" {
+  var alarm = in_london(daily(20, 0))
+  alarm.travel(new_york(), utc("2027-01-06 10:00"))
+  alarm.travel(Zone(0h), utc("2027-01-06 09:00"))
+  expect alarm.next()?.at == utc("2027-01-06 20:00")
+}

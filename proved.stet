@@ -1,0 +1,45 @@
+// Laws about an alarm's whole life. This file is only here for its proofs, and can't be imported by
+// the package's users.
+
+import ./alarms { Alarm, Zone }
+
+// Every call that can change an alarm. The instants can be any at all, in any order.
+pub type Call = fire(Moment) | travel(Zone, Moment) | change_zone(Zone, Moment)
+
+// Makes the calls, and returns the instants at which the alarm fired.
+pub fn live(edit alarm: Alarm, calls: [Call]) -> List<Moment> {
+  // The instants increase strictly, and go on from where the alarm was.
+  claim every j in 0..result.size {
+    every i in 0..j { result[i] < result[j] }
+  }
+
+  claim every at in result { at > (old alarm).done_through() }
+
+  // A once-only alarm fires at most once, and never if it has already fired.
+  claim if (old alarm).recurrence is :once {
+    result.size <= if (old alarm).last is none { 1 } else { 0 }
+  }
+
+  var fired = List<Moment>()
+  for call in calls {
+    invariant every j in 0..fired.size {
+      every i in 0..j { fired[i] < fired[j] }
+    }
+
+    invariant every at in fired { (old alarm).done_through() < at <= alarm.done_through() }
+    invariant alarm.done_through() >= (old alarm).done_through()
+    invariant alarm.recurrence == (old alarm).recurrence
+    invariant (alarm.last is none) == ((old alarm).last is none and fired.is_empty())
+    invariant if alarm.recurrence is :once {
+      fired.size <= if (old alarm).last is none { 1 } else { 0 }
+    }
+
+    match call {
+      :fire(now) => if alarm.fire(now) is some(firing) { fired.push(firing.at) }
+      :travel(destination, at) => alarm.travel(destination, at)
+      :change_zone(destination, at) => alarm.change_zone(destination, at)
+    }
+  }
+
+  fired
+}
