@@ -35,3 +35,4 @@
 - Firings never expire. A caller that asks late gets each one in turn, with its original instant.
 - A move that's reported late takes effect just after the alarm's last firing, or after it was set.
 - A move replaces any that were planned for the same instant or later.
+- Unless it's set for `both`, an alarm never fires twice for one local date and time, however it moves.

@@ -3,10 +3,10 @@
 
 pub module
 
-import ./calendar
+import ./calendar { WallTime, reading_at }
 import ./patterns
 import ./schedules
-import ./zones
+import ./zones { max_offset }
 
 pub type Weekday = calendar.Weekday
 pub type Pattern = patterns.Pattern
@@ -38,6 +38,11 @@ pub type Alarm {
   pub readonly anchor: Anchor,
   pub readonly set_at: Moment,
   pub readonly last: Firing?,
+
+  // A move can change when a local time is due, so the zone only accounts for the firings since
+  // this instant. `fired` has the local times of the earlier ones, if a move could bring them back.
+  planned_at: Moment,
+  fired: Set<WallTime> = Set(),
 }
 
 // Sets an alarm, which fires at the schedule's instants that are later than `now`.
@@ -51,7 +56,7 @@ pub fn Alarm.new(
   claim result.schedule == schedule and result.zone == zone and result.recurrence == recurrence
   claim result.anchor == anchor and result.set_at == now and result.last is none
 
-  Alarm { schedule, zone, recurrence, anchor, set_at: now, last: none }
+  Alarm { schedule, zone, recurrence, anchor, set_at: now, last: none, planned_at: now }
 }
 
 // Whether it's a once-only alarm that has fired.
@@ -65,7 +70,8 @@ pub fn Alarm.next(self) -> Firing? {
   claim if result is some(firing) { not @is_finished() and firing.at > @done_through() }
 
   if @is_finished() { return none }
-  @schedule.next(@zone, @done_through())
+  if @schedule.repeat is :both { return @schedule.next(@zone, @done_through()) }
+  @schedule.search(@zone, @done_through(), :forward, @fired)
 }
 
 // Returns the next firing if it's due by `now`, and records that it has happened. If several are
@@ -95,7 +101,26 @@ pub fn Alarm.travel(edit self, destination: Zone, at: Moment) {
 pub fn Alarm.change_zone(edit self, destination: Zone, at: Moment) {
   claim @has_moved(old self, destination, at)
 
-  @zone = @zone.then(destination, max(at, @done_through() + 1us))
+  done = @done_through()
+  @fired = Set.of(@local_times_near(done).filter(wall => @has_fired_for(wall)))
+  @zone = @zone.then(destination, max(at, done + 1us))
+  @planned_at = done
+}
+
+// Lists the pattern's local times that one zone could put before this instant, and another after
+// it.
+fn Alarm.local_times_near(self, at: Moment) -> List<WallTime> {
+  var near = List<WallTime>()
+  for minute in reading_at(at, -max_offset)..reading_at(at, max_offset) + 1 {
+    if WallTime.of(minute) is some(wall) and @schedule.pattern.matches(wall) { near.push(wall) }
+  }
+
+  near
+}
+
+fn Alarm.has_fired_for(self, wall: WallTime) -> Bool {
+  @fired.has(wall)
+    or @schedule.instants_for(@zone, wall).any(at => @planned_at < at <= @done_through())
 }
 
 // A move changes the alarm's offsets from then on, and none of its settings or its record.

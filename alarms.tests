@@ -116,3 +116,44 @@ test "a move replaces those that were planned after it" {
   alarm.travel(Zone(0h), utc("2027-01-06 09:00"))
   expect alarm.next()?.at == utc("2027-01-06 20:00")
 }
+
+test "an unplanned trip west only repeats an alarm that's set for both occurrences" {
+  repeat = each(Repeat.all)
+  var alarm = in_london(daily(7, 0, repeat: repeat))
+  expect alarm.run_until("2027-01-06 09:00") == [utc("2027-01-06 07:00")]
+  alarm.travel(new_york(), utc("2027-01-06 09:00"))
+  expect alarm.next()?.at
+    == utc(if repeat is :both { "2027-01-06 12:00" } else { "2027-01-07 12:00" })
+}
+
+test "times that fired at a jump east don't fire again on the way back" {
+  var alarm = in_london(Schedule {
+    pattern: Pattern([7, 8], [0]),
+    gap: :at_jump,
+    repeat: each(Repeat.first, :second),
+  })
+
+  alarm.travel(tokyo(), utc("2027-01-06 05:00"))
+  expect alarm.run_until("2027-01-06 06:00") == [utc("2027-01-06 05:00")]
+  alarm.travel(new_york(), utc("2027-01-06 06:00"))
+  alarm.travel(Zone(0h), utc("2027-01-06 06:30"))
+  expect alarm.next()?.at == utc("2027-01-07 07:00")
+}
+
+test "a firing is remembered across the widest possible move" {
+  var alarm =
+    Alarm(daily(7, 0, repeat: :second), Zone(26h), utc("2027-01-05 00:00"), anchor: :traveling)
+  expect alarm.run_until("2027-01-07 06:00").size == 3
+  alarm.travel(Zone(-26h), utc("2027-01-07 06:00"))
+  expect "{alarm.next()?.local() else panic("it recurs")}" == "2027-01-09T07:00:00"
+}
+
+test "an alarm forgets the firings that no move could bring back" {
+  var alarm = in_london(daily(7, 0))
+  for day in 0..100 {
+    now = utc("2027-01-06 12:00") + 24h * day
+    expect alarm.fire(now) is not none
+    alarm.travel(Zone(0h), now)
+    expect alarm.fired.size <= 2
+  }
+}

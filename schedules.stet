@@ -87,7 +87,7 @@ pub fn Schedule.next(self, zone: Zone, after: Moment) -> Firing? {
     }
   }
 
-  @search(zone, after, :forward)
+  @search(zone, after, :forward, Set())
 }
 
 // Returns the last firing that's earlier than `before`, or none if there's none since the year 0.
@@ -99,7 +99,7 @@ pub fn Schedule.previous(self, zone: Zone, before: Moment) -> Firing? {
     }
   }
 
-  @search(zone, before, :backward)
+  @search(zone, before, :backward, Set())
 }
 
 // Lists the firings that are later than `after` and no later than `through`, in order.
@@ -151,17 +151,27 @@ spec fn Schedule.all_are_listed(
   }
 }
 
+// Finds the nearest firing for any local time but those in `except`.
+//
 // Around a change of offset, local times aren't due in their own order. So the search goes on past
 // its first find, until no other local time could be due sooner. Away from a change, that's at
 // once.
-fn Schedule.search(self, zone: Zone, from: Moment, direction: Direction) -> Firing? {
+internal fn Schedule.search(
+  self,
+  zone: Zone,
+  from: Moment,
+  direction: Direction,
+  except: Set<WallTime>,
+) -> Firing? {
   claim if result is some(firing) {
-    direction.precedes(from, firing.at) and @fires(zone, firing.wall, firing.at)
+    direction.precedes(from, firing.at)
+      and @fires(zone, firing.wall, firing.at)
+      and not except.has(firing.wall)
   }
 
   claim every wall: WallTime {
     every at: Moment {
-      if direction.precedes(from, at) and @fires(zone, wall, at) {
+      if direction.precedes(from, at) and @fires(zone, wall, at) and not except.has(wall) {
         is_as_near(result, at, direction)
       }
     }
@@ -172,13 +182,16 @@ fn Schedule.search(self, zone: Zone, from: Moment, direction: Direction) -> Firi
   var limit = if direction is :forward { calendar.last_minute } else { calendar.first_minute }
   while @pattern.seek(start, limit, direction) is some(wall) {
     invariant if best is some(firing) {
-      direction.precedes(from, firing.at) and @fires(zone, firing.wall, firing.at)
+      direction.precedes(from, firing.at)
+        and @fires(zone, firing.wall, firing.at)
+        and not except.has(firing.wall)
     }
 
     invariant every other: WallTime {
       every at: Moment {
         if direction.precedes(from, at)
             and @fires(zone, other, at)
+            and not except.has(other)
             and (direction.precedes(other, start) or direction.precedes(limit, other)) {
           is_as_near(best, at, direction)
         }
@@ -191,7 +204,7 @@ fn Schedule.search(self, zone: Zone, from: Moment, direction: Direction) -> Firi
       start - calendar.first_minute
     }
 
-    if @nearest_instant(zone, wall, from, direction) is some(at) {
+    if not except.has(wall) and @nearest_instant(zone, wall, from, direction) is some(at) {
       firing = Firing { at, wall }
       if best is none or best is some(other) and firing.is_better_than(other, direction) {
         best = firing
