@@ -36,3 +36,5 @@
 - A move that's reported late takes effect just after the alarm's last firing, or after it was set.
 - A move replaces any that were planned for the same instant or later.
 - Unless it's set for `both`, an alarm never fires twice for one local date and time, however it moves.
+- If a local time is waiting for a later occurrence, and a move takes that occurrence away, it still
+  fires. It's due at its earlier instant, or at the move if the alarm has fired since that instant.

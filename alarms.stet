@@ -43,6 +43,10 @@ pub type Alarm {
   // this instant. `fired` has the local times of the earlier ones, if a move could bring them back.
   planned_at: Moment,
   fired: Set<WallTime> = Set(),
+
+  // Local times that were waiting for a later occurrence when a move took it away. The zone has
+  // them due in the past, so they fire at these instants instead.
+  overdue: Map<WallTime, Moment> = Map(),
 }
 
 // Sets an alarm, which fires at the schedule's instants that are later than `now`.
@@ -70,8 +74,20 @@ pub fn Alarm.next(self) -> Firing? {
   claim if result is some(firing) { not @is_finished() and firing.at > @done_through() }
 
   if @is_finished() { return none }
-  if @schedule.repeat is :both { return @schedule.next(@zone, @done_through()) }
-  @schedule.search(@zone, @done_through(), :forward, @fired)
+  done = @done_through()
+  var best = match @schedule.repeat {
+    :first | :second => @schedule.search(@zone, done, :forward, @fired)
+    :both => @schedule.next(@zone, done)
+  }
+
+  for wall, at in @overdue {
+    invariant if best is some(firing) { firing.at > done }
+
+    firing = Firing { at, wall }
+    if at > done and firing.is_better_than(best, :forward) { best = firing }
+  }
+
+  best
 }
 
 // Returns the next firing if it's due by `now`, and records that it has happened. If several are
@@ -102,9 +118,26 @@ pub fn Alarm.change_zone(edit self, destination: Zone, at: Moment) {
   claim @has_moved(old self, destination, at)
 
   done = @done_through()
-  @fired = Set.of(@local_times_near(done).filter(wall => @has_fired_for(wall)))
-  @zone = @zone.then(destination, max(at, done + 1us))
+  start = max(at, done + 1us)
+  zone = @zone.then(destination, start)
+
+  var fired = Set<WallTime>(), overdue = Map<WallTime, Moment>()
+  for wall in @local_times_near(done) {
+    planned = @instants_for(wall)
+    if @fired.has(wall) or planned.any(instant => @planned_at < instant <= done) {
+      fired.add(wall)
+    } else if planned.last() is some(promised)
+        and promised > done
+        and @schedule.instants_for(zone, wall).last() is some(latest)
+        and latest <= done {
+      overdue[wall] = min(promised, start)
+    }
+  }
+
+  @zone = zone
   @planned_at = done
+  @fired = fired
+  @overdue = overdue
 }
 
 // Lists the pattern's local times that one zone could put before this instant, and another after
@@ -118,9 +151,8 @@ fn Alarm.local_times_near(self, at: Moment) -> List<WallTime> {
   near
 }
 
-fn Alarm.has_fired_for(self, wall: WallTime) -> Bool {
-  @fired.has(wall)
-    or @schedule.instants_for(@zone, wall).any(at => @planned_at < at <= @done_through())
+fn Alarm.instants_for(self, wall: WallTime) -> List<Moment> {
+  if @overdue.get(wall) is some(at) { [at] } else { @schedule.instants_for(@zone, wall) }
 }
 
 // A move changes the alarm's offsets from then on, and none of its settings or its record.

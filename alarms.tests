@@ -157,3 +157,25 @@ test "an alarm forgets the firings that no move could bring back" {
     expect alarm.fired.size <= 2
   }
 }
+
+test "a time that waited for a trip west still fires if the trip is called off" {
+  var alarm = in_london(daily(7, 0, :skip, :second))
+  alarm.travel(new_york(), utc("2027-01-06 09:00"))
+  expect alarm.run_until("2027-01-06 08:00").is_empty()
+  alarm.travel(Zone(0h), utc("2027-01-06 08:00"))
+  expect alarm.run_until("2027-01-06 08:00") == [utc("2027-01-06 07:00")]
+}
+
+test "a time that waited for a trip back fires at the move, if a later one has overtaken it" {
+  var alarm = in_london(Schedule { pattern: Pattern([7, 15], [0]), gap: :at_jump, repeat: :first })
+  alarm.travel(tokyo(), utc("2027-01-06 05:00"))
+  alarm.travel(new_york(), utc("2027-01-06 10:00"))
+  expect alarm.run_until("2027-01-06 08:00") == [utc("2027-01-06 06:00")]  // That's 15:00 in Tokyo.
+  expect alarm.next()?.at == utc("2027-01-06 12:00")  // That's 07:00 in New York.
+
+  // The owner stays in Tokyo after all. A later plan doesn't put the firing off.
+  alarm.travel(tokyo(), utc("2027-01-06 08:00"))
+  alarm.travel(new_york(), utc("2027-06-01 00:00"))
+  expect alarm.run_until("2027-01-06 21:00") == [utc("2027-01-06 08:00")]
+  expect "{alarm.last?.local() else panic("it has fired")}" == "2027-01-06T07:00:00"
+}

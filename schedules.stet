@@ -18,7 +18,7 @@ pub type Repeat = first | second | both
 pub data Schedule { pattern: Pattern, gap: Gap, repeat: Repeat }
 
 // An instant at which an alarm fires, and the local time that it fires for.
-pub type Firing { pub readonly at: Moment, internal wall: WallTime }
+pub type Firing { pub at: Moment, internal wall: WallTime }
 
 // Returns the local time that the alarm was set for, which the clocks may have skipped. If several
 // are due at one instant, they make one firing, and this is the earliest of them.
@@ -206,7 +206,7 @@ internal fn Schedule.search(
 
     if not except.has(wall) and @nearest_instant(zone, wall, from, direction) is some(at) {
       firing = Firing { at, wall }
-      if best is none or best is some(other) and firing.is_better_than(other, direction) {
+      if firing.is_better_than(best, direction) {
         best = firing
         limit = @farthest_local_time(zone, at, direction)
       }
@@ -223,7 +223,8 @@ spec fn is_as_near(best: Firing?, at: Moment, direction: Direction) -> Bool {
 }
 
 // A tie goes to the earlier local time, so that a firing is the same from either direction.
-fn Firing.is_better_than(self, other: Firing, direction: Direction) -> Bool {
+internal fn Firing.is_better_than(self, best: Firing?, direction: Direction) -> Bool {
+  other = best else return true
   direction.precedes(@at, other.at) or @at == other.at and @wall < other.wall
 }
 

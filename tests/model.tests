@@ -8,8 +8,8 @@ const tick = 15m
 
 // The clock is watched for this long on each side of tick 0. That's long enough to see all that
 // happens to any reading that could be due within `reach` of it.
-const watched = 420
-pub const reach = 200
+const watched = 540
+pub const reach = 320
 
 // Tick 0 is at midnight between a leap day and March.
 pub fn instant(ticks: Int) -> Moment {
