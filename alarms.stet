@@ -3,7 +3,7 @@
 
 pub module
 
-import ./calendar { WallTime, reading_at }
+import ./calendar { WallTime, instant_of, reading_at }
 import ./patterns
 import ./schedules
 import ./zones { max_offset }
@@ -59,6 +59,12 @@ pub fn Alarm.new(
 ) -> Alarm {
   claim result.schedule == schedule and result.zone == zone and result.recurrence == recurrence
   claim result.anchor == anchor and result.set_at == now and result.last is none
+  claim result.is_sound()
+  claim every wall: WallTime {
+    every at: Moment {
+      result.awaits(wall, at) == (at > now and schedule.fires(zone, wall, at))
+    }
+  }
 
   Alarm { schedule, zone, recurrence, anchor, set_at: now, last: none, planned_at: now }
 }
@@ -71,7 +77,12 @@ internal fn Alarm.done_through(self) -> Moment { @last?.at else @set_at }
 
 // Returns the firing that `fire` will give next. It's in the past if the caller has fallen behind.
 pub fn Alarm.next(self) -> Firing? {
-  claim if result is some(firing) { not @is_finished() and firing.at > @done_through() }
+  claim if result is some(firing) { @awaits(firing.wall, firing.at) }
+  claim every wall: WallTime {
+    every at: Moment {
+      if @awaits(wall, at) { result is some(firing) and firing.at <= at }
+    }
+  }
 
   if @is_finished() { return none }
   done = @done_through()
@@ -81,7 +92,14 @@ pub fn Alarm.next(self) -> Firing? {
   }
 
   for wall, at in @overdue {
-    invariant if best is some(firing) { firing.at > done }
+    invariant if best is some(firing) { @awaits(firing.wall, firing.at) }
+    invariant every other: WallTime {
+      every due: Moment {
+        if @awaits(other, due) and not (_rest.has(other) and @overdue.get(other) == due) {
+          best is some(firing) and firing.at <= due
+        }
+      }
+    }
 
     firing = Firing { at, wall }
     if at > done and firing.is_better_than(best, :forward) { best = firing }
@@ -95,10 +113,15 @@ pub fn Alarm.next(self) -> Firing? {
 pub fn Alarm.fire(edit self, now: Moment) -> Firing? {
   claim result
     == if (old self).next() is some(firing) and firing.at <= now { some(firing) } else { none }
-  claim self == Alarm { ..old self, last: result else old @last }
+  claim identical(self, Alarm { ..old self, last: result else old @last })
+  claim if (old self).is_sound() { @is_sound() and @remembers(old self) }
+  claim if (old self).is_sound() and @schedule.repeat is not :both and result is some(firing) {
+    not (old self).is_spent(firing.wall) and @is_spent(firing.wall)
+  }
 
   firing = try @next()
   if firing.at > now { return none }
+  proof @schedule.due_near_its_time(@zone, firing.wall)
   @last = firing
   firing
 }
@@ -106,7 +129,13 @@ pub fn Alarm.fire(edit self, now: Moment) -> Firing? {
 // Tells the alarm that its owner is in another zone from this instant on. A tied alarm ignores it,
 // so a caller can tell all of its alarms.
 pub fn Alarm.travel(edit self, destination: Zone, at: Moment) {
-  claim if @anchor is :tied { self == old self } else { @has_moved(old self, destination, at) }
+  claim if @anchor is :tied {
+    identical(self, old self)
+  } else {
+    @has_moved(old self, destination, at)
+  }
+
+  claim if (old self).is_sound() { @is_sound() and @remembers(old self) }
 
   if @anchor is :traveling { @change_zone(destination, at) }
 }
@@ -116,13 +145,47 @@ pub fn Alarm.travel(edit self, destination: Zone, at: Moment) {
 // What has happened stays as it was, so the change comes no sooner than just after the last firing.
 pub fn Alarm.change_zone(edit self, destination: Zone, at: Moment) {
   claim @has_moved(old self, destination, at)
+  claim if (old self).is_sound() { @is_sound() and @remembers(old self) }
+
+  // A local time that has yet to fire still will, unless it's now skipped by the gap policy.
+  claim every wall: WallTime {
+    every promised: Moment {
+      if (old self).is_sound()
+          and (old self).awaits(wall, promised)
+          and not (old self).is_spent(wall)
+          and not @schedule.instants_for(@zone, wall).is_empty() {
+        @awaits(wall, @instants_for(wall).last() else promised)
+      }
+    }
+  } by {
+    @schedule.due_near_its_time((old self).zone, wall)
+    @schedule.due_near_its_time(@zone, wall)
+  }
 
   done = @done_through()
   start = max(at, done + 1us)
   zone = @zone.then(destination, start)
 
   var fired = Set<WallTime>(), overdue = Map<WallTime, Moment>()
-  for wall in @local_times_near(done) {
+  near = @local_times_near(done)
+  for i, wall in near {
+    invariant every other: WallTime {
+      fired.has(other) == (near[..i].has(other) and @has_fired_for(other))
+    }
+
+    invariant every other, instant in overdue {
+      not @has_fired_for(other) and if @is_sound() { @is_overdue(zone, other, instant, done) }
+    }
+
+    invariant every other in near[..i] {
+      every due: Moment {
+        if @plans(other, due) and due > done and not @has_fired_for(other) {
+          overdue.has(other) or (@schedule.instants_for(zone, other).last() else start) > done
+        }
+      }
+    }
+
+    proof @schedule.due_near_its_time(@zone, wall)
     planned = @instants_for(wall)
     if @fired.has(wall) or planned.any(instant => @planned_at < instant <= done) {
       fired.add(wall)
@@ -130,6 +193,7 @@ pub fn Alarm.change_zone(edit self, destination: Zone, at: Moment) {
         and promised > done
         and @schedule.instants_for(zone, wall).last() is some(latest)
         and latest <= done {
+      prove @plans(wall, promised)
       overdue[wall] = min(promised, start)
     }
   }
@@ -143,6 +207,12 @@ pub fn Alarm.change_zone(edit self, destination: Zone, at: Moment) {
 // Lists the pattern's local times that one zone could put before this instant, and another after
 // it.
 fn Alarm.local_times_near(self, at: Moment) -> List<WallTime> {
+  claim every wall: WallTime {
+    result.has(wall)
+      == (@schedule.pattern.matches(wall)
+        and reading_at(at, -max_offset) <= wall <= reading_at(at, max_offset))
+  }
+
   var near = List<WallTime>()
   for minute in reading_at(at, -max_offset)..reading_at(at, max_offset) + 1 {
     if WallTime.of(minute) is some(wall) and @schedule.pattern.matches(wall) { near.push(wall) }
@@ -152,6 +222,8 @@ fn Alarm.local_times_near(self, at: Moment) -> List<WallTime> {
 }
 
 fn Alarm.instants_for(self, wall: WallTime) -> List<Moment> {
+  claim result.is_sorted() and every at: Moment { result.has(at) == @plans(wall, at) }
+
   if @overdue.get(wall) is some(at) { [at] } else { @schedule.instants_for(@zone, wall) }
 }
 
@@ -168,4 +240,52 @@ internal spec fn Alarm.has_moved(self, before: Alarm, destination: Zone, at: Mom
           destination.offset_at(instant)
         }
     }
+}
+
+// Whether the alarm has yet to fire for this local time, and will at this instant unless it moves.
+internal spec fn Alarm.awaits(self, wall: WallTime, at: Moment) -> Bool {
+  is_on_schedule =
+    @schedule.fires(@zone, wall, at) and (@schedule.repeat is :both or not @fired.has(wall))
+  not @is_finished() and at > @done_through() and (is_on_schedule or @overdue.get(wall) == at)
+}
+
+spec fn Alarm.plans(self, wall: WallTime, at: Moment) -> Bool {
+  if @overdue.get(wall) is some(instant) {
+    at == instant
+  } else {
+    @schedule.is_due_for(@zone, wall, at)
+  }
+}
+
+spec fn Alarm.has_fired_for(self, wall: WallTime) -> Bool {
+  @fired.has(wall) or any at: Moment { @planned_at < at <= @done_through() and @plans(wall, at) }
+}
+
+// Whether this local time has fired, or is so old that no zone could make it due again.
+internal spec fn Alarm.is_spent(self, wall: WallTime) -> Bool {
+  @schedule.pattern.matches(wall)
+    and wall <= reading_at(@done_through(), max_offset)
+    and (wall < reading_at(@done_through(), -max_offset) or @has_fired_for(wall))
+}
+
+internal spec fn Alarm.remembers(self, before: Alarm) -> Bool {
+  every wall: WallTime {
+    if before.is_spent(wall) { @is_spent(wall) }
+  }
+}
+
+spec fn Alarm.is_overdue(self, zone: Zone, wall: WallTime, at: Moment, planned_at: Moment) -> Bool {
+  @schedule.pattern.matches(wall)
+    and wall <= reading_at(planned_at, max_offset)
+    and planned_at < at <= instant_of(wall, -max_offset)
+    and every due: Moment {
+      if @schedule.is_due_for(zone, wall, due) { due <= planned_at }
+    }
+}
+
+// What every call keeps true of the alarm's memory.
+internal spec fn Alarm.is_sound(self) -> Bool {
+  @planned_at <= @done_through() and every wall, at in @overdue {
+    not @fired.has(wall) and @is_overdue(@zone, wall, at, @planned_at)
+  }
 }

@@ -1,7 +1,8 @@
 // Laws about an alarm's whole life. This file is only here for its proofs, and can't be imported by
 // the package's users.
 
-import ./alarms { Alarm, Zone }
+import ./alarms { Alarm, Anchor, Schedule, Zone }
+import ./calendar { WallTime }
 
 // Every call that can change an alarm. The instants can be any at all, in any order.
 pub type Call = fire(Moment) | travel(Zone, Moment) | change_zone(Zone, Moment)
@@ -36,6 +37,40 @@ pub fn live(edit alarm: Alarm, calls: [Call]) -> List<Moment> {
 
     match call {
       :fire(now) => if alarm.fire(now) is some(firing) { fired.push(firing.at) }
+      :travel(destination, at) => alarm.travel(destination, at)
+      :change_zone(destination, at) => alarm.change_zone(destination, at)
+    }
+  }
+
+  fired
+}
+
+// Sets an alarm and makes the calls. Returns the local times that its firings named.
+pub fn local_times_of_a_life(
+  take schedule: Schedule,
+  take zone: Zone,
+  now: Moment,
+  anchor: Anchor,
+  calls: [Call],
+) -> List<WallTime> {
+  // No move makes a local time fire twice, unless the alarm is set for both occurrences.
+  claim if (old schedule).repeat is not :both {
+    every j in 0..result.size {
+      every i in 0..j { result[i] != result[j] }
+    }
+  }
+
+  var alarm = Alarm(schedule, zone, now, :recurring, anchor), fired = List<WallTime>()
+  for call in calls {
+    invariant alarm.is_sound() and alarm.schedule == old schedule
+    invariant if alarm.schedule.repeat is not :both {
+      fired.all(wall => alarm.is_spent(wall)) and every j in 0..fired.size {
+        every i in 0..j { fired[i] != fired[j] }
+      }
+    }
+
+    match call {
+      :fire(at) => if alarm.fire(at) is some(firing) { fired.push(firing.wall) }
       :travel(destination, at) => alarm.travel(destination, at)
       :change_zone(destination, at) => alarm.change_zone(destination, at)
     }

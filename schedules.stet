@@ -3,7 +3,7 @@
 import zone { LocalTime }
 import ./calendar { Direction, WallTime, instant_of, reading_at }
 import ./patterns { Pattern }
-import ./zones { Zone }
+import ./zones { Zone, max_offset }
 
 // What to do about a local time that the clocks jump over, such as 02:30 when 02:00 becomes 03:00.
 pub type Gap =
@@ -70,6 +70,35 @@ internal fn Schedule.instants_for(self, zone: Zone, wall: WallTime) -> List<Mome
     :first => [showings[0]]
     :second => [showings[showings.size - 1]]
     :both => showings
+  }
+}
+
+// A skipped time lies between what the clocks read just before its jump and just after it.
+proof fn Schedule.due_by_its_jump(self, zone: Zone, wall: WallTime, at: Moment) {
+  claim if @is_due_for(zone, wall, at) and not (any shown: Moment { zone.shows(wall, shown) }) {
+    jump = zone.jump_over(wall)
+    zone.is_past(wall, jump)
+      and not zone.is_past(wall, jump - 1us)
+      and (at == jump or at == instant_of(wall, zone.offset_at(jump - 1us)))
+  }
+}
+
+// A local time is due within the largest offset of itself, and only once unless it's set for both.
+internal proof fn Schedule.due_near_its_time(self, zone: Zone, wall: WallTime) {
+  claim every at: Moment {
+    if @is_due_for(zone, wall, at) {
+      instant_of(wall, max_offset) <= at <= instant_of(wall, -max_offset)
+    }
+  } by {
+    @due_by_its_jump(zone, wall, at)
+  }
+
+  claim every a: Moment {
+    every b: Moment {
+      if @repeat is not :both and @is_due_for(zone, wall, a) and @is_due_for(zone, wall, b) {
+        a == b
+      }
+    }
   }
 }
 
@@ -272,12 +301,7 @@ fn Schedule.farthest_local_time(self, zone: Zone, edge: Moment, direction: Direc
       }
     }
   } by {
-    if not (any shown: Moment { zone.shows(wall, shown) }) {
-      // The time lies between what the clocks read just before the jump and just after it.
-      jump = zone.jump_over(wall)
-      prove not zone.is_past(wall, jump - 1us)
-      prove at == jump or at == instant_of(wall, zone.offset_at(jump - 1us))
-    }
+    @due_by_its_jump(zone, wall, at)
   }
 
   reading_at(edge, if direction is :forward { greatest } else { least })
