@@ -3,6 +3,7 @@
 
 pub module
 
+import bytes { Bytes }
 import ./calendar { WallTime, instant_of, reading_at }
 import ./patterns
 import ./schedules
@@ -48,6 +49,9 @@ pub type Alarm {
   // them due in the past, so they fire at these instants instead.
   overdue: Map<WallTime, Moment> = Map(),
 }
+
+// An alarm's memory has to outlive the program, or a restart would repeat a once-only alarm.
+pub Alarm is Bytes
 
 // Sets an alarm, which fires at the schedule's instants that are later than `now`.
 pub fn Alarm.new(

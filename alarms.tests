@@ -1,3 +1,4 @@
+import bytes
 import ./helpers { berlin, utc }
 
 fn daily(hour: Int, minute: Int, gap: Gap = :at_jump, repeat: Repeat = :first) -> Schedule {
@@ -178,4 +179,28 @@ test "a time that waited for a trip back fires at the move, if a later one has o
   alarm.travel(new_york(), utc("2027-06-01 00:00"))
   expect alarm.run_until("2027-01-06 21:00") == [utc("2027-01-06 08:00")]
   expect "{alarm.last?.local() else panic("it has fired")}" == "2027-01-06T07:00:00"
+}
+
+fn restored(saved: [u8]) -> Alarm? { bytes.try_decode<Alarm>(saved) }
+
+test "a once-only alarm stays finished after a restart and a move" {
+  var alarm = in_london(daily(7, 0, repeat: :both), :once)
+  expect alarm.run_until("2027-01-06 08:00").size == 1
+
+  var again = restored(bytes.encode(alarm)) else panic("it was just saved")
+  again.travel(new_york(), utc("2027-01-06 09:00"))
+  expect again.is_finished() and again.next() is none
+}
+
+test "a saved alarm keeps its plans and its memory" {
+  var alarm = in_london(Schedule { pattern: Pattern([7, 15], [0]), gap: :at_jump, repeat: :first })
+  alarm.travel(tokyo(), utc("2027-01-06 05:00"))
+  alarm.travel(new_york(), utc("2027-01-06 10:00"))
+  expect alarm.run_until("2027-01-06 08:00").size == 1
+  alarm.travel(tokyo(), utc("2027-01-06 08:00"))
+  expect alarm.fired.size == 1 and alarm.overdue.size == 1
+
+  saved = bytes.encode(alarm)
+  expect restored(saved) == alarm
+  expect restored(saved[..saved.size - 1]) is none
 }

@@ -1,5 +1,6 @@
 // The local times that an alarm is set for. Nothing here knows about zones.
 
+import bytes { Bytes }
 import time
 import ./calendar { Direction, WallTime, Weekday, date_of, hour_of, minute_of, minutes_per_day }
 
@@ -24,7 +25,7 @@ pub PatternError is Shown {
 }
 
 // The values that one field allows, with a bit for each.
-type Allowed { bits: u64 }
+data Allowed { bits: u64 }
 
 fn Allowed.has(self, value: Int) -> Bool { 0 <= value < 64 and (@bits >> value) & 1 == 1 }
 
@@ -78,6 +79,8 @@ pub type Pattern {
   months: Allowed,
   weekdays: Allowed,
 }
+
+pub Pattern is Bytes
 
 // The lists can be in any order. A pattern that could never match, such as February 30, is refused.
 pub fn Pattern.new(

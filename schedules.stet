@@ -1,5 +1,6 @@
 // Turns a pattern's local times into instants, by a zone and the policies for gaps and repeats.
 
+import bytes { Bytes }
 import zone { LocalTime }
 import ./calendar { Direction, WallTime, instant_of, reading_at }
 import ./patterns { Pattern }
@@ -19,6 +20,8 @@ pub data Schedule { pattern: Pattern, gap: Gap, repeat: Repeat }
 
 // An instant at which an alarm fires, and the local time that it fires for.
 pub type Firing { pub at: Moment, internal wall: WallTime }
+
+pub Firing is Bytes
 
 // Returns the local time that the alarm was set for, which the clocks may have skipped. If several
 // are due at one instant, they make one firing, and this is the earliest of them.

@@ -31,6 +31,26 @@ pub type Zone { pub readonly first: Duration, pub readonly changes: Frozen<List<
     every i in 0..j { @changes[i].at < @changes[j].at }
   }
 
+// A saved table is read through `Zone.new`, since testing the claims above would compare every pair
+// of changes.
+pub data Table { first_micros: Int, changes: List<(Moment, Int)> }
+
+pub Zone is StandIn {
+  fn stand_in(self) -> Table {
+    Table {
+      first_micros: @first.micros(),
+      changes: @changes.map(change => (change.at, change.offset.micros())),
+    }
+  }
+
+  rejection = "must be a valid table of offsets"
+
+  fn from_stand_in(take table: Table) -> Zone? {
+    changes = table.changes.map(((at, micros)) => Change { at, offset: micros * 1us })
+    Zone(table.first_micros * 1us, changes) catch _ { return none }
+  }
+}
+
 // The first offset applies until the earliest change, and the latest change lasts forever. The
 // changes can be in any order.
 pub fn Zone.new(first: Duration, changes: [Change] = []) -> Zone fails ZoneError {

@@ -56,3 +56,15 @@ test "a move at the instant of a change takes the destination's new offset" {
   expect berlin().then(Zone(9h), at) == Zone(1h, [Change { at, offset: 9h }])
   expect Zone(1h).then(berlin(), at) == berlin()
 }
+
+test "a saved table is checked as it's read" {
+  expect Zone.from_stand_in(berlin().stand_in()) == berlin()
+  expect Zone.from_stand_in(Table {
+    first_micros: each(27h.micros(), Int.min_value()),
+    changes: [],
+  }) is none
+}
+
+test "errors say what's wrong" {
+  expect "{ZoneError.offset_too_large(27h)}" == "an offset of 97200s is over 26 hours from UTC"
+}

@@ -1,11 +1,12 @@
 // Takes an alarm on journeys that are planned, changed and reported late, beside a model that keeps
 // a list of what it still has to fire and never forgets what it has fired.
 
-import alarms { Alarm, Recurrence }
+import alarms { Alarm }
+import bytes
 import ./model { Due, Setting, Table, Timeline, in_ticks, instant }
 
 // A move is some ticks from now, so it's planned if that's positive, and reported late if it's not.
-type Step = wait(Ticks) | move(Notice, Table)
+type Step = wait(Ticks) | move(Notice, Table) | restart
 type Ticks = Int where 0 <= it <= 60
 type Notice = Int where -8 <= it <= 30
 type Steps = List<Step> where it.size <= 12
@@ -76,6 +77,8 @@ test "a traveling alarm agrees with the model" (setting: Setting, home: Table, s
         alarm.travel(destination.zone(), instant(at))
         model.move(destination.timeline(), at)
       }
+      :restart =>
+        alarm = bytes.try_decode<Alarm>(bytes.encode(alarm)) else panic("it was just saved")
     }
   }
 }
