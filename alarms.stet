@@ -3,6 +3,9 @@
 
 pub module
 
+// Tables and instants come from the caller, so no index or sum may fail on any of them.
+must only panic explicitly
+
 import bytes { Bytes }
 import ./calendar { WallTime, instant_of, reading_at }
 import ./patterns
@@ -119,6 +122,8 @@ pub fn Alarm.fire(edit self, now: Moment) -> Firing? {
     == if (old self).next() is some(firing) and firing.at <= now { some(firing) } else { none }
   claim identical(self, Alarm { ..old self, last: result else old @last })
   claim if (old self).is_sound() { @is_sound() and @remembers(old self) }
+
+  // Each firing uses up its local time.
   claim if (old self).is_sound() and @schedule.repeat is not :both and result is some(firing) {
     not (old self).is_spent(firing.wall) and @is_spent(firing.wall)
   }
@@ -231,6 +236,8 @@ fn Alarm.instants_for(self, wall: WallTime) -> List<Moment> {
   if @overdue.get(wall) is some(at) { [at] } else { @schedule.instants_for(@zone, wall) }
 }
 
+// The claims above are written in terms of these definitions, which are never compiled.
+
 // A move changes the alarm's offsets from then on, and none of its settings or its record.
 internal spec fn Alarm.has_moved(self, before: Alarm, destination: Zone, at: Moment) -> Bool {
   start = max(at, before.done_through() + 1us)
@@ -253,6 +260,7 @@ internal spec fn Alarm.awaits(self, wall: WallTime, at: Moment) -> Bool {
   not @is_finished() and at > @done_through() and (is_on_schedule or @overdue.get(wall) == at)
 }
 
+// Whether this local time is due at this instant, by the plan that was made at the last move.
 spec fn Alarm.plans(self, wall: WallTime, at: Moment) -> Bool {
   if @overdue.get(wall) is some(instant) {
     at == instant
@@ -278,6 +286,7 @@ internal spec fn Alarm.remembers(self, before: Alarm) -> Bool {
   }
 }
 
+// What's true of each entry in `overdue`: the zone has the local time due only in the past.
 spec fn Alarm.is_overdue(self, zone: Zone, wall: WallTime, at: Moment, planned_at: Moment) -> Bool {
   @schedule.pattern.matches(wall)
     and wall <= reading_at(planned_at, max_offset)

@@ -160,7 +160,7 @@ internal fn Pattern.seek(self, start: Int, limit: Int, direction: Direction) -> 
       if @matches(wall) and not direction.precedes(wall, start) { not direction.precedes(wall, at) }
     }
 
-    decreases (limit - at).abs()
+    decreases if direction is :forward { limit - at } else { at - limit }
 
     here = try WallTime.of(at)
     at = @jump(here, direction)

@@ -136,6 +136,7 @@ pub fn Schedule.previous(self, zone: Zone, before: Moment) -> Firing? {
 
 // Lists the firings that are later than `after` and no later than `through`, in order.
 pub fn Schedule.between(self, zone: Zone, after: Moment, through: Moment) -> List<Firing> {
+  claim terminates
   claim every j in 0..result.size {
     every i in 0..j { result[i].at < result[j].at }
   }
@@ -195,6 +196,7 @@ internal fn Schedule.search(
   direction: Direction,
   except: Set<WallTime>,
 ) -> Firing? {
+  claim terminates
   claim if result is some(firing) {
     direction.precedes(from, firing.at)
       and @fires(zone, firing.wall, firing.at)

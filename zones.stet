@@ -77,10 +77,12 @@ pub fn Zone.new(first: Duration, changes: [Change] = []) -> Zone fails ZoneError
 // default it has every change through the year 9999, which is about 16,000 for a zone with summer
 // time. If you give `through`, the offset at that instant lasts forever.
 pub fn Zone.from_tz(source: tz.Zone, through: Moment? = none) -> Zone fails ZoneError {
+  claim terminates
+
   start = instant_of(calendar.first_minute, max_offset)
   var changes = List<Change>(), at = start
   while source.next_change(at) is some(next) and next <= (through else next) {
-    decreases (1 << 59) - at.micros()
+    decreases (1 << 59) - at.micros()  // No Moment is later than that.
 
     changes.push(Change { at: next, offset: Duration.from_seconds(source.offset_at(next).seconds) })
     at = next
@@ -111,6 +113,8 @@ fn Zone.period_at(self, at: Moment) -> Size {
 }
 
 fn Zone.offset_in(self, period: Size) -> Duration {
+  require period <= @changes.size
+
   if period == 0 { @first } else { @changes[period - 1].offset }
 }
 
