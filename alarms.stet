@@ -99,7 +99,6 @@ pub fn Alarm.next(self) -> Firing? {
   }
 
   for wall, at in @overdue {
-    invariant if best is some(firing) { @awaits(firing.wall, firing.at) }
     invariant every other: WallTime {
       every due: Moment {
         if @awaits(other, due) and not (_rest.has(other) and @overdue.get(other) == due) {

@@ -52,7 +52,6 @@ pub proof fn days_of_one_month(from: WallTime) {
     }
   } by {
     day = date.day + wall.floor_div(minutes_per_day) - from.floor_div(minutes_per_day)
-    time.date_round_trip_from_day(from.floor_div(minutes_per_day))
     if 1 <= day <= time.month_length(date.year, date.month) {
       time.epoch_day_round_trip(Date { year: date.year, month: date.month, day })
     }

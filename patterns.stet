@@ -36,9 +36,7 @@ fn Allowed.new(field: Field, values: [Int]) -> Allowed fails PatternError {
 
   if values.is_empty() { fail :empty(field) }
   var allowed = Allowed { bits: 0 }
-  for at, value in values {
-    invariant every other in 0..64 { allowed.has(other) == values[..at].has(other) }
-
+  for value in values {
     if not (field.first <= value <= field.last) { fail :out_of_range(field, value) }
     allowed.bits |= u64(1) << value
   }
@@ -149,13 +147,7 @@ internal fn Pattern.seek(self, start: Int, limit: Int, direction: Direction) -> 
   }
 
   while not direction.precedes(limit, at) {
-    invariant not direction.precedes(at, start)
-    invariant if direction is :forward {
-      at >= calendar.first_minute
-    } else {
-      at <= calendar.last_minute
-    }
-
+    // Nothing that matches has been jumped over.
     invariant every wall: WallTime {
       if @matches(wall) and not direction.precedes(wall, start) { not direction.precedes(wall, at) }
     }

@@ -23,17 +23,9 @@ pub fn live(edit alarm: Alarm, calls: [Call]) -> List<Moment> {
 
   var fired = List<Moment>()
   for call in calls {
-    invariant every j in 0..fired.size {
-      every i in 0..j { fired[i] < fired[j] }
-    }
-
     invariant every at in fired { (old alarm).done_through() < at <= alarm.done_through() }
     invariant alarm.done_through() >= (old alarm).done_through()
-    invariant alarm.recurrence == (old alarm).recurrence
     invariant (alarm.last is none) == ((old alarm).last is none and fired.is_empty())
-    invariant if alarm.recurrence is :once {
-      fired.size <= if (old alarm).last is none { 1 } else { 0 }
-    }
 
     match call {
       :fire(now) => if alarm.fire(now) is some(firing) { fired.push(firing.at) }
@@ -62,7 +54,6 @@ pub fn local_times_of_a_life(
 
   var alarm = Alarm(schedule, zone, now, :recurring, anchor), fired = List<WallTime>()
   for call in calls {
-    invariant alarm.is_sound() and alarm.schedule == old schedule
     invariant if alarm.schedule.repeat is not :both {
       fired.all(wall => alarm.is_spent(wall)) and every j in 0..fired.size {
         every i in 0..j { fired[i] != fired[j] }

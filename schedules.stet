@@ -150,10 +150,6 @@ pub fn Schedule.between(self, zone: Zone, after: Moment, through: Moment) -> Lis
   var firings = List<Firing>(), at = after
   while @next(zone, at) is some(firing) and firing.at <= through {
     invariant at >= after
-    invariant every j in 0..firings.size {
-      every i in 0..j { firings[i].at < firings[j].at }
-    }
-
     invariant every listed in firings {
       after < listed.at <= min(at, through) and @fires(zone, listed.wall, listed.at)
     }
@@ -215,12 +211,6 @@ internal fn Schedule.search(
   var start = @farthest_local_time(zone, from, direction.opposite())
   var limit = if direction is :forward { calendar.last_minute } else { calendar.first_minute }
   while @pattern.seek(start, limit, direction) is some(wall) {
-    invariant if best is some(firing) {
-      direction.precedes(from, firing.at)
-        and @fires(zone, firing.wall, firing.at)
-        and not except.has(firing.wall)
-    }
-
     invariant every other: WallTime {
       every at: Moment {
         if direction.precedes(from, at)

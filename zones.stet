@@ -61,11 +61,6 @@ pub fn Zone.new(first: Duration, changes: [Change] = []) -> Zone fails ZoneError
   if not is_offset(first) { fail :offset_too_large(first) }
   in_order = changes.sorted_by(change => change.at)
   for i, change in in_order {
-    invariant every j in 0..i { is_offset(in_order[j].offset) }
-    invariant every k in 0..i {
-      every j in 0..k { in_order[j].at < in_order[k].at }
-    }
-
     if not is_offset(change.offset) { fail :offset_too_large(change.offset) }
     if i > 0 and in_order[i - 1].at == change.at { fail :two_changes_at(change.at) }
   }
@@ -207,10 +202,6 @@ internal fn Zone.jump_over(self, wall: WallTime) -> Moment {
   var at = instant_of(wall, max_offset), period = @period_at(at)
   while at <= instant_of(wall, @offset_in(period)) {
     invariant period == @period_at(at)
-    invariant every earlier: Moment {
-      if earlier < at { not @is_past(wall, earlier) }
-    }
-
     decreases @changes.size - period
 
     // There's another change to come, or else the clocks would go on to show the time.
