@@ -144,6 +144,9 @@ pub fn Alarm.travel(edit self, destination: Zone, at: Moment) {
   }
 
   claim if (old self).is_sound() { @is_sound() and @remembers(old self) }
+  claim every wall: WallTime {
+    if (old self).is_sound() and @anchor is :traveling { @keeps_promise(old self, wall) }
+  }
 
   if @anchor is :traveling { @change_zone(destination, at) }
 }
@@ -154,17 +157,8 @@ pub fn Alarm.travel(edit self, destination: Zone, at: Moment) {
 pub fn Alarm.change_zone(edit self, destination: Zone, at: Moment) {
   claim @has_moved(old self, destination, at)
   claim if (old self).is_sound() { @is_sound() and @remembers(old self) }
-
-  // A local time that has yet to fire still will, unless it's now skipped by the gap policy.
   claim every wall: WallTime {
-    every promised: Moment {
-      if (old self).is_sound()
-          and (old self).awaits(wall, promised)
-          and not (old self).is_spent(wall)
-          and not @schedule.instants_for(@zone, wall).is_empty() {
-        @awaits(wall, @instants_for(wall).last() else promised)
-      }
-    }
+    if (old self).is_sound() { @keeps_promise(old self, wall) }
   } by {
     @schedule.due_near_its_time((old self).zone, wall)
     @schedule.due_near_its_time(@zone, wall)
@@ -257,6 +251,17 @@ internal spec fn Alarm.awaits(self, wall: WallTime, at: Moment) -> Bool {
   is_on_schedule =
     @schedule.fires(@zone, wall, at) and (@schedule.repeat is :both or not @fired.has(wall))
   not @is_finished() and at > @done_through() and (is_on_schedule or @overdue.get(wall) == at)
+}
+
+// If this local time had yet to fire, it still will, unless the gap policy now skips it.
+internal spec fn Alarm.keeps_promise(self, before: Alarm, wall: WallTime) -> Bool {
+  every promised: Moment {
+    if before.awaits(wall, promised)
+        and not before.is_spent(wall)
+        and not @schedule.instants_for(@zone, wall).is_empty() {
+      @awaits(wall, @instants_for(wall).last() else promised)
+    }
+  }
 }
 
 // Whether this local time is due at this instant, by the plan that was made at the last move.
