@@ -15,6 +15,20 @@ pub type WallTime = Int where first_minute <= it <= last_minute
 
 pub type Weekday = monday | tuesday | wednesday | thursday | friday | saturday | sunday
 
+// The weekday of a local time, by name, so that no claim depends on the order of the cases above.
+// January 1, 1970 was a Thursday.
+pub spec fn weekday_of(wall: WallTime) -> Weekday {
+  match wall.floor_div(minutes_per_day).floor_mod(7) {
+    0 => :thursday
+    1 => :friday
+    2 => :saturday
+    3 => :sunday
+    4 => :monday
+    5 => :tuesday
+    else => :wednesday
+  }
+}
+
 // Which way a search goes through time.
 pub type Direction = forward | backward
 
@@ -35,6 +49,11 @@ pub fn hour_of(wall: WallTime) -> time.Hour { wall.floor_mod(minutes_per_day) / 
 pub fn minute_of(wall: WallTime) -> time.MinuteOrSecond { wall.floor_mod(60) }
 
 pub fn local_time(wall: WallTime) -> LocalTime {
+  // The fields that a pattern is matched against add up to the time again, by std's own calendar.
+  claim result.date.at(result.time).micros() == wall * 60_000_000
+  claim result.date == date_of(wall)
+  claim result.time.hour == hour_of(wall) and result.time.minute == minute_of(wall)
+
   LocalTime {
     date: date_of(wall),
     time: TimeOfDay { hour: hour_of(wall), minute: minute_of(wall), second: 0, ms: 0 },

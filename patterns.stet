@@ -95,7 +95,7 @@ pub fn Pattern.new(
           and hours.has(hour_of(wall))
           and days.has(date_of(wall).day)
           and months.has(date_of(wall).month)
-          and weekdays.any(weekday => Int(weekday) + 1 == date_of(wall).weekday()))
+          and weekdays.has(calendar.weekday_of(wall)))
     }
   }
 

@@ -44,6 +44,24 @@ fn nearest(pattern: Pattern, start: Str, direction: Direction) -> WallTime? {
   pattern.seek(wall(start), limit, direction)
 }
 
+test "each weekday matches its own dates, and no others" {
+  week = [
+    (Weekday.monday, "2027-01-04"),
+    (Weekday.tuesday, "2027-01-05"),
+    (Weekday.wednesday, "2027-01-06"),
+    (Weekday.thursday, "2027-01-07"),
+    (Weekday.friday, "2027-01-08"),
+    (Weekday.saturday, "2027-01-09"),
+    (Weekday.sunday, "2027-01-10"),
+  ]
+
+  for (weekday, date) in week {
+    pattern = Pattern([7], [0], weekdays: [weekday])
+    expect nearest(pattern, "2027-01-04 00:00", :forward) == wall("{date} 07:00")
+    expect nearest(pattern, "2027-01-10 23:59", :backward) == wall("{date} 07:00")
+  }
+}
+
 test "a search carries from one field into the next" {
   pattern = Pattern([6, 18], [15, 45], days: [1, 31])
   expect nearest(pattern, "2027-01-31 18:45", :forward) == wall("2027-01-31 18:45")

@@ -25,7 +25,11 @@ pub Firing is Bytes
 
 // Returns the local time that the alarm was set for, which the clocks may have skipped. If several
 // are due at one instant, they make one firing, and this is the earliest of them.
-pub fn Firing.local(self) -> LocalTime { calendar.local_time(@wall) }
+pub fn Firing.local(self) -> LocalTime {
+  claim result.date.at(result.time) == instant_of(@wall, 0h)
+
+  calendar.local_time(@wall)
+}
 
 // The rule itself: whether an alarm that's set for this local time is due at this instant.
 internal spec fn Schedule.is_due_for(self, zone: Zone, wall: WallTime, at: Moment) -> Bool {
