@@ -16,6 +16,11 @@ test "a time before 1970 has the right fields" {
   expect "{local_time(-1)}" == "1969-12-31T23:59:00"
 }
 
+test "the ready-made lists and the defaults match every minute of a leap year" {
+  always = Pattern(every_hour, every_minute)
+  for minute in wall("2028-01-01 00:00")..wall("2029-01-01 00:00") { expect always.matches(minute) }
+}
+
 test "values may be repeated and in any order" {
   expect Pattern(hours: [9, 7, 9], minutes: [59, 0]) == Pattern([7, 9], [0, 59])
 }

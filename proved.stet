@@ -1,8 +1,15 @@
-// Laws about an alarm's whole life. This file is only here for its proofs, and can't be imported by
-// the package's users.
+// Laws that span several calls, up to an alarm's whole life. This file is only here for its proofs,
+// and can't be imported by the package's users.
 
-import ./alarms { Alarm, Anchor, Schedule, Zone }
+import ./alarms { Alarm, Anchor, Pattern, Schedule, Zone, every_hour, every_minute }
 import ./calendar { WallTime }
+
+// The ready-made lists and the defaults leave nothing out.
+pub fn matches_any_time(wall: WallTime) -> Bool {
+  claim if succeeds { result }
+
+  Pattern(every_hour, every_minute).matches(wall)
+}
 
 // Every call that can change an alarm. The instants can be any at all, in any order.
 pub type Call = fire(Moment) | travel(Zone, Moment) | change_zone(Zone, Moment)
