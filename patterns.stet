@@ -29,7 +29,15 @@ data Allowed { bits: u64 }
 
 fn Allowed.has(self, value: Int) -> Bool { 0 <= value < 64 and (@bits >> value) & 1 == 1 }
 
+// Whether it allows some value, and none that's outside the field.
+fn Allowed.suits(self, field: Field) -> Bool {
+  (any value in 0..64 { @has(value) })
+    and every value in 0..64 { not @has(value) or field.first <= value <= field.last }
+}
+
 fn Allowed.new(field: Field, values: [Int]) -> Allowed fails PatternError {
+  claim succeeds == are_within(values, field.first, field.last)
+  claim if succeeds { result.suits(field) }
   claim if succeeds {
     every value in 0..64 { result.has(value) == values.has(value) }
   }
@@ -41,7 +49,12 @@ fn Allowed.new(field: Field, values: [Int]) -> Allowed fails PatternError {
     allowed.bits |= u64(1) << value
   }
 
+  prove allowed.has(values[0])
   allowed
+}
+
+spec fn are_within(values: [Int], first: Int, last: Int) -> Bool {
+  not values.is_empty() and every value in values { first <= value <= last }
 }
 
 // Counts the steps from this value to the nearest one that's allowed, or else to just outside the
@@ -77,6 +90,19 @@ pub type Pattern {
   months: Allowed,
   weekdays: Allowed,
 }
+  // A saved pattern is tested against these as it's read, so it's one that `Pattern.new` accepts.
+  claim @minutes.suits(:minute) and @hours.suits(:hour) and @weekdays.suits(:weekday)
+  claim @days.suits(:day) and @months.suits(:month) and has_a_date(@days, @months)
+
+// Every date falls on each weekday in some year, so the weekdays can't rule one out.
+fn has_a_date(days: Allowed, months: Allowed) -> Bool {
+  leap_year = 2000
+  any month in 1..13 {
+    months.has(month) and any day in 1..32 {
+      days.has(day) and time.Date.of(leap_year, month, day) is not none
+    }
+  }
+}
 
 pub Pattern is Bytes
 
@@ -88,6 +114,14 @@ pub fn Pattern.new(
   days: [Int] = every_day,
   months: [Int] = every_month,
 ) -> Pattern fails PatternError {
+  claim succeeds
+    == (are_within(minutes, 0, 59)
+      and are_within(hours, 0, 23)
+      and are_within(days, 1, 31)
+      and are_within(months, 1, 12)
+      and not weekdays.is_empty()
+      and months.any(month => days.any(day => day <= time.month_length(2028, month))))
+
   claim if succeeds {
     every wall: WallTime {
       result.matches(wall)
@@ -99,21 +133,25 @@ pub fn Pattern.new(
     }
   }
 
-  pattern = Pattern {
-    minutes: Allowed(:minute, minutes),
-    hours: Allowed(:hour, hours),
-    days: Allowed(:day, days),
-    months: Allowed(:month, months),
-    weekdays: Allowed(:weekday, weekdays.map(weekday => Int(weekday) + 1)),
+  (minute_set, hour_set) = (Allowed(:minute, minutes), Allowed(:hour, hours))
+  (day_set, month_set) = (Allowed(:day, days), Allowed(:month, months))
+  weekday_set = Allowed(:weekday, weekdays.map(weekday => Int(weekday) + 1))
+  prove months.all(month => month_set.has(month)) and days.all(day => day_set.has(day))
+  if not has_a_date(day_set, month_set) { fail :no_such_date }
+
+  prove every wall: WallTime {
+    weekday_set.has(date_of(wall).weekday()) == weekdays.has(calendar.weekday_of(wall))
+  } by {
+    prove Int(calendar.weekday_of(wall)) + 1 == date_of(wall).weekday()
   }
 
-  // Every date falls on each weekday in some year, so the weekdays can't rule one out.
-  leap_year = 2000
-  if not months.any(month => days.any(day => time.Date.of(leap_year, month, day) is not none)) {
-    fail :no_such_date
+  Pattern {
+    minutes: minute_set,
+    hours: hour_set,
+    days: day_set,
+    months: month_set,
+    weekdays: weekday_set,
   }
-
-  pattern
 }
 
 internal fn Pattern.matches(self, wall: WallTime) -> Bool {

@@ -1,3 +1,4 @@
+import bytes
 import ./calendar { local_time }
 import ./helpers { wall }
 
@@ -88,4 +89,41 @@ test "a search ends with the calendar" {
   expect nearest(noon, "0000-01-01 11:59", :backward) is none
   expect noon.seek(Int.min_value(), Int.max_value(), :forward) == wall("0000-01-01 12:00")
   expect noon.seek(Int.max_value(), Int.min_value(), :backward) == wall("9999-12-31 12:00")
+}
+
+test "every date falls on each weekday, so a pattern that's accepted matches some time" {
+  for date in time.Date { year: 2028, month: 1, day: 1 }.through(time.Date {
+    year: 2028,
+    month: 12,
+    day: 31,
+  }) {
+    for weekday in Weekday.all {
+      pattern = Pattern([0], [0], [weekday], [date.day], [date.month])
+      expect nearest(pattern, "2027-01-01 00:00", :forward) is not none
+    }
+  }
+}
+
+fn Allowed.values(self) -> List<Int> { List.filled_by(64, i => i).filter(value => @has(value)) }
+
+test "a saved pattern with a damaged byte is refused, or is one that could have been made" {
+  pattern = each(Pattern([7], [0]), Pattern([2], [1], [:monday], days: [30], months: [1]))
+  saved = bytes.encode(pattern)
+  expect bytes.try_decode<Pattern>(saved) == pattern
+
+  for at in 0..saved.size {
+    for byte in 0..256 {
+      var damaged = copy saved
+      damaged[at] = u8(byte)
+      found = bytes.try_decode<Pattern>(damaged) else continue
+      weekdays = found.weekdays.values().map(number => Weekday.all[number - 1])
+      expect found == Pattern(
+        found.hours.values(),
+        found.minutes.values(),
+        weekdays,
+        found.days.values(),
+        found.months.values(),
+      )
+    }
+  }
 }

@@ -6,7 +6,7 @@ import ./calendar { WallTime }
 
 // The ready-made lists and the defaults leave nothing out.
 pub fn matches_any_time(wall: WallTime) -> Bool {
-  claim if succeeds { result }
+  claim succeeds and result
 
   Pattern(every_hour, every_minute).matches(wall)
 }
