@@ -1,7 +1,8 @@
 // Laws that span several calls, up to an alarm's whole life. This file is only here for its proofs,
 // and can't be imported by the package's users.
 
-import ./alarms { Alarm, Anchor, Pattern, Schedule, Zone, every_hour, every_minute }
+import bytes
+import ./alarms { Alarm, Anchor, Firing, Pattern, Schedule, Zone, every_hour, every_minute }
 import ./calendar { WallTime }
 
 // The ready-made lists and the defaults leave nothing out.
@@ -12,7 +13,27 @@ pub fn matches_any_time(wall: WallTime) -> Bool {
 }
 
 // Every call that can change an alarm. The instants can be any at all, in any order.
-pub type Call = fire(Moment) | travel(Zone, Moment) | change_zone(Zone, Moment)
+pub type Call = fire(Moment) | travel(Zone, Moment) | change_zone(Zone, Moment) | restart
+
+// Saves an alarm and reads it back, as a program does when it's restarted.
+pub fn restarted(alarm: Alarm) -> Alarm? {
+  claim identical(result, some(alarm))
+
+  proof maps_go_by_entries()
+  bytes.try_decode<Alarm>(bytes.encode(alarm))
+}
+
+// Makes one call, and returns the firing that it gave, if any.
+fn make(edit alarm: Alarm, call: Call) -> Firing? {
+  match call {
+    :fire(now) => return alarm.fire(now)
+    :travel(destination, at) => alarm.travel(destination, at)
+    :change_zone(destination, at) => alarm.change_zone(destination, at)
+    :restart => alarm = restarted(alarm) else panic("it's proved to read back")
+  }
+
+  none
+}
 
 // Makes the calls, and returns the instants at which the alarm fired.
 pub fn live(edit alarm: Alarm, calls: [Call]) -> List<Moment> {
@@ -34,11 +55,7 @@ pub fn live(edit alarm: Alarm, calls: [Call]) -> List<Moment> {
     invariant alarm.done_through() >= (old alarm).done_through()
     invariant (alarm.last is none) == ((old alarm).last is none and fired.is_empty())
 
-    match call {
-      :fire(now) => if alarm.fire(now) is some(firing) { fired.push(firing.at) }
-      :travel(destination, at) => alarm.travel(destination, at)
-      :change_zone(destination, at) => alarm.change_zone(destination, at)
-    }
+    if make(edit alarm, call) is some(firing) { fired.push(firing.at) }
   }
 
   fired
@@ -67,11 +84,7 @@ pub fn local_times_of_a_life(
       }
     }
 
-    match call {
-      :fire(at) => if alarm.fire(at) is some(firing) { fired.push(firing.wall) }
-      :travel(destination, at) => alarm.travel(destination, at)
-      :change_zone(destination, at) => alarm.change_zone(destination, at)
-    }
+    if make(edit alarm, call) is some(firing) { fired.push(firing.wall) }
   }
 
   fired

@@ -43,9 +43,14 @@ pub Zone is StandIn {
     }
   }
 
+  is_lossless = true
   rejection = "must be a valid table of offsets"
 
   fn from_stand_in(take table: Table) -> Zone? {
+    claim every zone: Zone {
+      if identical(zone.stand_in(), old table) { identical(result, some(zone)) }
+    }
+
     changes = table.changes.map(((at, micros)) => Change { at, offset: micros * 1us })
     Zone(table.first_micros * 1us, changes) catch _ { return none }
   }
@@ -54,6 +59,13 @@ pub Zone is StandIn {
 // The first offset applies until the earliest change, and the latest change lasts forever. The
 // changes can be in any order.
 pub fn Zone.new(first: Duration, changes: [Change] = []) -> Zone fails ZoneError {
+  claim succeeds
+    == (-26h <= first <= 26h
+      and changes.all(change => -26h <= change.offset <= 26h)
+      and every j in 0..changes.size {
+        every i in 0..j { changes[i].at != changes[j].at }
+      })
+
   claim if succeeds {
     result.first == first and is_permutation(result.changes.value, changes)
   }
