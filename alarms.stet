@@ -87,7 +87,7 @@ pub fn Alarm.next(self) -> Firing? {
   claim if result is some(firing) { @awaits(firing.wall, firing.at) }
   claim every wall: WallTime {
     every at: Moment {
-      if @awaits(wall, at) { result is some(firing) and firing.at <= at }
+      if @awaits(wall, at) { is_no_later(result, wall, at) }
     }
   }
 
@@ -102,7 +102,7 @@ pub fn Alarm.next(self) -> Firing? {
     invariant every other: WallTime {
       every due: Moment {
         if @awaits(other, due) and not (_rest.has(other) and @overdue.get(other) == due) {
-          best is some(firing) and firing.at <= due
+          is_no_later(best, other, due)
         }
       }
     }
@@ -230,6 +230,11 @@ fn Alarm.instants_for(self, wall: WallTime) -> List<Moment> {
 }
 
 // The claims above are written in terms of these definitions, which are never compiled.
+
+// Firings go by their instants, and a tie goes to the earlier local time.
+spec fn is_no_later(firing: Firing?, wall: WallTime, at: Moment) -> Bool {
+  firing is some(first) and (first.at < at or first.at == at and first.wall <= wall)
+}
 
 // A move changes the alarm's offsets from then on, and none of its settings or its record.
 internal spec fn Alarm.has_moved(self, before: Alarm, destination: Zone, at: Moment) -> Bool {

@@ -114,6 +114,13 @@ internal spec fn Schedule.fires(self, zone: Zone, wall: WallTime, at: Moment) ->
   @pattern.matches(wall) and @is_due_for(zone, wall, at)
 }
 
+// Whether no earlier local time is due at this firing's instant.
+internal spec fn Schedule.names_earliest(self, zone: Zone, firing: Firing) -> Bool {
+  every wall: WallTime {
+    if @fires(zone, wall, firing.at) { firing.wall <= wall }
+  }
+}
+
 // Returns the first firing that's later than `after`, or none if there's none by the end of 9999.
 pub fn Schedule.next(self, zone: Zone, after: Moment) -> Firing? {
   claim if result is some(firing) { firing.at > after and @fires(zone, firing.wall, firing.at) }
@@ -122,6 +129,8 @@ pub fn Schedule.next(self, zone: Zone, after: Moment) -> Firing? {
       if at > after and @fires(zone, wall, at) { result is some(firing) and firing.at <= at }
     }
   }
+
+  claim if result is some(firing) { @names_earliest(zone, firing) }
 
   @search(zone, after, :forward, Set())
 }
@@ -134,6 +143,8 @@ pub fn Schedule.previous(self, zone: Zone, before: Moment) -> Firing? {
       if at < before and @fires(zone, wall, at) { result is some(firing) and firing.at >= at }
     }
   }
+
+  claim if result is some(firing) { @names_earliest(zone, firing) }
 
   @search(zone, before, :backward, Set())
 }
@@ -149,6 +160,7 @@ pub fn Schedule.between(self, zone: Zone, after: Moment, through: Moment) -> Lis
     after < firing.at <= through and @fires(zone, firing.wall, firing.at)
   }
 
+  claim every firing in result { @names_earliest(zone, firing) }
   claim @all_are_listed(zone, after, through, result)
 
   var firings = List<Firing>(), at = after
@@ -206,7 +218,7 @@ internal fn Schedule.search(
   claim every wall: WallTime {
     every at: Moment {
       if direction.precedes(from, at) and @fires(zone, wall, at) and not except.has(wall) {
-        is_as_near(result, at, direction)
+        is_as_near(result, wall, at, direction)
       }
     }
   }
@@ -221,7 +233,7 @@ internal fn Schedule.search(
             and @fires(zone, other, at)
             and not except.has(other)
             and (direction.precedes(other, start) or direction.precedes(limit, other)) {
-          is_as_near(best, at, direction)
+          is_as_near(best, other, at, direction)
         }
       }
     }
@@ -246,8 +258,10 @@ internal fn Schedule.search(
   best
 }
 
-spec fn is_as_near(best: Firing?, at: Moment, direction: Direction) -> Bool {
-  best is some(firing) and not direction.precedes(at, firing.at)
+spec fn is_as_near(best: Firing?, wall: WallTime, at: Moment, direction: Direction) -> Bool {
+  best is some(firing)
+    and not direction.precedes(at, firing.at)
+    and if firing.at == at { firing.wall <= wall }
 }
 
 // A tie goes to the earlier local time, so that a firing is the same from either direction.
