@@ -4,7 +4,7 @@
 import alarms { Change, Gap, Pattern, Repeat, Schedule, Weekday, Zone }
 import time
 
-const tick = 15m
+pub const tick = 15m
 
 // The clock is watched for this long on each side of tick 0. That's long enough to see all that
 // happens to any reading that could be due within `reach` of it.
@@ -23,7 +23,7 @@ pub type Offset = small(SmallOffset) | large(LargeOffset)
 type SmallOffset = Int where -8 <= it <= 8
 type LargeOffset = Int where -104 <= it <= 104
 
-fn Offset.ticks(self) -> Int {
+pub fn Offset.ticks(self) -> Int {
   match self {
     :small(ticks) => ticks
     :large(ticks) => ticks
@@ -67,9 +67,10 @@ fn allowed(mask: Int, count: Size) -> List<Int> {
   List.filled_by(count, i => i).filter(i => (mask >> i) & 1 == 0)
 }
 
-pub fn Setting.schedule(self) -> Schedule {
+// The alarm can be set for some minutes past each of its quarter hours.
+pub fn Setting.schedule(self, past: Int = 0) -> Schedule {
   hours = allowed(@hours, 24)
-  minutes = allowed(@quarters, 4).map(quarter => quarter * 15)
+  minutes = allowed(@quarters, 4).map(quarter => quarter * 15 + past)
   pattern = match @days {
     :daily => Pattern(hours, minutes)
     :wednesdays => Pattern(hours, minutes, weekdays: [Weekday.wednesday])
@@ -80,7 +81,7 @@ pub fn Setting.schedule(self) -> Schedule {
   Schedule { pattern, gap: @gap, repeat: @repeat }
 }
 
-fn Setting.is_set_for(self, reading: Int) -> Bool {
+pub fn Setting.is_set_for(self, reading: Int) -> Bool {
   day = reading.floor_div(96)  // Day 0 is Wednesday, March 1.
   (@quarters >> reading.floor_mod(4)) & 1 == 0
     and (@hours >> (reading.floor_mod(96) / 4)) & 1 == 0

@@ -1,0 +1,169 @@
+// Journeys that a clock of quarter hours can't follow. Alarms are set for any minute, offsets and
+// changes can be a microsecond off, and moves are dated around the last firing and the next.
+// Instants, offsets and readings are all counted in microseconds from tick 0.
+
+import alarms { Alarm, Anchor, Change, Firing, Recurrence, Zone }
+import bytes
+import ./memory { Memory }
+import ./model { Due, Offset, Setting, Tick, instant, tick }
+
+fn moment(at: Int) -> Moment { instant(0) + at * 1us }
+
+table Skew      | micros: Int {
+  exact         | 0
+  just_after    | 1
+  just_before   | -1
+  seconds_after | 30_000_000
+  seven_minutes | 420_000_000
+}
+
+// Some ticks, and then a little more or less.
+fn micros(ticks: Int, skew: Skew) -> Int { tick.micros() * ticks + skew.micros }
+
+data Place { first: (Offset, Skew), changes: Changes }
+type Changes = Map<(Tick, Skew), (Offset, Skew)> where it.size <= 3
+
+// A stretch of time that has one offset. It lasts until the next one begins.
+data Period { from: Int, offset: Int }
+
+fn offset_micros(offset: (Offset, Skew)) -> Int {
+  micros(offset.0.ticks(), offset.1).clamp((-26h).micros(), 26h.micros())
+}
+
+fn Place.periods(self) -> List<Period> {
+  changes =
+    @changes.map((at, offset) => Period { from: micros(at.0, at.1), offset: offset_micros(offset) })
+  [Period { from: Int.min_value(), offset: offset_micros(@first) }]
+    + changes.sorted_by(period => period.from)
+}
+
+fn Place.zone(self) -> Zone {
+  periods = @periods()
+  Zone(periods[0].offset * 1us, periods[1..].map(period => Change {
+    at: moment(period.from),
+    offset: period.offset * 1us,
+  }))
+}
+
+fn joined(journey: [Period], destination: [Period], at: Int) -> List<Period> {
+  arrival = destination.last_where(period => period.from <= at) else panic("one has no beginning")
+  journey.filter(period => period.from < at)
+    + [Period { from: at, offset: arrival.offset }]
+    + destination.filter(period => period.from > at)
+}
+
+// When one reading is due, by trying it in every period.
+fn instants(setting: Setting, journey: [Period], reading: Int) -> List<Int> {
+  var shown = List<Int>()
+  for i, period in journey {
+    until = journey.get(i + 1)?.from else Int.max_value()
+    if period.from <= reading - period.offset < until { shown.push(reading - period.offset) }
+  }
+
+  if not shown.is_empty() {
+    return match setting.repeat {
+      :first => shown.first_items(1)
+      :second => shown.last_items(1)
+      :both => shown
+    }
+  }
+
+  for i in 1..journey.size {
+    (jump, before, after) = (journey[i].from, journey[i - 1].offset, journey[i].offset)
+    if jump + before <= reading < jump + after {
+      return match setting.gap {
+        :skip => []
+        :at_jump => [jump]
+        :shifted => [reading - before]
+      }
+    }
+  }
+
+  panic("a reading is either shown or jumped over")
+}
+
+// The test stops at `last_tick`. These readings include all that any offset could make due by then.
+const first_tick = -40
+const last_tick = 100
+
+fn all_due(setting: Setting, past: Int, journey: [Period]) -> List<Due> {
+  var all = List<Due>()
+  for quarter in first_tick - 110..last_tick + 110 {
+    if not setting.is_set_for(quarter) { continue }
+    reading = (tick * quarter + 1m * past).micros()
+    for at in instants(setting, journey, reading) { all.push(Due { at, reading }) }
+  }
+
+  all.sorted_by(due => (due.at, due.reading))
+}
+
+fn in_micros(firing: Firing) -> Due {
+  local = firing.local()
+  Due {
+    at: (firing.at - instant(0)).micros(),
+    reading: (local.date.at(local.time) - instant(0)).micros(),
+  }
+}
+
+// `fire_one` is a caller that moves or restarts before it has caught up.
+type Step = wait(Ticks) | fire_one | move(Way, Dated, Place) | restart
+type Ticks = Int where 0 <= it <= 60
+type Way = travel | change_zone
+type Steps = List<Step> where it.size <= 12
+type Past = Int where 0 <= it < 15
+
+data Dated { near: Landmark, ticks: Notice, skew: Skew }
+type Landmark = last_firing | next_firing | now
+type Notice = Int where -30 <= it <= 30
+
+test "an alarm agrees with the model to the microsecond, however late a move is reported" (
+  setting: Setting,
+  past: Past,
+  home: Place,
+  steps: Steps,
+) {
+  set_time_limit(120s)
+  (recurrence, anchor) = (each(Recurrence.all), each(Anchor.all))
+  var journey = home.periods(), now = micros(first_tick, :exact)
+  var alarm = Alarm(setting.schedule(past), home.zone(), moment(now), recurrence, anchor)
+  var model = Memory(setting.repeat, recurrence, now, all_due(setting, past, journey))
+  end = micros(last_tick, :exact)
+  for step in steps + [Step.wait(60), :wait(60), :wait(60)] {
+    match step {
+      :wait(ticks) => {
+        now = min(now + micros(ticks, :exact), end)
+        loop {
+          expected = model.fire(now)
+          expect alarm.fire(moment(now)).map(in_micros) == expected
+          if expected is none { break }
+        }
+      }
+      :fire_one => {
+        expect alarm.fire(moment(end)).map(in_micros) == model.fire(end)
+        now = max(now, model.done)
+      }
+      :move(way, dated, destination) => {
+        at = micros(dated.ticks, dated.skew) + match dated.near {
+          :last_firing => model.done
+          :next_firing => model.next()?.at else now
+          :now => now
+        }
+
+        match way {
+          :travel => alarm.travel(destination.zone(), moment(at))
+          :change_zone => alarm.change_zone(destination.zone(), moment(at))
+        }
+
+        if way is :change_zone or anchor is :traveling {
+          start = if at > model.done { at } else { model.done + 1 }
+          journey = joined(journey, destination.periods(), start)
+          model.move(all_due(setting, past, journey), start)
+        }
+      }
+      :restart =>
+        alarm = bytes.try_decode<Alarm>(bytes.encode(alarm)) else panic("it was just saved")
+    }
+
+    expect alarm.is_finished() == model.is_finished()
+  }
+}
