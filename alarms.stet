@@ -3,6 +3,8 @@
 
 pub module
 
+part saving
+
 // Tables and instants come from the caller, so no index or sum may fail on any of them.
 must only panic explicitly
 
@@ -52,9 +54,6 @@ pub type Alarm {
   // them due in the past, so they fire at these instants instead.
   overdue: Map<WallTime, Moment> = Map(),
 }
-
-// An alarm's memory has to outlive the program, or a restart would repeat a once-only alarm.
-pub Alarm is Bytes
 
 // Sets an alarm, which fires at the schedule's instants that are later than `now`.
 pub fn Alarm.new(

@@ -1,4 +1,5 @@
 import bytes
+import codec
 import ./helpers { berlin, utc }
 
 fn daily(hour: Int, minute: Int, gap: Gap = :at_jump, repeat: Repeat = :first) -> Schedule {
@@ -192,15 +193,30 @@ test "a once-only alarm stays finished after a restart and a move" {
   expect again.is_finished() and again.next() is none
 }
 
-test "a saved alarm keeps its plans and its memory" {
+// An alarm that has fired at 15:00 in Tokyo, and still owes 07:00.
+fn well_traveled() -> Alarm {
   var alarm = in_london(Schedule { pattern: Pattern([7, 15], [0]), gap: :at_jump, repeat: :first })
   alarm.travel(tokyo(), utc("2027-01-06 05:00"))
   alarm.travel(new_york(), utc("2027-01-06 10:00"))
   expect alarm.run_until("2027-01-06 08:00").size == 1
   alarm.travel(tokyo(), utc("2027-01-06 08:00"))
   expect alarm.fired.size == 1 and alarm.overdue.size == 1
+  alarm
+}
 
+test "a saved alarm keeps its plans and its memory" {
+  alarm = well_traveled()
   saved = bytes.encode(alarm)
   expect restored(saved) == alarm
   expect restored(saved[..saved.size - 1]) is none
+}
+
+test "an alarm is saved just as the first version saved it" {
+  hex = "895522743dea65ee6833735988d39ff8bbd7df621ba490c9011e0020061c6264061e00d8de6e60640683d869b1"
+    + "711486c0b080c0c09085cb051b24da33ba5a5268811b8d198080811b8d1bfeffffff811b8d19fe1f811b8d18fe"
+    + "811b8d011e000069675b6406c0a3a3c0e259611b8492c90182ad42338a1e00d8de6e6064061b8492c901827c72"
+    + "63ec0062621e00344b985f64061c00c4308b07621e0020061c6264061c00c4308b07"
+  saved = codec.from_hex(hex) else panic("that isn't hex")
+  expect restored(saved) == well_traveled()
+  expect bytes.encode(well_traveled()) == saved
 }
