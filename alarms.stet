@@ -54,6 +54,33 @@ pub type Alarm {
   // them due in the past, so they fire at these instants instead.
   overdue: Map<WallTime, Moment> = Map(),
 }
+  // Every call keeps these true, and saving.stet refuses a saved alarm that breaks one.
+  claim @set_at <= @planned_at <= (@last?.at else @set_at)
+
+  // The last firing was one that the alarm was waiting for.
+  claim if @last is some(firing) {
+    firing.at > @set_at
+      and @schedule.pattern.matches(firing.wall)
+      and if firing.at == @planned_at {
+        @fired.has(firing.wall)
+      } else if @overdue.get(firing.wall) is some(at) {
+        firing.at == at
+      } else {
+        @schedule.is_due_for(@zone, firing.wall, firing.at)
+          and (@schedule.repeat is :both or not @fired.has(firing.wall))
+      }
+  }
+
+  // No local time is marked as fired before it could have been, which would silence it.
+  claim every wall in @fired {
+    @planned_at > @set_at
+      and is_recent(@schedule, wall, @planned_at)
+      and @zone.reaches(wall, @planned_at)
+  }
+
+  claim every wall, at in @overdue {
+    not @fired.has(wall) and is_overdue(@schedule, @zone, wall, at, @planned_at)
+  }
 
 // Sets an alarm, which fires at the schedule's instants that are later than `now`.
 pub fn Alarm.new(
@@ -65,7 +92,6 @@ pub fn Alarm.new(
 ) -> Alarm {
   claim result.schedule == schedule and result.zone == zone and result.recurrence == recurrence
   claim result.anchor == anchor and result.set_at == now and result.last is none
-  claim result.is_sound()
   claim every wall: WallTime {
     every at: Moment {
       result.awaits(wall, at) == (at > now and schedule.fires(zone, wall, at))
@@ -119,10 +145,10 @@ pub fn Alarm.fire(edit self, now: Moment) -> Firing? {
   claim result
     == if (old self).next() is some(firing) and firing.at <= now { some(firing) } else { none }
   claim identical(self, Alarm { ..old self, last: result else old @last })
-  claim if (old self).is_sound() { @is_sound() and @remembers(old self) }
+  claim @remembers(old self)
 
   // Each firing uses up its local time.
-  claim if (old self).is_sound() and @schedule.repeat is not :both and result is some(firing) {
+  claim if @schedule.repeat is not :both and result is some(firing) {
     not (old self).is_spent(firing.wall) and @is_spent(firing.wall)
   }
 
@@ -142,9 +168,9 @@ pub fn Alarm.travel(edit self, destination: Zone, at: Moment) {
     @has_moved(old self, destination, at)
   }
 
-  claim if (old self).is_sound() { @is_sound() and @remembers(old self) }
+  claim @remembers(old self)
   claim every wall: WallTime {
-    if (old self).is_sound() and @anchor is :traveling { @keeps_promise(old self, wall) }
+    if @anchor is :traveling { @keeps_promise(old self, wall) }
   }
 
   if @anchor is :traveling { @change_zone(destination, at) }
@@ -155,10 +181,8 @@ pub fn Alarm.travel(edit self, destination: Zone, at: Moment) {
 // What has happened stays as it was, so the change comes no sooner than just after the last firing.
 pub fn Alarm.change_zone(edit self, destination: Zone, at: Moment) {
   claim @has_moved(old self, destination, at)
-  claim if (old self).is_sound() { @is_sound() and @remembers(old self) }
-  claim every wall: WallTime {
-    if (old self).is_sound() { @keeps_promise(old self, wall) }
-  } by {
+  claim @remembers(old self)
+  claim every wall: WallTime { @keeps_promise(old self, wall) } by {
     @schedule.due_near_its_time((old self).zone, wall)
     @schedule.due_near_its_time(@zone, wall)
   }
@@ -174,17 +198,11 @@ pub fn Alarm.change_zone(edit self, destination: Zone, at: Moment) {
       fired.has(other) == (near[..i].has(other) and @has_fired_for(other))
     }
 
-    invariant every other, instant in overdue {
-      not @has_fired_for(other) and if @is_sound() { @is_overdue(zone, other, instant, done) }
+    invariant every other: WallTime {
+      overdue.has(other) == (near[..i].has(other) and @is_stranded(zone, other))
     }
 
-    invariant every other in near[..i] {
-      every due: Moment {
-        if @plans(other, due) and due > done and not @has_fired_for(other) {
-          overdue.has(other) or (@schedule.instants_for(zone, other).last() else start) > done
-        }
-      }
-    }
+    invariant every other, instant in overdue { done < instant <= instant_of(other, -max_offset) }
 
     proof @schedule.due_near_its_time(@zone, wall)
     planned = @instants_for(wall)
@@ -199,6 +217,12 @@ pub fn Alarm.change_zone(edit self, destination: Zone, at: Moment) {
     }
   }
 
+  prove every wall in fired { done > @set_at and zone.reaches(wall, done) } by {
+    @fired_in_the_past(wall)
+    @zone.reaches_alike(zone, wall, done)
+  }
+
+  proof if @last is some(firing) { @schedule.due_near_its_time(@zone, firing.wall) }
   @zone = zone
   @planned_at = done
   @fired = fired
@@ -281,6 +305,21 @@ spec fn Alarm.has_fired_for(self, wall: WallTime) -> Bool {
   @fired.has(wall) or any at: Moment { @planned_at < at <= @done_through() and @plans(wall, at) }
 }
 
+proof fn Alarm.fired_in_the_past(self, wall: WallTime) {
+  claim if @has_fired_for(wall) {
+    @done_through() > @set_at and @zone.reaches(wall, @done_through())
+  }
+
+  @schedule.never_due_early(@zone, wall)
+}
+
+// Whether this local time had yet to fire, and the new zone has it due, but only in the past.
+spec fn Alarm.is_stranded(self, zone: Zone, wall: WallTime) -> Bool {
+  not @has_fired_for(wall)
+    and (any promised: Moment { promised > @done_through() and @plans(wall, promised) })
+    and @schedule.is_only_due_by(zone, wall, @done_through())
+}
+
 // Whether this local time has fired, or is so old that no zone could make it due again.
 internal spec fn Alarm.is_spent(self, wall: WallTime) -> Bool {
   @schedule.pattern.matches(wall)
@@ -294,19 +333,28 @@ internal spec fn Alarm.remembers(self, before: Alarm) -> Bool {
   }
 }
 
-// What's true of each entry in `overdue`: the zone has the local time due only in the past.
-spec fn Alarm.is_overdue(self, zone: Zone, wall: WallTime, at: Moment, planned_at: Moment) -> Bool {
-  @schedule.pattern.matches(wall)
-    and wall <= reading_at(planned_at, max_offset)
-    and planned_at < at <= instant_of(wall, -max_offset)
-    and every due: Moment {
-      if @schedule.is_due_for(zone, wall, due) { due <= planned_at }
-    }
+// Whether it's one of the pattern's local times, and some zone could make it due after this
+// instant.
+fn is_recent(schedule: Schedule, wall: WallTime, at: Moment) -> Bool {
+  schedule.pattern.matches(wall) and wall >= reading_at(at, -max_offset)
 }
 
-// What every call keeps true of the alarm's memory.
-internal spec fn Alarm.is_sound(self) -> Bool {
-  @planned_at <= @done_through() and every wall, at in @overdue {
-    not @fired.has(wall) and @is_overdue(@zone, wall, at, @planned_at)
-  }
+// Two alarms that are `==` may hold their memories in different orders, which makes no difference.
+internal proof fn Alarm.acts_like(self, other: Alarm) {
+  require self == other
+  claim @remembers(other)
+}
+
+// What's true of each entry in `overdue`: the zone has the local time due, but only in the past.
+spec fn is_overdue(
+  schedule: Schedule,
+  zone: Zone,
+  wall: WallTime,
+  at: Moment,
+  planned_at: Moment,
+) -> Bool {
+  schedule.pattern.matches(wall)
+    and wall <= reading_at(planned_at, max_offset)
+    and planned_at < at <= instant_of(wall, -max_offset)
+    and schedule.is_only_due_by(zone, wall, planned_at)
 }

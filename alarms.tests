@@ -1,6 +1,6 @@
 import bytes
 import codec
-import ./helpers { berlin, utc }
+import ./helpers { berlin, utc, wall }
 
 fn daily(hour: Int, minute: Int, gap: Gap = :at_jump, repeat: Repeat = :first) -> Schedule {
   Schedule { pattern: Pattern([hour], [minute]), gap, repeat }
@@ -219,4 +219,57 @@ test "an alarm is saved just as the first version saved it" {
   saved = codec.from_hex(hex) else panic("that isn't hex")
   expect restored(saved) == well_traveled()
   expect bytes.encode(well_traveled()) == saved
+}
+
+test "a new alarm with a damaged byte is refused, or is one that could have been set" {
+  saved = bytes.encode(in_london(daily(7, 0)))
+  for at in 0..saved.size {
+    for byte in 0..256 {
+      var damaged = copy saved
+      damaged[at] = u8(byte)
+      found = restored(damaged) else continue
+      expect found
+        == Alarm(found.schedule, found.zone, found.set_at, found.recurrence, found.anchor)
+      expect found.next() is not none
+    }
+  }
+}
+
+fn is_refused(alarm: Alarm, damage: fn(edit SavedAlarm)) -> Bool {
+  var saved = alarm.stand_in()
+  damage(edit saved)
+  Alarm.from_stand_in(saved) is none
+}
+
+test "a saved alarm is refused if its last firing couldn't have happened" {
+  var alarm = in_london(daily(7, 0))
+  expect alarm.run_until("2027-01-06 08:00").size == 1
+  last = alarm.last else panic("it has fired")
+  expect not is_refused(alarm, _ => {})
+
+  expect is_refused(alarm, saved => { saved.last = Firing { ..last, at: last.at + 1us } })
+  expect is_refused(alarm, saved => {
+    saved.last = Firing { at: last.at + 1h, wall: last.wall + 60 }
+  })
+
+  expect is_refused(alarm, saved => {
+    saved.last = Firing { at: last.at - 24h, wall: wall("2027-01-05 07:00") }
+  })
+
+  expect is_refused(alarm, saved => { saved.planned_at = last.at + 1us })
+  expect is_refused(alarm, saved => { saved.planned_at = saved.set_at - 1us })
+}
+
+test "a saved alarm is refused if its memory would silence a firing, or make one up" {
+  alarm = well_traveled()
+  (owed, at) = (wall("2027-01-06 07:00"), utc("2027-01-06 08:00"))
+  expect not is_refused(alarm, _ => {})
+
+  expect is_refused(alarm, saved => { saved.fired.add(wall("2027-01-07 07:00")) })
+  expect is_refused(alarm, saved => { saved.fired.add(owed) })
+  expect is_refused(alarm, saved => { saved.fired = Set() })
+  expect is_refused(alarm, saved => { saved.overdue[wall("2027-01-06 08:00")] = at })
+  expect is_refused(alarm, saved => { saved.overdue[wall("2027-01-07 07:00")] = at })
+  expect is_refused(alarm, saved => { saved.overdue[owed] = saved.planned_at })
+  expect is_refused(alarm, saved => { saved.overdue[owed] = at + 52h })
 }

@@ -17,9 +17,8 @@ pub type Call = fire(Moment) | travel(Zone, Moment) | change_zone(Zone, Moment) 
 
 // Saves an alarm and reads it back, as a program does when it's restarted.
 pub fn restarted(alarm: Alarm) -> Alarm? {
-  claim identical(result, some(alarm))
+  claim result == alarm
 
-  proof maps_go_by_entries()
   bytes.try_decode<Alarm>(bytes.encode(alarm))
 }
 
@@ -29,7 +28,11 @@ fn make(edit alarm: Alarm, call: Call) -> Firing? {
     :fire(now) => return alarm.fire(now)
     :travel(destination, at) => alarm.travel(destination, at)
     :change_zone(destination, at) => alarm.change_zone(destination, at)
-    :restart => alarm = restarted(alarm) else panic("it's proved to read back")
+    :restart => {
+      again = restarted(alarm) else panic("it's proved to read back")
+      proof again.acts_like(alarm)
+      alarm = again
+    }
   }
 
   none

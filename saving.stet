@@ -1,4 +1,5 @@
-// An alarm's memory has to outlive the program, or a restart would repeat a once-only alarm.
+// An alarm's memory has to outlive the program, or a restart would repeat a once-only alarm. A
+// reader can't run Alarm's claims, so it reads the same fields and tests them here.
 
 part of alarms
 
@@ -32,14 +33,48 @@ pub Alarm is StandIn {
   }
 
   is_lossless = true
+  rejection = "must have a memory that fits its schedule and its zone"
 
   fn from_stand_in(take saved: SavedAlarm) -> Alarm? {
     claim every alarm: Alarm {
-      if identical(alarm.stand_in(), old saved) { identical(result, some(alarm)) }
+      if alarm.stand_in() == old saved { result == alarm }
     }
 
+    if not saved.is_consistent() { return none }
     SavedAlarm { schedule, zone, recurrence, anchor, set_at, last, planned_at, fired, overdue } =
       take saved
     Alarm { schedule, zone, recurrence, anchor, set_at, last, planned_at, fired, overdue }
   }
+}
+
+fn SavedAlarm.is_consistent(self) -> Bool {
+  @set_at <= @planned_at <= (@last?.at else @set_at)
+    and (@last is not some(firing) or @could_be_last(firing))
+    and @fired.all(wall => @could_have_fired(wall))
+    and @overdue.all((wall, at) => @could_be_overdue(wall, at))
+}
+
+fn SavedAlarm.could_be_last(self, firing: Firing) -> Bool {
+  if firing.at <= @set_at or not @schedule.pattern.matches(firing.wall) { return false }
+  if firing.at == @planned_at { return @fired.has(firing.wall) }
+  if @overdue.get(firing.wall) is some(at) { return firing.at == at }
+  @schedule.instants_for(@zone, firing.wall).has(firing.at)
+    and (@schedule.repeat is :both or not @fired.has(firing.wall))
+}
+
+fn SavedAlarm.could_have_fired(self, wall: WallTime) -> Bool {
+  @planned_at > @set_at
+    and is_recent(@schedule, wall, @planned_at)
+    and @zone.has_reached(wall, @planned_at)
+}
+
+fn SavedAlarm.could_be_overdue(self, wall: WallTime, at: Moment) -> Bool {
+  claim result == (not @fired.has(wall) and is_overdue(@schedule, @zone, wall, at, @planned_at))
+
+  proof @schedule.due_near_its_time(@zone, wall)
+  @schedule.pattern.matches(wall)
+    and not @fired.has(wall)
+    and @planned_at < at <= instant_of(wall, -max_offset)
+    and @schedule.instants_for(@zone, wall).last() is some(latest)
+    and latest <= @planned_at
 }

@@ -33,6 +33,8 @@ pub fn Firing.local(self) -> LocalTime {
 
 // The rule itself: whether an alarm that's set for this local time is due at this instant.
 internal spec fn Schedule.is_due_for(self, zone: Zone, wall: WallTime, at: Moment) -> Bool {
+  opaque
+
   if any shown: Moment { zone.shows(wall, shown) } {
     zone.shows(wall, at) and match @repeat {
       :first => every other: Moment {
@@ -51,6 +53,18 @@ internal spec fn Schedule.is_due_for(self, zone: Zone, wall: WallTime, at: Momen
         zone.first_passes(wall, jump) and at == instant_of(wall, zone.offset_at(jump - 1us))
       }
     }
+  }
+}
+
+// Whether this local time is due at some instant, and at none that's later than this one.
+internal spec fn Schedule.is_only_due_by(
+  self,
+  zone: Zone,
+  wall: WallTime,
+  through: Moment,
+) -> Bool {
+  (any at: Moment { @is_due_for(zone, wall, at) }) and every at: Moment {
+    if @is_due_for(zone, wall, at) { at <= through }
   }
 }
 
@@ -106,6 +120,15 @@ internal proof fn Schedule.due_near_its_time(self, zone: Zone, wall: WallTime) {
         a == b
       }
     }
+  }
+}
+
+// No policy makes a local time due before the clocks have got to it.
+internal proof fn Schedule.never_due_early(self, zone: Zone, wall: WallTime) {
+  claim every at: Moment {
+    if @is_due_for(zone, wall, at) { zone.reaches(wall, at) }
+  } by {
+    @due_by_its_jump(zone, wall, at)
   }
 }
 

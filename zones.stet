@@ -178,6 +178,41 @@ internal spec fn Zone.first_passes(self, wall: WallTime, at: Moment) -> Bool {
   }
 }
 
+// Whether the zone's clocks have read this local time, or a later one, by this instant.
+internal spec fn Zone.reaches(self, wall: WallTime, through: Moment) -> Bool {
+  any at: Moment { at <= through and (@shows(wall, at) or @is_past(wall, at)) }
+}
+
+// Whether two zones have the same offsets up to this instant, and at it.
+internal spec fn Zone.agrees_with(self, other: Zone, through: Moment) -> Bool {
+  every at: Moment {
+    if at <= through { @offset_at(at) == other.offset_at(at) }
+  }
+}
+
+internal proof fn Zone.reaches_alike(self, other: Zone, wall: WallTime, through: Moment) {
+  require @agrees_with(other, through)
+  claim if @reaches(wall, through) { other.reaches(wall, through) }
+}
+
+internal fn Zone.has_reached(self, wall: WallTime, through: Moment) -> Bool {
+  claim result == @reaches(wall, through)
+
+  current = @period_at(through)
+  for period in @period_at(instant_of(wall, max_offset))..current + 1 {
+    invariant every at: Moment {
+      if at <= through and @period_at(at) < period { at < instant_of(wall, @offset_at(at)) }
+    }
+
+    // A clock reads its latest at the end of a period.
+    end = if period == current { through } else { @changes[period].at - 1us }
+    prove @period_at(end) == period
+    if end >= instant_of(wall, @offset_in(period)) { return true }
+  }
+
+  false
+}
+
 // Lists the instants at which the clocks turn to this local time, in order. There are none if it's
 // skipped, and several if it's repeated.
 internal fn Zone.showings(self, wall: WallTime) -> List<Moment> {
