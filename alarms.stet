@@ -170,7 +170,9 @@ pub fn Alarm.travel(edit self, destination: Zone, at: Moment) {
 
   claim @remembers(old self)
   claim every wall: WallTime {
-    if @anchor is :traveling { @keeps_promise(old self, wall) }
+    if @anchor is :traveling {
+      @keeps_promise(old self, wall) and @is_replanned(old self, wall, at)
+    }
   }
 
   if @anchor is :traveling { @change_zone(destination, at) }
@@ -185,6 +187,12 @@ pub fn Alarm.change_zone(edit self, destination: Zone, at: Moment) {
   claim every wall: WallTime { @keeps_promise(old self, wall) } by {
     @schedule.due_near_its_time((old self).zone, wall)
     @schedule.due_near_its_time(@zone, wall)
+  }
+
+  claim every wall: WallTime { @is_replanned(old self, wall, at) } by {
+    @schedule.due_near_its_time((old self).zone, wall)
+    @schedule.due_near_its_time(@zone, wall)
+    (old self).stranded_from(@zone, max(at, @done_through() + 1us), wall)
   }
 
   done = @done_through()
@@ -202,18 +210,31 @@ pub fn Alarm.change_zone(edit self, destination: Zone, at: Moment) {
       overdue.has(other) == (near[..i].has(other) and @is_stranded(zone, other))
     }
 
-    invariant every other, instant in overdue { done < instant <= instant_of(other, -max_offset) }
+    invariant every other, instant in overdue {
+      done < instant <= instant_of(other, -max_offset)
+        and instant == min(@overdue.get(other) else start, start)
+    }
 
     proof @schedule.due_near_its_time(@zone, wall)
     planned = @instants_for(wall)
     if @fired.has(wall) or planned.any(instant => @planned_at < instant <= done) {
+      prove @has_fired_for(wall) and not @is_stranded(zone, wall)
       fired.add(wall)
     } else if planned.last() is some(promised)
         and promised > done
         and @schedule.instants_for(zone, wall).last() is some(latest)
         and latest <= done {
       prove @plans(wall, promised)
+      proof @stranded_from(zone, start, wall)
+      prove not @has_fired_for(wall)
+      prove @schedule.is_due_for(zone, wall, latest)
+      prove @schedule.is_only_due_by(zone, wall, done)
+      prove @is_stranded(zone, wall)
+      prove min(promised, start) == min(@overdue.get(wall) else start, start)
       overdue[wall] = min(promised, start)
+    } else {
+      prove not @has_fired_for(wall)
+      prove not @is_stranded(zone, wall)
     }
   }
 
@@ -281,6 +302,25 @@ internal spec fn Alarm.awaits(self, wall: WallTime, at: Moment) -> Bool {
   not @is_finished() and at > @done_through() and (is_on_schedule or @overdue.get(wall) == at)
 }
 
+// Exactly when a local time fires after a move. It goes by the whole journey, as if that had been
+// known all along, with two exceptions. One that has fired stays silent, unless it's set for both.
+// And one that was waiting, but is now only due in the past, fires at the move.
+internal spec fn Alarm.is_replanned(self, before: Alarm, wall: WallTime, moved_at: Moment) -> Bool {
+  done = before.done_through()
+  start = max(moved_at, done + 1us)
+  has_fired = before.has_fired_for(wall)
+  every at: Moment {
+    goes_by_journey =
+      @schedule.fires(@zone, wall, at) and (@schedule.repeat is :both or not has_fired)
+    is_made_up_for = not has_fired
+      and @schedule.is_only_due_by(@zone, wall, done)
+      and any promised: Moment { before.awaits(wall, promised) and at == min(promised, start) }
+
+    @awaits(wall, at)
+      == (not before.is_finished() and at > done and (goes_by_journey or is_made_up_for))
+  }
+}
+
 // If this local time had yet to fire, it still will, unless the gap policy now skips it.
 internal spec fn Alarm.keeps_promise(self, before: Alarm, wall: WallTime) -> Bool {
   every promised: Moment {
@@ -315,9 +355,29 @@ proof fn Alarm.fired_in_the_past(self, wall: WallTime) {
 
 // Whether this local time had yet to fire, and the new zone has it due, but only in the past.
 spec fn Alarm.is_stranded(self, zone: Zone, wall: WallTime) -> Bool {
+  opaque
+
   not @has_fired_for(wall)
     and (any promised: Moment { promised > @done_through() and @plans(wall, promised) })
     and @schedule.is_only_due_by(zone, wall, @done_through())
+}
+
+// A move can only take away an occurrence that doesn't come before it.
+proof fn Alarm.stranded_from(self, zone: Zone, start: Moment, wall: WallTime) {
+  require every at: Moment {
+    if at < start { zone.offset_at(at) == @zone.offset_at(at) }
+  }
+
+  claim every promised: Moment {
+    if @schedule.is_only_due_by(zone, wall, @done_through())
+        and @done_through() < promised < start {
+      not @schedule.is_due_for(@zone, wall, promised)
+    }
+  } by {
+    if @schedule.is_due_for(@zone, wall, promised) {
+      @schedule.stays_due(@zone, zone, wall, promised)
+    }
+  }
 }
 
 // Whether this local time has fired, or is so old that no zone could make it due again.

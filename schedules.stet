@@ -132,6 +132,57 @@ internal proof fn Schedule.never_due_early(self, zone: Zone, wall: WallTime) {
   }
 }
 
+// If the clocks show a local time, there's a first time that they do, and a last.
+proof fn Schedule.due_if_shown(self, zone: Zone, wall: WallTime, at: Moment) {
+  require zone.shows(wall, at)
+  claim any due: Moment {
+    @is_due_for(zone, wall, due) and zone.shows(wall, due) and (@repeat is :first or due >= at)
+  }
+
+  decreases max_offset.micros()
+    + if @repeat is :first { -zone.offset_at(at).micros() } else { zone.offset_at(at).micros() }
+
+  prove every other: Moment {
+    if zone.shows(wall, other) and if @repeat is :first { other < at } else { other > at } {
+      any due: Moment {
+        @is_due_for(zone, wall, due) and zone.shows(wall, due) and (@repeat is :first or due >= at)
+      }
+    }
+  } by {
+    @due_if_shown(zone, wall, other)
+  }
+
+  prove @is_due_for(zone, wall, at) or any other: Moment {
+    zone.shows(wall, other) and if @repeat is :first { other < at } else { other > at }
+  }
+}
+
+// What comes after an instant can put off a local time that's due by then, but can't cancel it.
+internal proof fn Schedule.stays_due(self, zone: Zone, other: Zone, wall: WallTime, at: Moment) {
+  require zone.agrees_with(other, at), @is_due_for(zone, wall, at)
+  claim any later: Moment { later >= at and @is_due_for(other, wall, later) }
+
+  if zone.shows(wall, at) {
+    prove other.shows(wall, at)
+    @due_if_shown(other, wall, at)
+  } else {
+    prove not (any shown: Moment { zone.shows(wall, shown) })
+    @due_by_its_jump(zone, wall, at)
+    jump = zone.jump_over(wall)
+    prove jump <= at and other.first_passes(wall, jump)
+    prove other.offset_at(jump - 1us) == zone.offset_at(jump - 1us)
+    prove every shown: Moment {
+      if other.shows(wall, shown) {
+        any later: Moment { later >= at and @is_due_for(other, wall, later) }
+      }
+    } by {
+      @due_if_shown(other, wall, shown)
+    }
+
+    prove @is_due_for(other, wall, at) or any shown: Moment { other.shows(wall, shown) }
+  }
+}
+
 // Whether this local time matches the pattern, and is due at this instant.
 internal spec fn Schedule.fires(self, zone: Zone, wall: WallTime, at: Moment) -> Bool {
   @pattern.matches(wall) and @is_due_for(zone, wall, at)
