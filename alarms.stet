@@ -3,7 +3,7 @@
 
 pub module
 
-part saving
+part saving, proofs/memory
 
 // Tables and instants come from the caller, so no index or sum may fail on any of them.
 must only panic explicitly
@@ -80,6 +80,14 @@ pub type Alarm {
 
   claim every wall, at in @overdue {
     not @fired.has(wall) and is_overdue(@schedule, @zone, wall, at, @planned_at)
+  }
+
+  // No local time has been forgotten, which would lose it or let it fire twice.
+  claim every wall: WallTime {
+    if is_recent(@schedule, wall, @planned_at)
+        and has_passed(@schedule, @zone, wall, @set_at, @planned_at) {
+      @fired.has(wall) or @overdue.has(wall)
+    }
   }
 
 // Sets an alarm, which fires at the schedule's instants that are later than `now`.
@@ -184,15 +192,10 @@ pub fn Alarm.travel(edit self, destination: Zone, at: Moment) {
 pub fn Alarm.change_zone(edit self, destination: Zone, at: Moment) {
   claim @has_moved(old self, destination, at)
   claim @remembers(old self)
-  claim every wall: WallTime { @keeps_promise(old self, wall) } by {
-    @schedule.due_near_its_time((old self).zone, wall)
-    @schedule.due_near_its_time(@zone, wall)
-  }
-
-  claim every wall: WallTime { @is_replanned(old self, wall, at) } by {
-    @schedule.due_near_its_time((old self).zone, wall)
-    @schedule.due_near_its_time(@zone, wall)
-    (old self).stranded_from(@zone, max(at, @done_through() + 1us), wall)
+  claim every wall: WallTime {
+    @keeps_promise(old self, wall) and @is_replanned(old self, wall, at)
+  } by {
+    @move_is_exact(old self, destination, at, wall)
   }
 
   done = @done_through()
@@ -200,7 +203,7 @@ pub fn Alarm.change_zone(edit self, destination: Zone, at: Moment) {
   zone = @zone.then(destination, start)
 
   var fired = Set<WallTime>(), overdue = Map<WallTime, Moment>()
-  near = @local_times_near(done)
+  near = local_times_near(@schedule, done)
   for i, wall in near {
     invariant every other: WallTime {
       fired.has(other) == (near[..i].has(other) and @has_fired_for(other))
@@ -243,6 +246,16 @@ pub fn Alarm.change_zone(edit self, destination: Zone, at: Moment) {
     @zone.reaches_alike(zone, wall, done)
   }
 
+  prove every wall: WallTime {
+    if is_recent(@schedule, wall, done) and has_passed(@schedule, zone, wall, @set_at, done) {
+      fired.has(wall) or overdue.has(wall)
+    }
+  } by {
+    @schedule.due_near_its_time(zone, wall)
+    prove near.has(wall)
+    @fired_or_stranded(zone, wall)
+  }
+
   proof if @last is some(firing) { @schedule.due_near_its_time(@zone, firing.wall) }
   @zone = zone
   @planned_at = done
@@ -252,16 +265,16 @@ pub fn Alarm.change_zone(edit self, destination: Zone, at: Moment) {
 
 // Lists the pattern's local times that one zone could put before this instant, and another after
 // it.
-fn Alarm.local_times_near(self, at: Moment) -> List<WallTime> {
+fn local_times_near(schedule: Schedule, at: Moment) -> List<WallTime> {
   claim every wall: WallTime {
     result.has(wall)
-      == (@schedule.pattern.matches(wall)
+      == (schedule.pattern.matches(wall)
         and reading_at(at, -max_offset) <= wall <= reading_at(at, max_offset))
   }
 
   var near = List<WallTime>()
   for minute in reading_at(at, -max_offset)..reading_at(at, max_offset) + 1 {
-    if WallTime.of(minute) is some(wall) and @schedule.pattern.matches(wall) { near.push(wall) }
+    if WallTime.of(minute) is some(wall) and schedule.pattern.matches(wall) { near.push(wall) }
   }
 
   near
@@ -306,6 +319,8 @@ internal spec fn Alarm.awaits(self, wall: WallTime, at: Moment) -> Bool {
 // known all along, with two exceptions. One that has fired stays silent, unless it's set for both.
 // And one that was waiting, but is now only due in the past, fires at the move.
 internal spec fn Alarm.is_replanned(self, before: Alarm, wall: WallTime, moved_at: Moment) -> Bool {
+  opaque
+
   done = before.done_through()
   start = max(moved_at, done + 1us)
   has_fired = before.has_fired_for(wall)
@@ -323,6 +338,8 @@ internal spec fn Alarm.is_replanned(self, before: Alarm, wall: WallTime, moved_a
 
 // If this local time had yet to fire, it still will, unless the gap policy now skips it.
 internal spec fn Alarm.keeps_promise(self, before: Alarm, wall: WallTime) -> Bool {
+  opaque
+
   every promised: Moment {
     if before.awaits(wall, promised)
         and not before.is_spent(wall)
@@ -345,41 +362,6 @@ spec fn Alarm.has_fired_for(self, wall: WallTime) -> Bool {
   @fired.has(wall) or any at: Moment { @planned_at < at <= @done_through() and @plans(wall, at) }
 }
 
-proof fn Alarm.fired_in_the_past(self, wall: WallTime) {
-  claim if @has_fired_for(wall) {
-    @done_through() > @set_at and @zone.reaches(wall, @done_through())
-  }
-
-  @schedule.never_due_early(@zone, wall)
-}
-
-// Whether this local time had yet to fire, and the new zone has it due, but only in the past.
-spec fn Alarm.is_stranded(self, zone: Zone, wall: WallTime) -> Bool {
-  opaque
-
-  not @has_fired_for(wall)
-    and (any promised: Moment { promised > @done_through() and @plans(wall, promised) })
-    and @schedule.is_only_due_by(zone, wall, @done_through())
-}
-
-// A move can only take away an occurrence that doesn't come before it.
-proof fn Alarm.stranded_from(self, zone: Zone, start: Moment, wall: WallTime) {
-  require every at: Moment {
-    if at < start { zone.offset_at(at) == @zone.offset_at(at) }
-  }
-
-  claim every promised: Moment {
-    if @schedule.is_only_due_by(zone, wall, @done_through())
-        and @done_through() < promised < start {
-      not @schedule.is_due_for(@zone, wall, promised)
-    }
-  } by {
-    if @schedule.is_due_for(@zone, wall, promised) {
-      @schedule.stays_due(@zone, zone, wall, promised)
-    }
-  }
-}
-
 // Whether this local time has fired, or is so old that no zone could make it due again.
 internal spec fn Alarm.is_spent(self, wall: WallTime) -> Bool {
   @schedule.pattern.matches(wall)
@@ -399,10 +381,18 @@ fn is_recent(schedule: Schedule, wall: WallTime, at: Moment) -> Bool {
   schedule.pattern.matches(wall) and wall >= reading_at(at, -max_offset)
 }
 
-// Two alarms that are `==` may hold their memories in different orders, which makes no difference.
-internal proof fn Alarm.acts_like(self, other: Alarm) {
-  require self == other
-  claim @remembers(other)
+// Whether the last instant at which this local time is due came between these two.
+spec fn has_passed(
+  schedule: Schedule,
+  zone: Zone,
+  wall: WallTime,
+  after: Moment,
+  through: Moment,
+) -> Bool {
+  opaque
+
+  schedule.is_only_due_by(zone, wall, through)
+    and any at: Moment { at > after and schedule.is_due_for(zone, wall, at) }
 }
 
 // What's true of each entry in `overdue`: the zone has the local time due, but only in the past.

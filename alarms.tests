@@ -273,3 +273,14 @@ test "a saved alarm is refused if its memory would silence a firing, or make one
   expect is_refused(alarm, saved => { saved.overdue[owed] = saved.planned_at })
   expect is_refused(alarm, saved => { saved.overdue[owed] = at + 52h })
 }
+
+test "a saved alarm is refused if it has forgotten a local time" {
+  expect is_refused(well_traveled(), saved => { saved.overdue = Map() })
+
+  // Without its memory of 07:00, a trip west would make this one fire for it again.
+  var alarm = in_london(Schedule { pattern: Pattern([7, 8], [0]), gap: :at_jump, repeat: :second })
+  expect alarm.run_until("2027-01-06 09:00").size == 2
+  alarm.travel(Zone(0h), utc("2027-01-06 09:00"))
+  expect not is_refused(alarm, _ => {})
+  expect is_refused(alarm, saved => { saved.fired = Set.of([wall("2027-01-06 08:00")]) })
+}

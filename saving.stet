@@ -52,6 +52,7 @@ fn SavedAlarm.is_consistent(self) -> Bool {
     and (@last is not some(firing) or @could_be_last(firing))
     and @fired.all(wall => @could_have_fired(wall))
     and @overdue.all((wall, at) => @could_be_overdue(wall, at))
+    and @forgets_nothing()
 }
 
 fn SavedAlarm.could_be_last(self, firing: Firing) -> Bool {
@@ -77,4 +78,45 @@ fn SavedAlarm.could_be_overdue(self, wall: WallTime, at: Moment) -> Bool {
     and @planned_at < at <= instant_of(wall, -max_offset)
     and @schedule.instants_for(@zone, wall).last() is some(latest)
     and latest <= @planned_at
+}
+
+fn SavedAlarm.forgets_nothing(self) -> Bool {
+  claim result == every wall: WallTime {
+    if is_recent(@schedule, wall, @planned_at)
+        and has_passed(@schedule, @zone, wall, @set_at, @planned_at) {
+      @fired.has(wall) or @overdue.has(wall)
+    }
+  }
+
+  // Most alarms have never moved, and this saves them the search.
+  if @planned_at == @set_at { return true }
+
+  near = local_times_near(@schedule, @planned_at)
+  for i, wall in near {
+    invariant every other in near[..i] {
+      @fired.has(other)
+        or @overdue.has(other)
+        or not has_passed(@schedule, @zone, other, @set_at, @planned_at)
+    }
+
+    if @fired.has(wall) or @overdue.has(wall) { continue }
+    if @schedule.instants_for(@zone, wall).last() is some(latest)
+        and @set_at < latest <= @planned_at {
+      prove has_passed(@schedule, @zone, wall, @set_at, @planned_at)
+      return false
+    }
+
+    prove not has_passed(@schedule, @zone, wall, @set_at, @planned_at)
+  }
+
+  prove every wall: WallTime {
+    if is_recent(@schedule, wall, @planned_at)
+        and has_passed(@schedule, @zone, wall, @set_at, @planned_at) {
+      near.has(wall)
+    }
+  } by {
+    @schedule.due_near_its_time(@zone, wall)
+  }
+
+  true
 }

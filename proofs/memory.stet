@@ -1,0 +1,81 @@
+// Lemmas about an alarm's memory of what has fired, and what a move does to it.
+
+part of alarms
+
+// Whether this local time had yet to fire, and the new zone has it due, but only in the past.
+spec fn Alarm.is_stranded(self, zone: Zone, wall: WallTime) -> Bool {
+  opaque
+
+  not @has_fired_for(wall)
+    and (any promised: Moment { promised > @done_through() and @plans(wall, promised) })
+    and @schedule.is_only_due_by(zone, wall, @done_through())
+}
+
+proof fn Alarm.fired_in_the_past(self, wall: WallTime) {
+  claim if @has_fired_for(wall) {
+    @done_through() > @set_at and @zone.reaches(wall, @done_through())
+  }
+
+  @schedule.never_due_early(@zone, wall)
+}
+
+// A move can only take away an occurrence that doesn't come before it.
+proof fn Alarm.stranded_from(self, zone: Zone, start: Moment, wall: WallTime) {
+  require every at: Moment {
+    if at < start { zone.offset_at(at) == @zone.offset_at(at) }
+  }
+
+  claim every promised: Moment {
+    if @schedule.is_only_due_by(zone, wall, @done_through())
+        and @done_through() < promised < start {
+      not @schedule.is_due_for(@zone, wall, promised)
+    }
+  } by {
+    if @schedule.is_due_for(@zone, wall, promised) {
+      @schedule.stays_due(@zone, zone, wall, promised)
+    }
+  }
+}
+
+proof fn Alarm.fired_or_stranded(self, zone: Zone, wall: WallTime) {
+  require zone.agrees_with(@zone, @done_through())
+  claim if is_recent(@schedule, wall, @done_through())
+      and has_passed(@schedule, zone, wall, @set_at, @done_through()) {
+    @has_fired_for(wall) or @is_stranded(zone, wall)
+  }
+
+  prove every at: Moment {
+    if @set_at < at <= @done_through() and @schedule.is_due_for(zone, wall, at) {
+      any later: Moment { later > @set_at and @schedule.is_due_for(@zone, wall, later) }
+    }
+  } by {
+    @schedule.stays_due(zone, @zone, wall, at)
+  }
+}
+
+// From the memory that `change_zone` builds to what it claims.
+proof fn Alarm.move_is_exact(self, before: Alarm, destination: Zone, at: Moment, wall: WallTime) {
+  spec done = before.done_through()
+  spec start = max(at, done + 1us)
+  spec is_near = is_recent(@schedule, wall, done) and wall <= reading_at(done, max_offset)
+
+  require @has_moved(before, destination, at), @planned_at == done
+  require @fired.has(wall) == (is_near and before.has_fired_for(wall))
+  require @overdue.has(wall) == (is_near and before.is_stranded(@zone, wall))
+  require if @overdue.get(wall) is some(instant) {
+    instant == min(before.overdue.get(wall) else start, start)
+  }
+
+  claim @keeps_promise(before, wall)
+  claim @is_replanned(before, wall, at)
+
+  @schedule.due_near_its_time(before.zone, wall)
+  @schedule.due_near_its_time(@zone, wall)
+  before.stranded_from(@zone, start, wall)
+}
+
+// Two alarms that are `==` may hold their memories in different orders, which makes no difference.
+internal proof fn Alarm.acts_like(self, other: Alarm) {
+  require self == other
+  claim @remembers(other)
+}
