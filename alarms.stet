@@ -106,6 +106,8 @@ pub fn Alarm.new(
     }
   }
 
+  claim every wall: WallTime { result.accounts_for(wall, false) }
+
   Alarm { schedule, zone, recurrence, anchor, set_at: now, last: none, planned_at: now }
 }
 
@@ -153,7 +155,21 @@ pub fn Alarm.fire(edit self, now: Moment) -> Firing? {
   claim result
     == if (old self).next() is some(firing) and firing.at <= now { some(firing) } else { none }
   claim identical(self, Alarm { ..old self, last: result else old @last })
+  claim every wall: WallTime { @keeps_account(old self, wall, result) } by {
+    @firing_keeps_account(old self, wall, result)
+  }
+
   claim @remembers(old self)
+
+  // A firing leaves a recurring alarm waiting for all the later ones, and for nothing new.
+  claim every wall: WallTime {
+    every at: Moment {
+      if result is some(firing) {
+        @awaits(wall, at)
+          == (@recurrence is :recurring and at > firing.at and (old self).awaits(wall, at))
+      }
+    }
+  }
 
   // Each firing uses up its local time.
   claim if @schedule.repeat is not :both and result is some(firing) {
@@ -177,6 +193,7 @@ pub fn Alarm.travel(edit self, destination: Zone, at: Moment) {
   }
 
   claim @remembers(old self)
+  claim every wall: WallTime { @keeps_account(old self, wall, none) }
   claim every wall: WallTime {
     if @anchor is :traveling {
       @keeps_promise(old self, wall) and @is_replanned(old self, wall, at)
@@ -193,7 +210,9 @@ pub fn Alarm.change_zone(edit self, destination: Zone, at: Moment) {
   claim @has_moved(old self, destination, at)
   claim @remembers(old self)
   claim every wall: WallTime {
-    @keeps_promise(old self, wall) and @is_replanned(old self, wall, at)
+    @keeps_promise(old self, wall)
+      and @is_replanned(old self, wall, at)
+      and @keeps_account(old self, wall, none)
   } by {
     @move_is_exact(old self, destination, at, wall)
   }
@@ -358,8 +377,27 @@ spec fn Alarm.plans(self, wall: WallTime, at: Moment) -> Bool {
   }
 }
 
-spec fn Alarm.has_fired_for(self, wall: WallTime) -> Bool {
+internal spec fn Alarm.has_fired_for(self, wall: WallTime) -> Bool {
   @fired.has(wall) or any at: Moment { @planned_at < at <= @done_through() and @plans(wall, at) }
+}
+
+// Whether the alarm's memory of a local time agrees with what has really happened to it.
+internal spec fn Alarm.accounts_for(self, wall: WallTime, has_fired: Bool) -> Bool {
+  done = @done_through()
+  is_owed = @overdue.get(wall) is some(at) and at > done
+  (not is_recent(@schedule, wall, done) or @has_fired_for(wall) == has_fired)
+    and if @schedule.pattern.matches(wall) and has_passed(@schedule, @zone, wall, @set_at, done) {
+      has_fired or is_owed
+    }
+}
+
+// A firing is for every local time that the alarm was waiting for at its instant.
+internal spec fn Alarm.keeps_account(self, before: Alarm, wall: WallTime, firing: Firing?) -> Bool {
+  opaque
+
+  fires_now = firing is some(given) and before.awaits(wall, given.at)
+  (not before.accounts_for(wall, false) or @accounts_for(wall, fires_now))
+    and (not before.accounts_for(wall, true) or @accounts_for(wall, true))
 }
 
 // Whether this local time has fired, or is so old that no zone could make it due again.

@@ -2,8 +2,10 @@
 // and can't be imported by the package's users.
 
 import bytes
-import ./alarms { Alarm, Anchor, Firing, Pattern, Schedule, Zone, every_hour, every_minute }
-import ./calendar { WallTime }
+import ./alarms {
+  Alarm, Anchor, Firing, Pattern, Recurrence, Schedule, Zone, every_hour, every_minute,
+}
+import ./calendar { WallTime, instant_of }
 
 // The ready-made lists and the defaults leave nothing out.
 pub fn matches_any_time(wall: WallTime) -> Bool {
@@ -24,6 +26,8 @@ pub fn restarted(alarm: Alarm) -> Alarm? {
 
 // Makes one call, and returns the firing that it gave, if any.
 fn make(edit alarm: Alarm, call: Call) -> Firing? {
+  claim every wall: WallTime { alarm.keeps_account(old alarm, wall, result) }
+
   match call {
     :fire(now) => return alarm.fire(now)
     :travel(destination, at) => alarm.travel(destination, at)
@@ -91,4 +95,63 @@ pub fn local_times_of_a_life(
   }
 
   fired
+}
+
+// Sets an alarm and makes the calls. Returns the alarm, and whether any firing that it gave was for
+// this local time. That's worked out from the firings, and not from what the alarm remembers.
+pub fn one_local_time(
+  take schedule: Schedule,
+  take zone: Zone,
+  now: Moment,
+  recurrence: Recurrence,
+  anchor: Anchor,
+  calls: [Call],
+  wall: WallTime,
+) -> (Alarm, ProofOnly<Bool>) {
+  spec alarm = result.0
+  spec has_fired = result.1
+  spec is_both = alarm.schedule.repeat is :both
+
+  claim (alarm.schedule, alarm.set_at, alarm.recurrence) == (old schedule, now, recurrence)
+
+  // Wherever the journey has it due from now on, it fires, unless that would be a repeat.
+  claim every at: Moment {
+    if alarm.schedule.fires(alarm.zone, wall, at)
+        and at > alarm.done_through()
+        and not alarm.is_finished() {
+      alarm.awaits(wall, at) == (is_both or not has_fired)
+    }
+  }
+
+  // It fires at no other instant, unless it has never fired and the journey has left it behind.
+  claim every at: Moment {
+    if alarm.awaits(wall, at) and not alarm.schedule.fires(alarm.zone, wall, at) {
+      not has_fired and alarm.schedule.is_only_due_by(alarm.zone, wall, alarm.done_through())
+    }
+  }
+
+  // If the journey has it due at any time since the alarm was set, it has fired or it's going to.
+  claim every due: Moment {
+    if alarm.schedule.fires(alarm.zone, wall, due) and due > now and not alarm.is_finished() {
+      has_fired or any at: Moment { alarm.awaits(wall, at) }
+    }
+  }
+
+  // So the `has_fired_for` that a move goes by is the truth, for as long as it can matter.
+  claim if alarm.schedule.pattern.matches(wall) and instant_of(wall, -26h) > alarm.done_through() {
+    alarm.has_fired_for(wall) == has_fired
+  }
+
+  var living = Alarm(schedule, zone, now, recurrence, anchor)
+  spec var was_given = false
+  for call in calls {
+    invariant living.accounts_for(wall, was_given)
+
+    spec before = living
+    firing = make(edit living, call)
+    spec was_given = was_given or firing is some(given) and before.awaits(wall, given.at)
+  }
+
+  proof living.schedule.due_near_its_time(living.zone, wall)
+  (living, proof_only(was_given))
 }

@@ -68,14 +68,43 @@ proof fn Alarm.move_is_exact(self, before: Alarm, destination: Zone, at: Moment,
 
   claim @keeps_promise(before, wall)
   claim @is_replanned(before, wall, at)
+  claim @keeps_account(before, wall, none)
 
   @schedule.due_near_its_time(before.zone, wall)
   @schedule.due_near_its_time(@zone, wall)
   before.stranded_from(@zone, start, wall)
+  prove every due: Moment {
+    if @set_at < due <= done and @schedule.is_due_for(@zone, wall, due) {
+      any later: Moment {
+        later > @set_at and @schedule.is_due_for(before.zone, wall, later)
+      }
+    }
+  } by {
+    @schedule.stays_due(@zone, before.zone, wall, due)
+  }
+}
+
+proof fn Alarm.firing_keeps_account(self, before: Alarm, wall: WallTime, firing: Firing?) {
+  require identical(self, Alarm { ..before, last: firing else before.last })
+  require if firing is some(given) {
+    before.awaits(given.wall, given.at) and every at: Moment {
+      if before.awaits(wall, at) { given.at <= at }
+    }
+  }
+
+  claim @keeps_account(before, wall, firing)
+
+  @schedule.due_near_its_time(@zone, wall)
 }
 
 // Two alarms that are `==` may hold their memories in different orders, which makes no difference.
 internal proof fn Alarm.acts_like(self, other: Alarm) {
   require self == other
   claim @remembers(other)
+  claim every wall: WallTime { @keeps_account(other, wall, none) }
+
+  // Without these, the search takes far longer.
+  prove identical((@schedule, @zone, @last), (other.schedule, other.zone, other.last))
+  prove every wall: WallTime { @overdue.get(wall) == other.overdue.get(wall) }
+  prove every wall: WallTime { @has_fired_for(wall) == other.has_fired_for(wall) }
 }
