@@ -40,6 +40,16 @@ pub Alarm is StandIn {
       if alarm.stand_in() == old saved { result == alarm }
     }
 
+    // Without this, the search takes far longer.
+    prove every alarm: Alarm {
+      if alarm.stand_in() == saved {
+        identical(
+          (alarm.schedule, alarm.zone, alarm.last),
+          (saved.schedule, saved.zone, saved.last),
+        )
+      }
+    }
+
     if not saved.is_consistent() { return none }
     SavedAlarm { schedule, zone, recurrence, anchor, set_at, last, planned_at, fired, overdue } =
       take saved
@@ -72,7 +82,6 @@ fn SavedAlarm.could_have_fired(self, wall: WallTime) -> Bool {
 fn SavedAlarm.could_be_overdue(self, wall: WallTime, at: Moment) -> Bool {
   claim result == (not @fired.has(wall) and is_overdue(@schedule, @zone, wall, at, @planned_at))
 
-  proof @schedule.due_near_its_time(@zone, wall)
   @schedule.pattern.matches(wall)
     and not @fired.has(wall)
     and @planned_at < at <= instant_of(wall, -max_offset)

@@ -127,8 +127,6 @@ internal proof fn Schedule.due_near_its_time(self, zone: Zone, wall: WallTime) {
 internal proof fn Schedule.never_due_early(self, zone: Zone, wall: WallTime) {
   claim every at: Moment {
     if @is_due_for(zone, wall, at) { zone.reaches(wall, at) }
-  } by {
-    @due_by_its_jump(zone, wall, at)
   }
 }
 
@@ -151,10 +149,6 @@ proof fn Schedule.due_if_shown(self, zone: Zone, wall: WallTime, at: Moment) {
   } by {
     @due_if_shown(zone, wall, other)
   }
-
-  prove @is_due_for(zone, wall, at) or any other: Moment {
-    zone.shows(wall, other) and if @repeat is :first { other < at } else { other > at }
-  }
 }
 
 // What comes after an instant can put off a local time that's due by then, but can't cancel it.
@@ -163,14 +157,8 @@ internal proof fn Schedule.stays_due(self, zone: Zone, other: Zone, wall: WallTi
   claim any later: Moment { later >= at and @is_due_for(other, wall, later) }
 
   if zone.shows(wall, at) {
-    prove other.shows(wall, at)
     @due_if_shown(other, wall, at)
   } else {
-    prove not (any shown: Moment { zone.shows(wall, shown) })
-    @due_by_its_jump(zone, wall, at)
-    jump = zone.jump_over(wall)
-    prove jump <= at and other.first_passes(wall, jump)
-    prove other.offset_at(jump - 1us) == zone.offset_at(jump - 1us)
     prove every shown: Moment {
       if other.shows(wall, shown) {
         any later: Moment { later >= at and @is_due_for(other, wall, later) }
@@ -178,8 +166,6 @@ internal proof fn Schedule.stays_due(self, zone: Zone, other: Zone, wall: WallTi
     } by {
       @due_if_shown(other, wall, shown)
     }
-
-    prove @is_due_for(other, wall, at) or any shown: Moment { other.shows(wall, shown) }
   }
 }
 

@@ -31,6 +31,7 @@ proof fn Alarm.stranded_from(self, zone: Zone, start: Moment, wall: WallTime) {
       not @schedule.is_due_for(@zone, wall, promised)
     }
   } by {
+    // The zones agree up to then, so the new one would have it due then or later.
     if @schedule.is_due_for(@zone, wall, promised) {
       @schedule.stays_due(@zone, zone, wall, promised)
     }
