@@ -127,3 +127,40 @@ test "a saved pattern with a damaged byte is refused, or is one that could have 
     }
   }
 }
+
+// It's saved as a Pattern is, but can hold any bits.
+data Forged is Bytes {
+  minutes: Allowed,
+  hours: Allowed,
+  days: Allowed,
+  months: Allowed,
+  weekdays: Allowed,
+}
+
+// Whether a saved pattern is read if this field has these bits, and the others allow only 1.
+fn is_read(field: Field, bits: u64) -> Bool {
+  sets = Field.all.map(other => Allowed { bits: if other == field { bits } else { 0b10 } })
+  forged = Forged {
+    minutes: sets[0],
+    hours: sets[1],
+    days: sets[2],
+    months: sets[3],
+    weekdays: sets[4],
+  }
+
+  bytes.try_decode<Pattern>(bytes.encode(forged)) is not none
+}
+
+test "a saved pattern is only read if each field has a value, and none that's out of range" {
+  (field, first, last) = each(
+    (Field.minute, 0, 59),
+    (Field.hour, 0, 23),
+    (Field.day, 1, 31),
+    (Field.month, 1, 12),
+    (Field.weekday, 1, 7),
+  )
+  expect not is_read(field, 0)
+  for value in 0..64 {
+    expect is_read(field, (u64(1) << value) | 0b10) == (first <= value <= last)
+  }
+}
