@@ -79,6 +79,9 @@ pub proof fn days_of_one_month(from: WallTime) {
 
 // The instant at which a clock with this offset from UTC reads this time.
 pub fn instant_of(wall: WallTime, offset: Duration) -> Moment {
+  // The claims about zones all go by this, so it's tied to what an offset means.
+  claim if -26h <= offset <= 26h { result.micros() + offset.micros() == wall * 60_000_000 }
+
   Moment.from_seconds(wall * 60) - offset
 }
 
