@@ -11,6 +11,8 @@
 - **Is a once-only alarm allowed to fire at `both` occurrences?** No. It fires at the first, and ends.
 - **What are "days"?** Days of the month, weekdays and months. A date has to be allowed by all three,
   unlike in cron, where either the day or the weekday will do.
+- **Should a saved alarm have a checksum?** It has none, so that the format stays as it was. Damage
+  that leaves another sensible alarm, such as one for a different minute, is for the storage to catch.
 
 ## Rules that must always hold
 
@@ -21,6 +23,8 @@
 5. The next firing really is the next, and the previous one the previous. None is missed or made up.
 6. An alarm that's tied to a zone ignores my travels, and one that follows me goes by the local time
    where I am.
+7. Saving my alarm and reading it back changes nothing. A saved alarm is refused if its pattern or
+   its table is one that I couldn't have given, or if its memory doesn't fit them.
 
 ## Other rules
 
@@ -38,4 +42,5 @@
 - A move replaces any that were planned for the same instant or later.
 - Unless it's set for `both`, an alarm never fires twice for one local date and time, however it moves.
 - If a local time is waiting for a later occurrence, and a move takes that occurrence away, it still
-  fires. It's due at its earlier instant, or at the move if the alarm has fired since that instant.
+  fires. It's due at its earlier instant if that's after the alarm last fired or was set, and
+  otherwise at the move.

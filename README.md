@@ -90,35 +90,64 @@ For `:second` to wait for the destination's occurrence, announce the move before
 
 To keep an alarm across restarts, save `bytes.encode(alarm)` whenever it fires or moves, and read it
 with `bytes.try_decode<Alarm>`. That includes its zone's table, so `through` makes it much smaller.
+The reader returns none if the alarm's pattern, table or memory makes no sense. There's no checksum,
+so it can't notice damage that leaves another sensible alarm, such as one for a different minute.
 
 demo/main.stet shows every policy and a trip. By bench/main.stet, finding a daily alarm's next firing
 in a real zone takes about half a microsecond. NOTES.md has the finer rules.
 
 ## What's proved
 
-These hold for every pattern, table and instant.
+These hold for every pattern, table and instant. They rely on std's calendar and its binary format,
+and assume that memory doesn't run out.
 
+**Patterns and zones**
+- A pattern matches just the dates and times that its lists allow, with each weekday on its real
+  dates. `every_hour`, `every_minute` and the defaults leave nothing out.
+- A pattern is refused only if a list is empty, a value is out of range or there's no such date, and
+  a table only if an offset is over 26 hours or two changes share an instant. Those always are.
+- A journey has the first zone's offsets until the move, and the destination's from then on.
+
+**Schedules**
 - A local time that occurs more than once is due at the first, the last or all of its occurrences, as
-  chosen. One that never occurs is due when its gap policy says, and is only dropped by `:skip`.
-- A schedule's `next` and `previous` return the nearest instant at which a matching local time is due,
-  and none only if there isn't one. `between` lists all of those in its span, strictly in order. These
-  searches always end.
-- A journey has the first zone's offsets until the move, and the destination's from then on. So does
-  an alarm that moves. Traveling leaves a tied alarm just as it was.
-- Whatever calls are made, with whatever zones and instants, an alarm's firing instants increase
-  strictly, and a once-only alarm fires at most once.
-- Unless an alarm is set for `:both`, no two of its firings name the same local date and time.
-- A new alarm waits for exactly its schedule's later firings, and `fire` gives the earliest that it's
-  waiting for. After a move, it's still waiting for each local time that had yet to fire, unless
-  `:skip` now drops it.
-- No index or arithmetic in the package can fail.
+  chosen. One that never occurs is due when its gap policy says, and is only dropped by `:skip`. None
+  is due before the clocks have got to it.
+- `next` and `previous` return the nearest instant at which a matching local time is due, and none
+  only if there isn't one. `between` lists all of those in its span, strictly in order. Each firing
+  names the earliest local time that's due at its instant. These searches always end.
+
+**Each call of an alarm**
+- A new alarm waits for exactly its schedule's later firings. `fire` gives the earliest that it's
+  waiting for once that's due, and a recurring alarm goes on waiting for all the later ones.
+- A move joins the destination to the alarm's journey, no sooner than just after it last fired or was
+  set. Traveling leaves a tied alarm just as it was.
+- After a move, whether it's announced, sudden or reported late, each local time fires exactly when
+  the whole journey has it due, with two exceptions. One that has fired stays silent, unless it's set
+  for `:both`. One that was waiting, and is now only due at or before the instant when the alarm last
+  fired or was set, fires at the move that left it behind.
+- An alarm that's saved is read back equal to what it was.
+
+**An alarm's whole life,** which is any firings, moves and restarts, in any order (proved.stet)
+- Its firing instants increase strictly, and a once-only alarm fires at most once.
+- Unless it's set for `:both`, no local date and time fires twice.
+- No local time is lost. If the journey has one due since the alarm was set, it has fired or the alarm
+  is waiting for it, unless a once-only alarm has finished.
+
+**Whatever bytes are read,** an alarm that comes of them keeps the rules above for each call, its
+instants increase strictly from its last firing, and if it's once-only it fires at most once. Its
+pattern and its table are valid, and its memory fits them. The reader checks that on every read. It
+isn't proved that some real history led to that alarm, since it keeps no record of earlier plans.
+
+No index or arithmetic in the package can fail.
 
 ## What's only tested
 
-- Splitting a local time into its date, hour and minute, and which local time a firing names when
-  several are due at once.
-- Exactly when each local time fires after an unplanned move. Generated journeys are compared with a
-  model that watches a wall clock tick, as are the searches in generated zones.
 - Copying a real zone's table, which is compared with the `zone` library in ten awkward zones.
-- Which patterns and tables are refused.
-- Saving and restoring an alarm.
+- That a pattern which is accepted matches some time, since every date falls on each weekday.
+- That the reader's test of a pattern is as strict as `Pattern`'s own, which is tried on every bit.
+- That alarms which the first version saved are still read, which is tried on one.
+- Which error a refusal gives, and that an alarm is `:recurring` and `:tied` by default.
+
+The claims could share a mistake with the code, so tests/ also compares the code with plain models. One
+watches a wall clock tick in generated zones. Another takes every kind of alarm on generated journeys
+to the microsecond, with restarts, and with moves that are dated before, at and after the last firing.
