@@ -40,16 +40,6 @@ pub Alarm is StandIn {
       if alarm.stand_in() == old saved { result == alarm }
     }
 
-    // Without this, the search takes far longer.
-    prove every alarm: Alarm {
-      if alarm.stand_in() == saved {
-        identical(
-          (alarm.schedule, alarm.zone, alarm.last),
-          (saved.schedule, saved.zone, saved.last),
-        )
-      }
-    }
-
     if not saved.is_consistent() { return none }
     SavedAlarm { schedule, zone, recurrence, anchor, set_at, last, planned_at, fired, overdue } =
       take saved
@@ -58,6 +48,20 @@ pub Alarm is StandIn {
 }
 
 fn SavedAlarm.is_consistent(self) -> Bool {
+  // No alarm that was really saved is refused.
+  claim every alarm: Alarm {
+    if alarm.stand_in() == self { result }
+  } by {
+    // Without these, the search takes far longer.
+    prove identical(alarm.schedule, @schedule) and identical(alarm.zone, @zone)
+    prove every wall: WallTime { alarm.fired.has(wall) == @fired.has(wall) }
+    prove every wall: WallTime { alarm.overdue.get(wall) == @overdue.get(wall) }
+    prove every wall in @fired { @could_have_fired(wall) }
+    prove every wall, at in @overdue {
+      not @fired.has(wall) and is_overdue(@schedule, @zone, wall, at, @planned_at)
+    }
+  }
+
   @set_at <= @planned_at <= (@last?.at else @set_at)
     and (@last is not some(firing) or @could_be_last(firing))
     and @fired.all(wall => @could_have_fired(wall))
