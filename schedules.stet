@@ -111,6 +111,7 @@ internal proof fn Schedule.due_near_its_time(self, zone: Zone, wall: WallTime) {
       instant_of(wall, max_offset) <= at <= instant_of(wall, -max_offset)
     }
   } by {
+    // A skipped time has no offset of its own, so it goes by those on either side of its jump.
     @due_by_its_jump(zone, wall, at)
   }
 

@@ -228,6 +228,7 @@ internal fn Zone.showings(self, wall: WallTime) -> List<Moment> {
       found.has(at) == (@shows(wall, at) and @period_at(at) < period)
     }
 
+    // Each period shows the time at most once, and the periods are in order.
     invariant every j in 0..found.size {
       every i in 0..j { found[i] < found[j] }
     }
