@@ -168,6 +168,16 @@ test "a time that waited for a trip west still fires if the trip is called off" 
   expect alarm.run_until("2027-01-06 08:00") == [utc("2027-01-06 07:00")]
 }
 
+test "calling a trip off doesn't bring back a time from before the alarm was set" {
+  seven = daily(7, 0, repeat: each(Repeat.second, :both))
+  var alarm = Alarm(seven, Zone(0h), utc("2027-01-06 08:00"), :once, :traveling)
+  alarm.travel(new_york(), utc("2027-01-06 09:00"))
+  expect alarm.next()?.at == utc("2027-01-06 12:00")
+
+  alarm.travel(Zone(0h), utc("2027-01-06 08:30"))
+  expect alarm.run_until("2027-01-08 00:00") == [utc("2027-01-07 07:00")]
+}
+
 test "a time that waited for a trip back fires at the move, if a later one has overtaken it" {
   var alarm = in_london(Schedule { pattern: Pattern([7, 15], [0]), gap: :at_jump, repeat: :first })
   alarm.travel(tokyo(), utc("2027-01-06 05:00"))
