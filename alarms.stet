@@ -386,6 +386,7 @@ internal spec fn Alarm.accounts_for(self, wall: WallTime, has_fired: Bool) -> Bo
   done = @done_through()
   is_owed = @overdue.get(wall) is some(at) and at > done
   (not is_recent(@schedule, wall, done) or @has_fired_for(wall) == has_fired)
+    and (not is_owed or @schedule.is_due_after(@zone, wall, @set_at))
     and if @schedule.pattern.matches(wall) and has_passed(@schedule, @zone, wall, @set_at, done) {
       has_fired or is_owed
     }

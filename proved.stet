@@ -130,6 +130,11 @@ pub fn one_local_time(
     }
   }
 
+  // It only fires if the journey has it due at some time since the alarm was set.
+  claim every at: Moment {
+    if alarm.awaits(wall, at) { alarm.schedule.is_due_after(alarm.zone, wall, now) }
+  }
+
   // If the journey has it due at any time since the alarm was set, it has fired or it's going to.
   claim every due: Moment {
     if alarm.schedule.fires(alarm.zone, wall, due) and due > now and not alarm.is_finished() {

@@ -68,6 +68,11 @@ internal spec fn Schedule.is_only_due_by(
   }
 }
 
+// Whether this local time is due at some instant that's later than this one.
+internal spec fn Schedule.is_due_after(self, zone: Zone, wall: WallTime, after: Moment) -> Bool {
+  any at: Moment { at > after and @is_due_for(zone, wall, at) }
+}
+
 // Lists the instants at which an alarm that's set for this local time is due, in order.
 internal fn Schedule.instants_for(self, zone: Zone, wall: WallTime) -> List<Moment> {
   claim every at: Moment { result.has(at) == @is_due_for(zone, wall, at) }

@@ -7,13 +7,14 @@ import ./model { Due }
 pub type Memory {
   repeat: Repeat,
   recurrence: Recurrence,
+  set_at: Int,
   pub readonly done: Int,
   waiting: List<Due>,
   fired: Set<Int> = Set(),
 }
 
 pub fn Memory.new(repeat: Repeat, recurrence: Recurrence, now: Int, all: [Due]) -> Memory {
-  Memory { repeat, recurrence, done: now, waiting: all.filter(due => due.at > now) }
+  Memory { repeat, recurrence, set_at: now, done: now, waiting: all.filter(due => due.at > now) }
 }
 
 pub fn Memory.is_finished(self) -> Bool { @recurrence is :once and not @fired.is_empty() }
@@ -39,10 +40,12 @@ pub fn Memory.move(edit self, all: [Due], at: Int) {
   var waiting =
     all.filter(due => due.at > @done and (@repeat is :both or not @fired.has(due.reading)))
 
-  // Nothing that was waiting is dropped, unless it has fired or the gap policy skips it.
-  (kept, unskipped) = (Set.of(waiting.map(due => due.reading)), Set.of(all.map(due => due.reading)))
+  // Nothing that was waiting is dropped, unless it has fired or the journey no longer has it due
+  // since the alarm was set.
+  kept = Set.of(waiting.map(due => due.reading))
+  owed = Set.of(all.filter(due => due.at > @set_at).map(due => due.reading))
   for due in @waiting {
-    if unskipped.has(due.reading) and not kept.has(due.reading) and not @fired.has(due.reading) {
+    if owed.has(due.reading) and not kept.has(due.reading) and not @fired.has(due.reading) {
       waiting.push(Due { at: min(due.at, at), reading: due.reading })
     }
   }
