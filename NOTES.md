@@ -42,5 +42,5 @@
 - A move replaces any that were planned for the same instant or later.
 - Unless it's set for `both`, an alarm never fires twice for one local date and time, however it moves.
 - If a local time is waiting for a later occurrence, and a move takes that occurrence away, it still
-  fires. It's due at its earlier instant if that's after the alarm last fired or was set, and
-  otherwise at the move.
+  fires, unless its earlier instant isn't after the alarm was set. It's due at that instant, or at
+  the move if the alarm has fired since then.

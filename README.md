@@ -123,8 +123,8 @@ and assume that memory doesn't run out.
   set. Traveling leaves a tied alarm just as it was.
 - After a move, whether it's announced, sudden or reported late, each local time fires exactly when
   the whole journey has it due, with two exceptions. One that has fired stays silent, unless it's set
-  for `:both`. One that was waiting, and is now only due at or before the instant when the alarm last
-  fired or was set, fires at the move that left it behind.
+  for `:both`. One that was waiting, and is now last due after the alarm was set but no later than
+  its last firing, fires at the move that left it behind.
 - An alarm that's saved is read back equal to what it was.
 
 **An alarm's whole life,** which is any firings, moves and restarts, in any order (proved.stet)
@@ -132,6 +132,7 @@ and assume that memory doesn't run out.
 - Unless it's set for `:both`, no local date and time fires twice.
 - No local time is lost. If the journey has one due since the alarm was set, it has fired or the alarm
   is waiting for it, unless a once-only alarm has finished.
+- None is made up. An alarm only waits for a local time that the journey has due since it was set.
 
 **Whatever bytes are read,** an alarm that comes of them keeps the rules above for each call, its
 instants increase strictly from its last firing, and if it's once-only it fires at most once. Its

@@ -245,7 +245,7 @@ pub fn Alarm.change_zone(edit self, destination: Zone, at: Moment) {
     } else if planned.last() is some(promised)
         and promised > done
         and @schedule.instants_for(zone, wall).last() is some(latest)
-        and latest <= done {
+        and @set_at < latest <= done {
       prove @plans(wall, promised)
       proof @stranded_from(zone, start, wall)
       prove not @has_fired_for(wall)
@@ -336,7 +336,8 @@ internal spec fn Alarm.awaits(self, wall: WallTime, at: Moment) -> Bool {
 
 // Exactly when a local time fires after a move. It goes by the whole journey, as if that had been
 // known all along, with two exceptions. One that has fired stays silent, unless it's set for both.
-// And one that was waiting, but is now only due in the past, fires at the move.
+// And one that was waiting, but is now only due in the past, fires at the move, unless it was due
+// before the alarm was set.
 internal spec fn Alarm.is_replanned(self, before: Alarm, wall: WallTime, moved_at: Moment) -> Bool {
   opaque
 
@@ -348,6 +349,7 @@ internal spec fn Alarm.is_replanned(self, before: Alarm, wall: WallTime, moved_a
       @schedule.fires(@zone, wall, at) and (@schedule.repeat is :both or not has_fired)
     is_made_up_for = not has_fired
       and @schedule.is_only_due_by(@zone, wall, done)
+      and @schedule.is_due_after(@zone, wall, @set_at)
       and any promised: Moment { before.awaits(wall, promised) and at == min(promised, start) }
 
     @awaits(wall, at)
@@ -355,15 +357,16 @@ internal spec fn Alarm.is_replanned(self, before: Alarm, wall: WallTime, moved_a
   }
 }
 
-// If this local time had yet to fire, it still will, unless the gap policy now skips it.
+// If this local time had yet to fire, it still will, unless the gap policy now skips it or the
+// journey only has it due before the alarm was set.
 internal spec fn Alarm.keeps_promise(self, before: Alarm, wall: WallTime) -> Bool {
   opaque
 
   every promised: Moment {
     if before.awaits(wall, promised)
         and not before.is_spent(wall)
-        and not @schedule.instants_for(@zone, wall).is_empty() {
-      @awaits(wall, @instants_for(wall).last() else promised)
+        and @schedule.is_due_after(@zone, wall, @set_at) {
+      any at: Moment { @awaits(wall, at) }
     }
   }
 }

@@ -2,13 +2,15 @@
 
 part of alarms
 
-// Whether this local time had yet to fire, and the new zone has it due, but only in the past.
+// Whether this local time had yet to fire, and the new zone only has it due in the past, but since
+// the alarm was set.
 spec fn Alarm.is_stranded(self, zone: Zone, wall: WallTime) -> Bool {
   opaque
 
   not @has_fired_for(wall)
     and (any promised: Moment { promised > @done_through() and @plans(wall, promised) })
     and @schedule.is_only_due_by(zone, wall, @done_through())
+    and @schedule.is_due_after(zone, wall, @set_at)
 }
 
 proof fn Alarm.fired_in_the_past(self, wall: WallTime) {
@@ -83,6 +85,18 @@ proof fn Alarm.move_is_exact(self, before: Alarm, destination: Zone, at: Moment,
   } by {
     @schedule.stays_due(@zone, before.zone, wall, due)
   }
+
+  prove @has_fired_for(wall) == @fired.has(wall)
+  prove every promised: Moment {
+    if before.awaits(wall, promised) {
+      before.plans(wall, promised) and is_recent(@schedule, wall, done)
+    }
+  }
+
+  prove if @schedule.is_only_due_by(@zone, wall, done) { wall <= reading_at(done, max_offset) }
+  prove if before.has_fired_for(wall) { wall <= reading_at(done, max_offset) }
+  prove if @overdue.has(wall) { @schedule.is_due_after(@zone, wall, @set_at) }
+  prove @overdue.has(wall) == (@schedule.pattern.matches(wall) and before.is_stranded(@zone, wall))
 }
 
 proof fn Alarm.firing_keeps_account(self, before: Alarm, wall: WallTime, firing: Firing?) {
