@@ -112,6 +112,20 @@ test "a move that's reported late doesn't rewrite the past" {
   expect alarm.run_until("2027-01-06 07:30") == [utc("2027-01-06 07:00") + 1us]
 }
 
+test "an alarm that was set after a flight west goes by the clocks there, once it's told" {
+  // It's 03:00 in New York, so this morning's 07:00 is still to come.
+  var alarm = Alarm(daily(7, 0), Zone(0h), utc("2027-01-06 08:00"), :once, :traveling)
+  alarm.travel(new_york(), utc("2027-01-06 06:00"))
+  expect alarm.run_until("2027-01-08 00:00") == [utc("2027-01-06 12:00")]
+}
+
+test "an alarm that was set after a flight east doesn't ring for that flight's gap" {
+  // It's 09:00 in Tokyo, so this morning's 07:00 had gone when the alarm was set.
+  var alarm = in_london(daily(7, 0, each(Gap.all)), :once)
+  alarm.travel(tokyo(), utc("2027-01-01 00:00"))
+  expect alarm.run_until("2027-01-08 00:00") == [utc("2027-01-06 22:00")]
+}
+
 test "a move replaces those that were planned after it" {
   var alarm = in_london(daily(20, 0))
   alarm.travel(new_york(), utc("2027-01-06 10:00"))
