@@ -192,6 +192,10 @@ pub fn Alarm.travel(edit self, destination: Zone, at: Moment) {
     @has_moved(old self, destination, at)
   }
 
+  claim if @anchor is :traveling and @last is none {
+    self == Alarm(@schedule, (old @zone).then(destination, at), @set_at, @recurrence, @anchor)
+  }
+
   claim @remembers(old self)
   claim every wall: WallTime { @keeps_account(old self, wall, none) }
   claim every wall: WallTime {
@@ -207,6 +211,12 @@ pub fn Alarm.travel(edit self, destination: Zone, at: Moment) {
 // instant may be in the future, and the call replaces any moves that were planned from then on.
 // What has happened stays as it was, so the change comes no sooner than just after the last firing.
 pub fn Alarm.change_zone(edit self, destination: Zone, at: Moment) {
+  // Until it has fired, it makes no difference when an alarm hears of a move, or what was planned
+  // and called off. It's just as if it had been set with the whole journey known.
+  claim if @last is none {
+    self == Alarm(@schedule, (old @zone).then(destination, at), @set_at, @recurrence, @anchor)
+  }
+
   claim @has_moved(old self, destination, at)
   claim @remembers(old self)
   claim every wall: WallTime {

@@ -155,7 +155,7 @@ test "an alarm agrees with the model to the microsecond, however late a move is 
         }
 
         if way is :change_zone or anchor is :traveling {
-          start = if at > model.done { at } else { model.done + 1 }
+          start = model.start_of_move(at)
           journey = joined(journey, destination.periods(), start)
           model.move(all_due(setting, past, journey), start)
         }

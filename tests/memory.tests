@@ -19,6 +19,11 @@ pub fn Memory.new(repeat: Repeat, recurrence: Recurrence, now: Int, all: [Due]) 
 
 pub fn Memory.is_finished(self) -> Bool { @recurrence is :once and not @fired.is_empty() }
 
+// A move takes effect at its date, unless something has fired since then.
+pub fn Memory.start_of_move(self, at: Int) -> Int {
+  if @fired.is_empty() or at > @done { at } else { @done + 1 }
+}
+
 pub fn Memory.next(self) -> Due? {
   if @is_finished() { none } else { @waiting.first() }
 }

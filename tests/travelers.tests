@@ -38,8 +38,8 @@ test "an alarm agrees with the model, on any journey" (
         }
       }
       :move(way, notice, destination) => {
-        // An earlier move would take effect a microsecond after `done`, which isn't on a tick.
-        at = max(now + notice, model.done + 1)
+        // A move that's dated before a firing takes effect a microsecond later, which isn't a tick.
+        at = model.start_of_move(now + notice)
         match way {
           :travel => alarm.travel(destination.zone(), instant(at))
           :change_zone => alarm.change_zone(destination.zone(), instant(at))
