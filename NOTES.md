@@ -37,8 +37,8 @@
 - Local times that are due at the same instant make one firing, which names the earliest of them.
 - An alarm doesn't fire at the very instant that it's set.
 - Firings never expire. A caller that asks late gets each one in turn, with its original instant.
-- A move can be reported late. If it's dated before the alarm last fired or was set, it takes effect
-  just after that instead.
+- A move can be reported late. It takes effect at its date, even if that's before the alarm was set.
+  But if the alarm has fired since, it takes effect just after the last firing instead.
 - A move replaces any that were planned for the same instant or later.
 - Unless it's set for `both`, an alarm never fires twice for one local date and time, however it moves.
 - If a local time is waiting for a later occurrence, and a move takes that occurrence away, it still

@@ -119,8 +119,9 @@ and assume that memory doesn't run out.
 **Each call of an alarm**
 - A new alarm waits for exactly its schedule's later firings. `fire` gives the earliest that it's
   waiting for once that's due, and a recurring alarm goes on waiting for all the later ones.
-- A move joins the destination to the alarm's journey, no sooner than just after it last fired or was
-  set. Traveling leaves a tied alarm just as it was.
+- A move joins the destination to the alarm's journey at its date, or just after the alarm's last
+  firing if that's later. Traveling leaves a tied alarm just as it was.
+- Until an alarm has fired, a move leaves it just as if it had been set with the whole journey known.
 - After a move, whether it's announced, sudden or reported late, each local time fires exactly when
   the whole journey has it due, with two exceptions. One that has fired stays silent, unless it's set
   for `:both`. One that was waiting, and is now last due after the alarm was set but no later than

@@ -209,7 +209,8 @@ pub fn Alarm.travel(edit self, destination: Zone, at: Moment) {
 
 // Puts any alarm in another zone from this instant on, as when a zone's table is revised. The
 // instant may be in the future, and the call replaces any moves that were planned from then on.
-// What has happened stays as it was, so the change comes no sooner than just after the last firing.
+// It may be in the past too, but what has fired stays as it was, so the change comes no sooner than
+// just after the last firing.
 pub fn Alarm.change_zone(edit self, destination: Zone, at: Moment) {
   // Until it has fired, it makes no difference when an alarm hears of a move, or what was planned
   // and called off. It's just as if it had been set with the whole journey known.
@@ -228,7 +229,7 @@ pub fn Alarm.change_zone(edit self, destination: Zone, at: Moment) {
   }
 
   done = @done_through()
-  start = max(at, done + 1us)
+  start = if @last is none { at } else { max(at, done + 1us) }
   zone = @zone.then(destination, start)
 
   var fired = Set<WallTime>(), overdue = Map<WallTime, Moment>()
@@ -257,6 +258,7 @@ pub fn Alarm.change_zone(edit self, destination: Zone, at: Moment) {
         and @schedule.instants_for(zone, wall).last() is some(latest)
         and @set_at < latest <= done {
       prove @plans(wall, promised)
+      prove @last is not none
       proof @stranded_from(zone, start, wall)
       prove not @has_fired_for(wall)
       prove @schedule.is_due_for(zone, wall, latest)
@@ -272,7 +274,7 @@ pub fn Alarm.change_zone(edit self, destination: Zone, at: Moment) {
 
   prove every wall in fired { done > @set_at and zone.reaches(wall, done) } by {
     @fired_in_the_past(wall)
-    @zone.reaches_alike(zone, wall, done)
+    if @last is not none { @zone.reaches_alike(zone, wall, done) }
   }
 
   prove every wall: WallTime {
@@ -282,7 +284,7 @@ pub fn Alarm.change_zone(edit self, destination: Zone, at: Moment) {
   } by {
     @schedule.due_near_its_time(zone, wall)
     prove near.has(wall)
-    @fired_or_stranded(zone, wall)
+    if @last is not none { @fired_or_stranded(zone, wall) }
   }
 
   proof if @last is some(firing) { @schedule.due_near_its_time(@zone, firing.wall) }
@@ -324,7 +326,7 @@ spec fn is_no_later(firing: Firing?, wall: WallTime, at: Moment) -> Bool {
 
 // A move changes the alarm's offsets from then on, and none of its settings or its record.
 internal spec fn Alarm.has_moved(self, before: Alarm, destination: Zone, at: Moment) -> Bool {
-  start = max(at, before.done_through() + 1us)
+  start = if before.last is some(firing) { max(at, firing.at + 1us) } else { at }
   (@schedule, @recurrence, @anchor) == (before.schedule, before.recurrence, before.anchor)
     and (@set_at, @last) == (before.set_at, before.last)
     and every instant: Moment {

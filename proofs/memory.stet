@@ -75,7 +75,7 @@ proof fn Alarm.move_is_exact(self, before: Alarm, destination: Zone, at: Moment,
 
   @schedule.due_near_its_time(before.zone, wall)
   @schedule.due_near_its_time(@zone, wall)
-  before.stranded_from(@zone, start, wall)
+  if before.last is not none { before.stranded_from(@zone, start, wall) }
   prove every due: Moment {
     if @set_at < due <= done and @schedule.is_due_for(@zone, wall, due) {
       any later: Moment {
