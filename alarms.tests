@@ -174,6 +174,17 @@ test "an alarm forgets the firings that no move could bring back" {
   }
 }
 
+test "an alarm doesn't grow when it's told again and again where its owner still is" {
+  var alarm = Alarm(daily(7, 0), berlin(), utc("2027-01-06 00:00"), anchor: :traveling)
+  for day in 0..365 {
+    now = utc("2027-01-06 12:00") + 24h * day
+    expect alarm.fire(now) is not none
+    alarm.travel(berlin(), now)
+  }
+
+  expect alarm.zone.changes.size == berlin().changes.size
+}
+
 test "a time that waited for a trip west still fires if the trip is called off" {
   var alarm = in_london(daily(7, 0, :skip, :second))
   alarm.travel(new_york(), utc("2027-01-06 09:00"))
