@@ -106,6 +106,13 @@ pub fn Zone.then(self, destination: Zone, at: Moment) -> Zone {
       == if instant < at { @offset_at(instant) } else { destination.offset_at(instant) }
   }
 
+  // The table only gains a change of its own where the clocks really do change.
+  claim every change in result.changes.value {
+    @changes.has(change)
+      or destination.changes.has(change)
+      or change.offset != @offset_at(change.at - 1us)
+  }
+
   kept = @changes.partition_point(change => change.at < at)
   arrival = Change { at, offset: destination.offset_at(at) }
   changes = @changes[..kept] + [arrival] + destination.changes[destination.period_at(at)..]
