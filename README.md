@@ -106,7 +106,8 @@ and assume that memory doesn't run out.
   dates. `every_hour`, `every_minute` and the defaults leave nothing out.
 - A pattern is refused only if a list is empty, a value is out of range or there's no such date, and
   a table only if an offset is over 26 hours or two changes share an instant. Those always are.
-- A journey has the first zone's offsets until the move, and the destination's from then on.
+- A journey has the first zone's offsets until the move, and the destination's from then on. The
+  move itself only adds to the table if it changes the offset.
 
 **Schedules**
 - A local time that occurs more than once is due at the first, the last or all of its occurrences, as

@@ -1,6 +1,6 @@
 import bytes
 import codec
-import ./helpers { berlin, utc, wall }
+import ./helpers { berlin, change, utc, wall }
 
 fn daily(hour: Int, minute: Int, gap: Gap = :at_jump, repeat: Repeat = :first) -> Schedule {
   Schedule { pattern: Pattern([hour], [minute]), gap, repeat }
@@ -252,8 +252,12 @@ test "an alarm is saved just as the first version saved it" {
     + "811b8d011e000069675b6406c0a3a3c0e259611b8492c90182ad42338a1e00d8de6e6064061b8492c901827c72"
     + "63ec0062621e00344b985f64061c00c4308b07621e0020061c6264061c00c4308b07"
   saved = codec.from_hex(hex) else panic("that isn't hex")
-  expect restored(saved) == well_traveled()
-  expect bytes.encode(well_traveled()) == saved
+
+  // That version put every move in the table, even one that changed nothing.
+  changes = [change("2027-01-06 05:00", 9h), change("2027-01-06 08:00", 9h)]
+  alarm = Alarm { ..well_traveled(), zone: Zone(0h, changes) }
+  expect restored(saved) == alarm
+  expect bytes.encode(alarm) == saved
 }
 
 test "a new alarm with a damaged byte is refused, or is one that could have been set" {

@@ -114,8 +114,9 @@ pub fn Zone.then(self, destination: Zone, at: Moment) -> Zone {
   }
 
   kept = @changes.partition_point(change => change.at < at)
-  arrival = Change { at, offset: destination.offset_at(at) }
-  changes = @changes[..kept] + [arrival] + destination.changes[destination.period_at(at)..]
+  offset = destination.offset_at(at)
+  arrival: List<Change> = if offset == @offset_in(kept) { [] } else { [Change { at, offset }] }
+  changes = @changes[..kept] + arrival + destination.changes[destination.period_at(at)..]
   Zone { first: @first, changes: Frozen.of(changes) }
 }
 
