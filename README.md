@@ -98,8 +98,8 @@ in a real zone takes about half a microsecond. NOTES.md has the finer rules.
 
 ## What's proved
 
-These hold for every pattern, table and instant. They rely on std's calendar and its binary format,
-and assume that memory doesn't run out.
+These hold for every pattern, table and instant, and every local time from the year 0 to 9999. They
+rely on std's calendar and its binary format, and assume that memory doesn't run out.
 
 **Patterns and zones**
 - A pattern matches just the dates and times that its lists allow, with each weekday on its real

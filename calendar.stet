@@ -9,6 +9,12 @@ pub const minutes_per_day = 24 * 60
 pub const first_minute = -719_528 * minutes_per_day
 pub const last_minute = 2_932_897 * minutes_per_day - 1
 
+// Every other claim is only about the local times between those two, so they leave no date out.
+claim every date: Date {
+  first_minute * 60 <= date.start_of_day().seconds()
+    and date.start_of_day().seconds() + 86_340 <= last_minute * 60
+}
+
 // A time on a wall clock, in minutes since it read 1970-01-01 00:00. Only a zone makes it an
 // instant.
 pub type WallTime = Int where first_minute <= it <= last_minute
