@@ -2,6 +2,15 @@
 
 ## Open questions about the spec
 
+- **Should a late move rewrite the journey from before the alarm's last firing?** It doesn't, since
+  the alarm has already rung by the old clock. But that can lose a time. An alarm for 07:00 and 09:00
+  is set at 08:00 in London and fires at 09:00, and then hears that its owner has been in New York
+  since 06:00. With `first`, it takes that morning's 07:00 there for a repeat, and stays silent. Going
+  east, `skip` can drop a time that the destination's clocks did show. The alternative is to take the
+  move at its date, and fire at once for whatever was missed.
+- **Does an occurrence from before the alarm was set count as "the first"?** It does. An alarm for
+  07:00 with `first` that's set at 08:00 in London, just before a flight west, waits until the next
+  day. The alternative is to count only the occurrences since it was set.
 - **Which occurrence is "the second" if a move wasn't announced?** An alarm that fires at the second
   occurrence of 07:00 has to fire in London if, as far as it knows, there's only one. If the traveler
   then flies west into another 07:00, it could fire twice or miss the second. It stays silent, since
@@ -13,6 +22,7 @@
   unlike in cron, where either the day or the weekday will do.
 - **Should a saved alarm have a checksum?** It has none, so that the format stays as it was. Damage
   that leaves another sensible alarm, such as one for a different minute, is for the storage to catch.
+  So is an edit that erases a once-only alarm's firing, or marks a time as fired while it's waiting.
 
 ## Rules that must always hold
 
@@ -41,6 +51,7 @@
   But if the alarm has fired since, it takes effect just after the last firing instead.
 - A move replaces any that were planned for the same instant or later.
 - Unless it's set for `both`, an alarm never fires twice for one local date and time, however it moves.
+- With `both`, a skipped time that has fired will fire again if a later move makes the clocks show it.
 - If a local time is waiting for a later occurrence, and a move takes that occurrence away, it still
   fires, unless its earlier instant isn't after the alarm was set. It's due at that instant, or at
   the move if the alarm has fired since then.

@@ -136,6 +136,9 @@ rely on std's calendar and its binary format, and assume that memory doesn't run
   is waiting for it, unless a once-only alarm has finished.
 - None is made up. An alarm only waits for a local time that the journey has due since it was set.
 
+The journey in those laws is the alarm's own. If a move is dated before a firing that the alarm has
+already given, that differs from its owner's, and a local time can be lost (see NOTES.md).
+
 **Whatever bytes are read,** an alarm that comes of them keeps the rules above for each call, its
 instants increase strictly from its last firing, and if it's once-only it fires at most once. Its
 pattern and its table are valid, and its memory fits them. The reader checks that on every read. It
