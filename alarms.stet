@@ -326,12 +326,11 @@ spec fn is_no_later(firing: Firing?, wall: WallTime, at: Moment) -> Bool {
 
 // A move changes the alarm's offsets from then on, and none of its settings or its record.
 internal spec fn Alarm.has_moved(self, before: Alarm, destination: Zone, at: Moment) -> Bool {
-  start = if before.last is some(firing) { max(at, firing.at + 1us) } else { at }
   (@schedule, @recurrence, @anchor) == (before.schedule, before.recurrence, before.anchor)
     and (@set_at, @last) == (before.set_at, before.last)
     and every instant: Moment {
       @zone.offset_at(instant)
-        == if instant < start {
+        == if instant < at {
           before.zone.offset_at(instant)
         } else {
           destination.offset_at(instant)

@@ -1,11 +1,11 @@
 // Journeys that a clock of quarter hours can't follow. Alarms are set for any minute, offsets and
-// changes can be a microsecond off, and moves are dated around the last firing and the next.
-// Instants, offsets and readings are all counted in microseconds from tick 0.
+// changes can be a microsecond off, and moves are dated around the setting, the last firing and the
+// next. Instants, offsets and readings are all counted in microseconds from tick 0.
 
-import alarms { Alarm, Anchor, Change, Firing, Recurrence, Zone }
+import alarms { Alarm, Anchor, Change, Recurrence, Zone }
 import bytes
 import ./memory { Memory }
-import ./model { Due, Offset, Setting, Tick, instant, tick }
+import ./model { Due, Offset, Setting, Tick, in_micros, instant, tick }
 
 fn moment(at: Int) -> Moment { instant(0) + at * 1us }
 
@@ -97,14 +97,6 @@ fn all_due(setting: Setting, past: Int, journey: [Period]) -> List<Due> {
   all.sorted_by(due => (due.at, due.reading))
 }
 
-fn in_micros(firing: Firing) -> Due {
-  local = firing.local()
-  Due {
-    at: (firing.at - instant(0)).micros(),
-    reading: (local.date.at(local.time) - instant(0)).micros(),
-  }
-}
-
 // `fire_one` is a caller that moves or restarts before it has caught up.
 type Step = wait(Ticks) | fire_one | move(Way, Dated, Place) | restart
 type Ticks = Int where 0 <= it <= 60
@@ -113,7 +105,7 @@ type Steps = List<Step> where it.size <= 12
 type Past = Int where 0 <= it < 15
 
 data Dated { near: Landmark, ticks: Notice, skew: Skew }
-type Landmark = last_firing | next_firing | now
+type Landmark = set | last_firing | next_firing | now
 type Notice = Int where -30 <= it <= 30
 
 test "an alarm agrees with the model to the microsecond, however late a move is reported" (
@@ -144,6 +136,7 @@ test "an alarm agrees with the model to the microsecond, however late a move is 
       }
       :move(way, dated, destination) => {
         at = micros(dated.ticks, dated.skew) + match dated.near {
+          :set => micros(first_tick, :exact)
           :last_firing => model.done
           :next_firing => model.next()?.at else now
           :now => now
@@ -155,9 +148,8 @@ test "an alarm agrees with the model to the microsecond, however late a move is 
         }
 
         if way is :change_zone or anchor is :traveling {
-          start = model.start_of_move(at)
-          journey = joined(journey, destination.periods(), start)
-          model.move(all_due(setting, past, journey), start)
+          journey = joined(journey, destination.periods(), at)
+          model.move(all_due(setting, past, journey), at)
         }
       }
       :restart =>

@@ -1,5 +1,5 @@
 // A plain model of an alarm, which keeps a list of what it still has to fire and never forgets what
-// it has fired. It's told when each reading is due, in whatever unit the test counts time.
+// it has fired. It's told when each reading is due, and counts time in microseconds from tick 0.
 
 import alarms { Recurrence, Repeat }
 import ./model { Due }
@@ -18,11 +18,6 @@ pub fn Memory.new(repeat: Repeat, recurrence: Recurrence, now: Int, all: [Due]) 
 }
 
 pub fn Memory.is_finished(self) -> Bool { @recurrence is :once and not @fired.is_empty() }
-
-// A move takes effect at its date, unless something has fired since then.
-pub fn Memory.start_of_move(self, at: Int) -> Int {
-  if @fired.is_empty() or at > @done { at } else { @done + 1 }
-}
 
 pub fn Memory.next(self) -> Due? {
   if @is_finished() { none } else { @waiting.first() }
@@ -48,11 +43,17 @@ pub fn Memory.move(edit self, all: [Due], at: Int) {
   // Nothing that was waiting is dropped, unless it has fired or the journey no longer has it due
   // since the alarm was set.
   kept = Set.of(waiting.map(due => due.reading))
-  owed = Set.of(all.filter(due => due.at > @set_at).map(due => due.reading))
+  since_set = Set.of(all.filter(due => due.at > @set_at).map(due => due.reading))
+  missed = since_set.difference(kept).difference(@fired)
+  soonest = max(at, @done + 1)
   for due in @waiting {
-    if owed.has(due.reading) and not kept.has(due.reading) and not @fired.has(due.reading) {
-      waiting.push(Due { at: min(due.at, at), reading: due.reading })
-    }
+    if missed.has(due.reading) { waiting.push(Due { ..due, at: min(due.at, soonest) }) }
+  }
+
+  // What wasn't waiting is owed too, unless it's 26 hours or more before the last firing.
+  was_waiting = Set.of(@waiting.map(due => due.reading))
+  for reading in missed.difference(was_waiting) {
+    if reading > @done - 26h.micros() { waiting.push(Due { at: soonest, reading }) }
   }
 
   @waiting = waiting.sorted_by(due => (due.at, due.reading))

@@ -151,3 +151,12 @@ pub fn in_ticks(firing: alarms.Firing) -> Due {
   expect instant(due.at) == firing.at and instant(due.reading) == local.date.at(local.time)
   due
 }
+
+// The same in microseconds, for a firing that may come between ticks.
+pub fn in_micros(firing: alarms.Firing) -> Due {
+  local = firing.local()
+  Due {
+    at: (firing.at - instant(0)).micros(),
+    reading: (local.date.at(local.time) - instant(0)).micros(),
+  }
+}
