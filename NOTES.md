@@ -2,12 +2,6 @@
 
 ## Open questions about the spec
 
-- **Should a late move rewrite the journey from before the alarm's last firing?** It doesn't, since
-  the alarm has already rung by the old clock. But that can lose a time. An alarm for 07:00 and 09:00
-  is set at 08:00 in London and fires at 09:00, and then hears that its owner has been in New York
-  since 06:00. With `first`, it takes that morning's 07:00 there for a repeat, and stays silent. Going
-  east, `skip` can drop a time that the destination's clocks did show. The alternative is to take the
-  move at its date, and fire at once for whatever was missed.
 - **Does an occurrence from before the alarm was set count as "the first"?** It does. An alarm for
   07:00 with `first` that's set at 08:00 in London, just before a flight west, waits until the next
   day. The alternative is to count only the occurrences since it was set.
@@ -30,11 +24,16 @@
 2. When a local time occurs twice, my alarm fires at the first, the second or both, as I chose.
 3. When the clocks skip my alarm's time, it does what I chose, and it's only dropped if I chose that.
 4. A once-only alarm that has fired never fires again, wherever I go.
-5. The next firing really is the next, and the previous one the previous. None is missed or made up.
+5. The next firing really is the next, and the previous one the previous. None is missed or made up,
+   apart from what's past the limit in rule 8.
 6. An alarm that's tied to a zone ignores my travels, and one that follows me goes by the local time
    where I am.
 7. Saving my alarm and reading it back changes nothing. A saved alarm is refused if its pattern or
    its table is one that I couldn't have given, or if its memory doesn't fit them.
+8. However late I report a move, each time that my reported journey has due since I set the alarm has
+   fired or will fire, unless it's past the 26-hour limit or a once-only alarm has finished.
+9. A late report never makes my alarm fire out of order, revives a once-only alarm, or repeats a local
+   time unless I chose `both`.
 
 ## Other rules
 
@@ -47,11 +46,13 @@
 - Local times that are due at the same instant make one firing, which names the earliest of them.
 - An alarm doesn't fire at the very instant that it's set.
 - Firings never expire. A caller that asks late gets each one in turn, with its original instant.
-- A move can be reported late. It takes effect at its date, even if that's before the alarm was set.
-  But if the alarm has fired since, it takes effect just after the last firing instead.
-- A move replaces any that were planned for the same instant or later.
+- A move takes effect at its date even if that's before the alarm was set.
+- A move replaces any that were planned or reported for the same instant or later.
 - Unless it's set for `both`, an alarm never fires twice for one local date and time, however it moves.
 - With `both`, a skipped time that has fired will fire again if a later move makes the clocks show it.
 - If a local time is waiting for a later occurrence, and a move takes that occurrence away, it still
-  fires, unless its earlier instant isn't after the alarm was set. It's due at that instant, or at
-  the move if the alarm has fired since then.
+  fires, unless its earlier instant isn't after the alarm was set. It's due at that instant, or is
+  owed if the alarm has fired since then.
+- A further move treats an owed time like any other that's waiting. If the journey has it due after
+  the last firing again, it fires then, and if it's no longer due since the alarm was set, it's
+  dropped. If it's still owed, the move can bring its firing forward, but never puts it off.

@@ -81,12 +81,22 @@ Next at 2027-01-07T12:00:00.000Z
 |-|-|
 | `alarm.next()` | Returns the coming firing, so that you know how long to sleep. |
 | `alarm.fire(now)` | Returns the oldest firing that's due, and records it. Call it until it returns none. |
-| `alarm.travel(destination, at)` | Moves a traveling alarm, now or ahead of time. A tied alarm ignores it. |
+| `alarm.travel(destination, at)` | Moves a traveling alarm, as of any instant, past or future. A tied alarm ignores it. |
 | `alarm.change_zone(destination, at)` | Moves any alarm, as when its zone's table is revised. |
 | `alarm.last`, `alarm.is_finished()` | Give its latest firing, and whether it's a once-only alarm that has fired. |
 
 Going east makes a gap and going west makes a repeat, and the alarm's policies apply to those too.
 For `:second` to wait for the destination's occurrence, announce the move before the first one fires.
+
+A move takes effect at its date, however late it's reported. What has fired stays as it was, and only
+`:both` fires for that local time again. A local time is *owed* if it has never fired, and the corrected
+journey has it last due after the alarm was set but no later than its last firing. It fires at the move
+or a microsecond after the last firing, whichever is later. Several make one firing, which names the
+earliest.
+
+**An alarm only looks back 26 hours.** A local time is only owed if its date and time is later than the
+last firing's UTC date and time less 26 hours. Older ones never fire. So after a firing at 09:00 UTC on
+7 January, 07:01 on the 6th can be owed, in any zone, and 07:00 can't.
 
 To keep an alarm across restarts, save `bytes.encode(alarm)` whenever it fires or moves, and read it
 with `bytes.try_decode<Alarm>`. That includes its zone's table, so `through` makes it much smaller.
@@ -120,29 +130,30 @@ rely on std's calendar and its binary format, and assume that memory doesn't run
 **Each call of an alarm**
 - A new alarm waits for exactly its schedule's later firings. `fire` gives the earliest that it's
   waiting for once that's due, and a recurring alarm goes on waiting for all the later ones.
-- A move joins the destination to the alarm's journey at its date, or just after the alarm's last
-  firing if that's later. Traveling leaves a tied alarm just as it was.
+- A move joins the destination to the alarm's journey at its date, whatever has fired since.
+  Traveling leaves a tied alarm just as it was.
 - Until an alarm has fired, a move leaves it just as if it had been set with the whole journey known.
 - After a move, whether it's announced, sudden or reported late, each local time fires exactly when
   the whole journey has it due, with two exceptions. One that has fired stays silent, unless it's set
-  for `:both`. One that was waiting, and is now last due after the alarm was set but no later than
-  its last firing, fires at the move that left it behind.
+  for `:both`. One that's owed, within the 26 hours, fires at the move or a microsecond after the last
+  firing, whichever is later, unless it was already going to fire sooner.
 - An alarm that's saved is read back equal to what it was.
 
 **An alarm's whole life,** which is any firings, moves and restarts, in any order (proved.stet)
+- Its journey is the one that was reported. Each instant has the offset of the latest report that's
+  dated then or earlier.
 - Its firing instants increase strictly, and a once-only alarm fires at most once.
 - Unless it's set for `:both`, no local date and time fires twice.
 - No local time is lost. If the journey has one due since the alarm was set, it has fired or the alarm
-  is waiting for it, unless a once-only alarm has finished.
+  is waiting for it, unless a once-only alarm has finished, or the time was already past the 26-hour
+  limit when a move came that was dated at or before the last firing.
 - None is made up. An alarm only waits for a local time that the journey has due since it was set.
-
-The journey in those laws is the alarm's own. If a move is dated before a firing that the alarm has
-already given, that differs from its owner's, and a local time can be lost (see NOTES.md).
 
 **Whatever bytes are read,** an alarm that comes of them keeps the rules above for each call, its
 instants increase strictly from its last firing, and if it's once-only it fires at most once. Its
 pattern and its table are valid, and its memory fits them. The reader checks that on every read. It
 isn't proved that some real history led to that alarm, since it keeps no record of earlier plans.
+So the reader believes that a local time has fired if any zone's clocks could have got to it.
 
 No index or arithmetic in the package can fail.
 

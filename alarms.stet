@@ -50,8 +50,8 @@ pub type Alarm {
   planned_at: Moment,
   fired: Set<WallTime> = Set(),
 
-  // Local times that were waiting for a later occurrence when a move took it away. The zone has
-  // them due in the past, so they fire at these instants instead.
+  // Local times that hadn't fired when a move left them behind. The zone has them due in the past,
+  // so they fire at these instants instead.
   overdue: Map<WallTime, Moment> = Map(),
 }
   // Every call keeps these true, and saving.stet refuses a saved alarm that breaks one.
@@ -71,11 +71,12 @@ pub type Alarm {
       }
   }
 
-  // No local time is marked as fired before it could have been, which would silence it.
+  // No local time is marked as fired before it could have been, which would silence it. A late
+  // move may have replaced the clocks that it fired by, so this allows for any offset.
   claim every wall in @fired {
     @planned_at > @set_at
       and is_recent(@schedule, wall, @planned_at)
-      and @zone.reaches(wall, @planned_at)
+      and wall <= reading_at(@planned_at, max_offset)
   }
 
   claim every wall, at in @overdue {
@@ -84,7 +85,7 @@ pub type Alarm {
 
   // No local time has been forgotten, which would lose it or let it fire twice.
   claim every wall: WallTime {
-    if is_recent(@schedule, wall, @planned_at)
+    if can_still_fire(@schedule, wall, @planned_at)
         and has_passed(@schedule, @zone, wall, @set_at, @planned_at) {
       @fired.has(wall) or @overdue.has(wall)
     }
@@ -197,7 +198,10 @@ pub fn Alarm.travel(edit self, destination: Zone, at: Moment) {
   }
 
   claim @remembers(old self)
-  claim every wall: WallTime { @keeps_account(old self, wall, none) }
+  claim every wall: WallTime {
+    @keeps_account(old self, wall, none) or @anchor is :traveling and @is_too_late_for(wall, at)
+  }
+
   claim every wall: WallTime {
     if @anchor is :traveling {
       @keeps_promise(old self, wall) and @is_replanned(old self, wall, at)
@@ -209,8 +213,9 @@ pub fn Alarm.travel(edit self, destination: Zone, at: Moment) {
 
 // Puts any alarm in another zone from this instant on, as when a zone's table is revised. The
 // instant may be in the future, and the call replaces any moves that were planned from then on.
-// It may be in the past too, but what has fired stays as it was, so the change comes no sooner than
-// just after the last firing.
+// It may be in the past too, even before the last firing. What has fired stays as it was, and a
+// local time that turns out to have been missed fires at once, if it's later than the last firing's
+// UTC date and time less 26 hours.
 pub fn Alarm.change_zone(edit self, destination: Zone, at: Moment) {
   // Until it has fired, it makes no difference when an alarm hears of a move, or what was planned
   // and called off. It's just as if it had been set with the whole journey known.
@@ -223,14 +228,14 @@ pub fn Alarm.change_zone(edit self, destination: Zone, at: Moment) {
   claim every wall: WallTime {
     @keeps_promise(old self, wall)
       and @is_replanned(old self, wall, at)
-      and @keeps_account(old self, wall, none)
+      and (@keeps_account(old self, wall, none) or @is_too_late_for(wall, at))
   } by {
     @move_is_exact(old self, destination, at, wall)
   }
 
   done = @done_through()
-  start = if @last is none { at } else { max(at, done + 1us) }
-  zone = @zone.then(destination, start)
+  soonest = max(at, done + 1us)
+  zone = @zone.then(destination, at)
 
   var fired = Set<WallTime>(), overdue = Map<WallTime, Moment>()
   near = local_times_near(@schedule, done)
@@ -245,46 +250,41 @@ pub fn Alarm.change_zone(edit self, destination: Zone, at: Moment) {
 
     invariant every other, instant in overdue {
       done < instant <= instant_of(other, -max_offset)
-        and instant == min(@overdue.get(other) else start, start)
+        and instant == min(@overdue.get(other) else soonest, soonest)
     }
 
     proof @schedule.due_near_its_time(@zone, wall)
-    planned = @instants_for(wall)
-    if @fired.has(wall) or planned.any(instant => @planned_at < instant <= done) {
+    if @fired.has(wall) or @instants_for(wall).any(instant => @planned_at < instant <= done) {
       prove @has_fired_for(wall) and not @is_stranded(zone, wall)
       fired.add(wall)
-    } else if planned.last() is some(promised)
-        and promised > done
+    } else if can_still_fire(@schedule, wall, done)
         and @schedule.instants_for(zone, wall).last() is some(latest)
         and @set_at < latest <= done {
-      prove @plans(wall, promised)
-      prove @last is not none
-      proof @stranded_from(zone, start, wall)
       prove not @has_fired_for(wall)
       prove @schedule.is_due_for(zone, wall, latest)
       prove @schedule.is_only_due_by(zone, wall, done)
       prove @is_stranded(zone, wall)
-      prove min(promised, start) == min(@overdue.get(wall) else start, start)
-      overdue[wall] = min(promised, start)
+      proof if at > done {
+        @was_due_already(zone, wall)
+        @stranded_from(zone, at, wall)
+      }
+
+      prove @overdue.has(wall) or soonest <= instant_of(wall, -max_offset)
+      overdue[wall] = min(@overdue.get(wall) else soonest, soonest)
     } else {
       prove not @has_fired_for(wall)
       prove not @is_stranded(zone, wall)
     }
   }
 
-  prove every wall in fired { done > @set_at and zone.reaches(wall, done) } by {
-    @fired_in_the_past(wall)
-    if @last is not none { @zone.reaches_alike(zone, wall, done) }
-  }
-
   prove every wall: WallTime {
-    if is_recent(@schedule, wall, done) and has_passed(@schedule, zone, wall, @set_at, done) {
+    if can_still_fire(@schedule, wall, done) and has_passed(@schedule, zone, wall, @set_at, done) {
       fired.has(wall) or overdue.has(wall)
     }
   } by {
     @schedule.due_near_its_time(zone, wall)
     prove near.has(wall)
-    if @last is not none { @fired_or_stranded(zone, wall) }
+    prove @has_fired_for(wall) or @is_stranded(zone, wall)
   }
 
   proof if @last is some(firing) { @schedule.due_near_its_time(@zone, firing.wall) }
@@ -347,13 +347,14 @@ internal spec fn Alarm.awaits(self, wall: WallTime, at: Moment) -> Bool {
 
 // Exactly when a local time fires after a move. It goes by the whole journey, as if that had been
 // known all along, with two exceptions. One that has fired stays silent, unless it's set for both.
-// And one that was waiting, but is now only due in the past, fires at the move, unless it was due
-// before the alarm was set.
+// And one that has never fired, but is now only due in the past, is owed, unless it was due before
+// the alarm was set or is past the limit. It fires at the move or just after the last firing,
+// whichever is later, and no later than it was already going to.
 internal spec fn Alarm.is_replanned(self, before: Alarm, wall: WallTime, moved_at: Moment) -> Bool {
   opaque
 
   done = before.done_through()
-  start = max(moved_at, done + 1us)
+  soonest = max(moved_at, done + 1us)
   has_fired = before.has_fired_for(wall)
   every at: Moment {
     goes_by_journey =
@@ -361,7 +362,13 @@ internal spec fn Alarm.is_replanned(self, before: Alarm, wall: WallTime, moved_a
     is_made_up_for = not has_fired
       and @schedule.is_only_due_by(@zone, wall, done)
       and @schedule.is_due_after(@zone, wall, @set_at)
-      and any promised: Moment { before.awaits(wall, promised) and at == min(promised, start) }
+      and @schedule.pattern.matches(wall)
+      and instant_of(wall, 0h) + 26h > done
+      and at <= soonest
+      and (at == soonest or before.awaits(wall, at))
+      and every promised: Moment {
+        if before.awaits(wall, promised) { at <= promised }
+      }
 
     @awaits(wall, at)
       == (not before.is_finished() and at > done and (goes_by_journey or is_made_up_for))
@@ -415,6 +422,11 @@ internal spec fn Alarm.keeps_account(self, before: Alarm, wall: WallTime, firing
     and (not before.accounts_for(wall, true) or @accounts_for(wall, true))
 }
 
+// Whether a move with this date rewrites the past, when this local time is too old to be owed.
+internal spec fn Alarm.is_too_late_for(self, wall: WallTime, moved_at: Moment) -> Bool {
+  @last is some(firing) and moved_at <= firing.at and instant_of(wall, -max_offset) <= firing.at
+}
+
 // Whether this local time has fired, or is so old that no zone could make it due again.
 internal spec fn Alarm.is_spent(self, wall: WallTime) -> Bool {
   @schedule.pattern.matches(wall)
@@ -428,10 +440,16 @@ internal spec fn Alarm.remembers(self, before: Alarm) -> Bool {
   }
 }
 
-// Whether it's one of the pattern's local times, and some zone could make it due after this
-// instant.
+// Whether it's one of the pattern's local times, and no earlier than the minute that the slowest
+// clocks read at this instant.
 fn is_recent(schedule: Schedule, wall: WallTime, at: Moment) -> Bool {
   schedule.pattern.matches(wall) and wall >= reading_at(at, -max_offset)
+}
+
+// Whether it's one of the pattern's local times, and some zone could make it due after this
+// instant. Nothing older is owed, since an alarm soon forgets whether those have fired.
+fn can_still_fire(schedule: Schedule, wall: WallTime, after: Moment) -> Bool {
+  schedule.pattern.matches(wall) and wall > reading_at(after, -max_offset)
 }
 
 // Whether the last instant at which this local time is due came between these two.

@@ -105,7 +105,7 @@ test "a once-only alarm that has fired doesn't fire again in another zone" {
   expect alarm.run_until("2028-01-01 00:00").is_empty()
 }
 
-test "a move that's reported late doesn't rewrite the past" {
+test "a move that's reported late doesn't make an alarm fire out of order" {
   var alarm = in_london(Schedule { pattern: Pattern([7, 8], [0]), gap: :at_jump, repeat: :first })
   expect alarm.run_until("2027-01-06 07:30") == [utc("2027-01-06 07:00")]
   alarm.travel(tokyo(), utc("2027-01-06 05:00"))
@@ -304,13 +304,53 @@ test "a saved alarm is refused if its memory would silence a firing, or make one
   (owed, at) = (wall("2027-01-06 07:00"), utc("2027-01-06 08:00"))
   expect not is_refused(alarm, _ => {})
 
-  expect is_refused(alarm, saved => { saved.fired.add(wall("2027-01-07 07:00")) })
+  expect is_refused(alarm, saved => { saved.fired.add(wall("2027-01-07 15:00")) })
   expect is_refused(alarm, saved => { saved.fired.add(owed) })
   expect is_refused(alarm, saved => { saved.fired = Set() })
   expect is_refused(alarm, saved => { saved.overdue[wall("2027-01-06 08:00")] = at })
   expect is_refused(alarm, saved => { saved.overdue[wall("2027-01-07 07:00")] = at })
   expect is_refused(alarm, saved => { saved.overdue[owed] = saved.planned_at })
   expect is_refused(alarm, saved => { saved.overdue[owed] = at + 52h })
+}
+
+test "a late move can leave tomorrow's time as fired, with no trace of why" {
+  // These clocks jump to tomorrow's 07:00, and come back for just long enough to show today's.
+  mistaken = Zone(25h, [change("2027-01-06 07:00", 0h), change("2027-01-06 08:00", 25h)])
+  var alarm = in_london(well_traveled().schedule)
+  alarm.travel(mistaken, utc("2027-01-06 06:00"))
+  expect alarm.run_until("2027-01-06 06:00").size == 1
+  alarm.travel(tokyo().then(new_york(), utc("2027-01-06 10:00")), utc("2027-01-06 05:00"))
+  alarm.travel(tokyo(), utc("2027-01-06 08:00"))
+
+  var saved = well_traveled().stand_in()
+  saved.fired.add(wall("2027-01-07 07:00"))
+  expect Alarm.from_stand_in(saved) == alarm
+}
+
+fn each_minute() -> Schedule {
+  Schedule { pattern: Pattern(every_hour, every_minute), gap: :at_jump, repeat: :first }
+}
+
+test "a saved alarm may have fired for a time that's 26 hours ahead, and no more" {
+  var alarm = Alarm(each_minute(), Zone(26h), utc("2027-01-06 00:00"))
+  expect alarm.fire(utc("2027-01-06 00:01"))?.wall == wall("2027-01-07 02:01")
+  alarm.change_zone(Zone(-26h), utc("2027-01-01 00:00"))
+  expect restored(bytes.encode(alarm)) == alarm
+  expect is_refused(alarm, saved => { saved.fired.add(wall("2027-01-07 02:02")) })
+}
+
+test "a saved alarm may have let go of a time that's 26 hours back, and no less" {
+  var alarm = Alarm(each_minute(), Zone(0h), utc("2027-01-06 00:00"))
+  expect alarm.run_until("2027-01-06 00:02").size == 2
+  alarm.change_zone(Zone(-26h + 1m), utc("2027-01-01 00:00"))
+
+  // 22:02 and 22:03 have both come due since it was set.
+  expect alarm.overdue.keys() == [wall("2027-01-04 22:03")]
+  expect restored(bytes.encode(alarm)) == alarm
+  expect is_refused(alarm, saved => { saved.overdue = Map() })
+  expect is_refused(alarm, saved => {
+    saved.overdue[wall("2027-01-04 22:02")] = saved.planned_at + 1us
+  })
 }
 
 test "a saved alarm is refused if it has forgotten a local time" {

@@ -80,7 +80,7 @@ fn SavedAlarm.could_be_last(self, firing: Firing) -> Bool {
 fn SavedAlarm.could_have_fired(self, wall: WallTime) -> Bool {
   @planned_at > @set_at
     and is_recent(@schedule, wall, @planned_at)
-    and @zone.has_reached(wall, @planned_at)
+    and wall <= reading_at(@planned_at, max_offset)
 }
 
 fn SavedAlarm.could_be_overdue(self, wall: WallTime, at: Moment) -> Bool {
@@ -95,7 +95,7 @@ fn SavedAlarm.could_be_overdue(self, wall: WallTime, at: Moment) -> Bool {
 
 fn SavedAlarm.forgets_nothing(self) -> Bool {
   claim result == every wall: WallTime {
-    if is_recent(@schedule, wall, @planned_at)
+    if can_still_fire(@schedule, wall, @planned_at)
         and has_passed(@schedule, @zone, wall, @set_at, @planned_at) {
       @fired.has(wall) or @overdue.has(wall)
     }
@@ -109,10 +109,12 @@ fn SavedAlarm.forgets_nothing(self) -> Bool {
     invariant every other in near[..i] {
       @fired.has(other)
         or @overdue.has(other)
+        or not can_still_fire(@schedule, other, @planned_at)
         or not has_passed(@schedule, @zone, other, @set_at, @planned_at)
     }
 
     if @fired.has(wall) or @overdue.has(wall) { continue }
+    if not can_still_fire(@schedule, wall, @planned_at) { continue }
     if @schedule.instants_for(@zone, wall).last() is some(latest)
         and @set_at < latest <= @planned_at {
       prove has_passed(@schedule, @zone, wall, @set_at, @planned_at)
@@ -123,7 +125,7 @@ fn SavedAlarm.forgets_nothing(self) -> Bool {
   }
 
   prove every wall: WallTime {
-    if is_recent(@schedule, wall, @planned_at)
+    if can_still_fire(@schedule, wall, @planned_at)
         and has_passed(@schedule, @zone, wall, @set_at, @planned_at) {
       near.has(wall)
     }

@@ -198,29 +198,6 @@ internal spec fn Zone.agrees_with(self, other: Zone, through: Moment) -> Bool {
   }
 }
 
-internal proof fn Zone.reaches_alike(self, other: Zone, wall: WallTime, through: Moment) {
-  require @agrees_with(other, through)
-  claim if @reaches(wall, through) { other.reaches(wall, through) }
-}
-
-internal fn Zone.has_reached(self, wall: WallTime, through: Moment) -> Bool {
-  claim result == @reaches(wall, through)
-
-  current = @period_at(through)
-  for period in @period_at(instant_of(wall, max_offset))..current + 1 {
-    invariant every at: Moment {
-      if at <= through and @period_at(at) < period { at < instant_of(wall, @offset_at(at)) }
-    }
-
-    // A clock reads its latest at the end of a period.
-    end = if period == current { through } else { @changes[period].at - 1us }
-    prove @period_at(end) == period
-    if end >= instant_of(wall, @offset_in(period)) { return true }
-  }
-
-  false
-}
-
 // Lists the instants at which the clocks turn to this local time, in order. There are none if it's
 // skipped, and several if it's repeated.
 internal fn Zone.showings(self, wall: WallTime) -> List<Moment> {

@@ -46,16 +46,6 @@ test "a time that's jumped over isn't skipped if the clocks come back to it" {
   expect there_and_back.showings(wall("2027-01-01 02:30")) == [utc("2027-01-01 02:30")]
 }
 
-test "the clocks have reached a time once they show it or jump over it, even if they go back" {
-  (local, at) = each(
-    (wall("2027-01-01 12:00"), utc("2027-01-01 11:00")),
-    (wall("2027-03-28 02:30"), utc("2027-03-28 01:00")),
-    (wall("2027-10-31 02:30"), utc("2027-10-31 00:30")),
-  )
-  expect not berlin().has_reached(local, at - 1us)
-  expect berlin().has_reached(local, at) and berlin().has_reached(local, at + 45m)
-}
-
 test "a journey keeps each zone's changes for as long as it's there" {
   journey = berlin().then(Zone(9h), utc("2027-06-01 00:00")).then(berlin(), utc("2027-09-01 00:00"))
   expect journey.changes.map(change => change.offset) == [2h, 9h, 2h, 1h]

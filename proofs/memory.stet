@@ -2,23 +2,15 @@
 
 part of alarms
 
-// Whether this local time had yet to fire, and the new zone only has it due in the past, but since
-// the alarm was set.
+// Whether this local time has never fired and still can, and the new zone only has it due in the
+// past, but since the alarm was set.
 spec fn Alarm.is_stranded(self, zone: Zone, wall: WallTime) -> Bool {
   opaque
 
   not @has_fired_for(wall)
-    and (any promised: Moment { promised > @done_through() and @plans(wall, promised) })
+    and can_still_fire(@schedule, wall, @done_through())
     and @schedule.is_only_due_by(zone, wall, @done_through())
     and @schedule.is_due_after(zone, wall, @set_at)
-}
-
-proof fn Alarm.fired_in_the_past(self, wall: WallTime) {
-  claim if @has_fired_for(wall) {
-    @done_through() > @set_at and @zone.reaches(wall, @done_through())
-  }
-
-  @schedule.never_due_early(@zone, wall)
 }
 
 // A move can only take away an occurrence that doesn't come before it.
@@ -40,16 +32,12 @@ proof fn Alarm.stranded_from(self, zone: Zone, start: Moment, wall: WallTime) {
   }
 }
 
-proof fn Alarm.fired_or_stranded(self, zone: Zone, wall: WallTime) {
+// A move that leaves the past alone can't make a local time due in it that wasn't due at all.
+proof fn Alarm.was_due_already(self, zone: Zone, wall: WallTime) {
   require zone.agrees_with(@zone, @done_through())
-  claim if is_recent(@schedule, wall, @done_through())
-      and has_passed(@schedule, zone, wall, @set_at, @done_through()) {
-    @has_fired_for(wall) or @is_stranded(zone, wall)
-  }
-
-  prove every at: Moment {
+  claim every at: Moment {
     if @set_at < at <= @done_through() and @schedule.is_due_for(zone, wall, at) {
-      any later: Moment { later > @set_at and @schedule.is_due_for(@zone, wall, later) }
+      @schedule.is_due_after(@zone, wall, @set_at)
     }
   } by {
     @schedule.stays_due(zone, @zone, wall, at)
@@ -59,33 +47,24 @@ proof fn Alarm.fired_or_stranded(self, zone: Zone, wall: WallTime) {
 // From the memory that `change_zone` builds to what it claims.
 proof fn Alarm.move_is_exact(self, before: Alarm, destination: Zone, at: Moment, wall: WallTime) {
   spec done = before.done_through()
-  spec start = max(at, done + 1us)
+  spec soonest = max(at, done + 1us)
   spec is_near = is_recent(@schedule, wall, done) and wall <= reading_at(done, max_offset)
 
   require @has_moved(before, destination, at), @planned_at == done
   require @fired.has(wall) == (is_near and before.has_fired_for(wall))
   require @overdue.has(wall) == (is_near and before.is_stranded(@zone, wall))
   require if @overdue.get(wall) is some(instant) {
-    instant == min(before.overdue.get(wall) else start, start)
+    instant == min(before.overdue.get(wall) else soonest, soonest)
   }
 
   claim @keeps_promise(before, wall)
   claim @is_replanned(before, wall, at)
-  claim @keeps_account(before, wall, none)
+  claim @keeps_account(before, wall, none) or @is_too_late_for(wall, at)
 
   @schedule.due_near_its_time(before.zone, wall)
   @schedule.due_near_its_time(@zone, wall)
-  if before.last is not none { before.stranded_from(@zone, start, wall) }
-  prove every due: Moment {
-    if @set_at < due <= done and @schedule.is_due_for(@zone, wall, due) {
-      any later: Moment {
-        later > @set_at and @schedule.is_due_for(before.zone, wall, later)
-      }
-    }
-  } by {
-    @schedule.stays_due(@zone, before.zone, wall, due)
-  }
-
+  before.stranded_from(@zone, at, wall)
+  if at > done { before.was_due_already(@zone, wall) }
   prove @has_fired_for(wall) == @fired.has(wall)
   prove every promised: Moment {
     if before.awaits(wall, promised) {
