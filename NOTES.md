@@ -2,21 +2,7 @@
 
 ## Open questions about the spec
 
-- **Does an occurrence from before the alarm was set count as "the first"?** It does. An alarm for
-  07:00 with `first` that's set at 08:00 in London, just before a flight west, waits until the next
-  day. The alternative is to count only the occurrences since it was set.
-- **Which occurrence is "the second" if a move wasn't announced?** An alarm that fires at the second
-  occurrence of 07:00 has to fire in London if, as far as it knows, there's only one. If the traveler
-  then flies west into another 07:00, it could fire twice or miss the second. It stays silent, since
-  a repeated reminder to take a pill is the worse mistake. A move that's announced ahead is exact.
-- **What if a local time occurs three times,** as it can for a traveler? `second` means the last of
-  them, and `both` means all of them.
-- **Is a once-only alarm allowed to fire at `both` occurrences?** No. It fires at the first, and ends.
-- **What are "days"?** Days of the month, weekdays and months. A date has to be allowed by all three,
-  unlike in cron, where either the day or the weekday will do.
-- **Should a saved alarm have a checksum?** It has none, so that the format stays as it was. Damage
-  that leaves another sensible alarm, such as one for a different minute, is for the storage to catch.
-  So is an edit that erases a once-only alarm's firing, or marks a time as fired while it's waiting.
+None.
 
 ## Rules that must always hold
 
@@ -45,6 +31,12 @@
 - If the clocks jump over a local time more than once, the gap policy goes by the first jump.
 - Local times that are due at the same instant make one firing, which names the earliest of them.
 - An alarm doesn't fire at the very instant that it's set.
+- An occurrence from before the alarm was set counts as the first. So an alarm for 07:00 with `first`
+  that's set at 08:00 in London, just before a flight west, waits until the next day.
+- With `second`, a second occurrence that's announced after the first has fired stays silent.
+- Of three or more occurrences, `second` is the last and `both` is all of them.
+- A once-only alarm with `both` fires once.
+- A date's day, weekday and month must all match, unlike in cron, where the day or the weekday will do.
 - Firings never expire. A caller that asks late gets each one in turn, with its original instant.
 - A move takes effect at its date even if that's before the alarm was set.
 - A move replaces any that were planned or reported for the same instant or later.
@@ -56,3 +48,5 @@
 - A further move treats an owed time like any other that's waiting. If the journey has it due after
   the last firing again, it fires then, and if it's no longer due since the alarm was set, it's
   dropped. If it's still owed, the move can bring its firing forward, but never puts it off.
+- A saved alarm has no checksum. Damage that leaves another sensible alarm is for the storage to catch.
+  So is an edit that erases a once-only alarm's firing, or marks a time as fired while it's waiting.

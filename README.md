@@ -88,6 +88,9 @@ Next at 2027-01-07T12:00:00.000Z
 Going east makes a gap and going west makes a repeat, and the alarm's policies apply to those too.
 For `:second` to wait for the destination's occurrence, announce the move before the first one fires.
 
+To ask for "the next time that the clock shows this", use a `:once` alarm with `repeat: :both`. With
+`:first`, an occurrence from before the alarm was set counts as the first, so its repeat is passed over.
+
 A move takes effect at its date, however late it's reported. What has fired stays as it was, and only
 `:both` fires for that local time again. A local time is *owed* if it has never fired, and the corrected
 journey has it last due after the alarm was set but no later than its last firing. It fires at the move

@@ -47,6 +47,13 @@ test "a once-only alarm fires once, even if it's set for both occurrences" {
   expect alarm.is_finished() and alarm.next() is none
 }
 
+test "a once-only alarm for both occurrences fires the next time that the clock shows its time" {
+  // It's set between the two, and the one that has gone still counts as the first.
+  (repeat, due) = each((Repeat.both, "2027-10-31 01:30"), (Repeat.first, "2027-11-01 01:30"))
+  var alarm = Alarm(daily(2, 30, repeat: repeat), berlin(), utc("2027-10-31 00:45"), :once)
+  expect alarm.run_until("2028-01-01 00:00") == [utc(due)]
+}
+
 // Sets an alarm in London, at midnight on January 6.
 fn in_london(
   schedule: Schedule,
