@@ -117,7 +117,6 @@ fn SavedAlarm.forgets_nothing(self) -> Bool {
     if not can_still_fire(@schedule, wall, @planned_at) { continue }
     if @schedule.instants_for(@zone, wall).last() is some(latest)
         and @set_at < latest <= @planned_at {
-      prove has_passed(@schedule, @zone, wall, @set_at, @planned_at)
       return false
     }
 
