@@ -6,20 +6,27 @@ None.
 
 ## Rules that must always hold
 
-1. Each time that my alarm fires is strictly later than the time before.
+1. Each time that my alarm fires, by its schedule or for a snooze, is strictly later than the last.
 2. When a local time occurs twice, my alarm fires at the first, the second or both, as I chose.
 3. When the clocks skip my alarm's time, it does what I chose, and it's only dropped if I chose that.
-4. A once-only alarm that has fired never fires again, wherever I go.
+4. A once-only alarm that has fired never gives another scheduled firing, wherever I go.
 5. The next firing really is the next, and the previous one the previous. None is missed or made up,
-   apart from what's past the limit in rule 8.
+   apart from what I've silenced, and what's past the limit in rule 8.
 6. An alarm that's tied to a zone ignores my travels, and one that follows me goes by the local time
    where I am.
 7. Saving my alarm and reading it back changes nothing. A saved alarm is refused if its pattern or
    its table is one that I couldn't have given, or if its memory doesn't fit them.
 8. However late I report a move, each time that my reported journey has due since I set the alarm has
-   fired or will fire, unless it's past the 26-hour limit or a once-only alarm has finished.
+   fired or will fire, unless I've silenced it, it's past the 26-hour limit or a once-only alarm has
+   fired.
 9. A late report never makes my alarm fire out of order, revives a once-only alarm, or repeats a local
-   time unless I chose `both`.
+   time unless I chose `both`. A snooze doesn't count as a repeat.
+10. A time that I've silenced never gives a scheduled firing unless I resume it, however I travel or
+    report it, and silencing it loses no other time.
+11. A snooze rings once, exactly when I asked, unless I replace or dismiss it or a scheduled firing
+    comes no later. None rings that I didn't ask for.
+12. Resuming never brings back a firing from the past.
+13. A call that's refused says why, and changes nothing.
 
 ## Other rules
 
@@ -40,7 +47,7 @@ None.
 - Firings never expire. A caller that asks late gets each one in turn, with its original instant.
 - A move takes effect at its date even if that's before the alarm was set.
 - A move replaces any that were planned or reported for the same instant or later.
-- Unless it's set for `both`, an alarm never fires twice for one local date and time, however it moves.
+- Unless it's set for `both`, no local date and time gives two scheduled firings, however it moves.
 - With `both`, a skipped time that has fired will fire again if a later move makes the clocks show it.
 - If a local time is waiting for a later occurrence, and a move takes that occurrence away, it still
   fires, unless its earlier instant isn't after the alarm was set. It's due at that instant, or is
@@ -48,5 +55,17 @@ None.
 - A further move treats an owed time like any other that's waiting. If the journey has it due after
   the last firing again, it fires then, and if it's no longer due since the alarm was set, it's
   dropped. If it's still owed, the move can bring its firing forward, but never puts it off.
+- A scheduled firing that's due but not yet taken when I snooze still comes first, and cancels the
+  snooze.
+- If a snooze is refused for several reasons, it gives the first of: never fired, before the last
+  firing, a bad length, no such instant.
+- Skip, pause and resume are accepted by a finished alarm, and don't revive it.
+- For resume, a time that was due before the alarm was set has been due. With `second` only the last
+  occurrence counts, and with `shifted` the shifted instant does, and not the jump.
+- Each resume judges afresh. A time that one left silent is lifted by a later one, if a move has since
+  put it in the future.
+- A time that's been resumed is like any other. If a later report shows that it was due before the
+  resume, it fires or is owed.
 - A saved alarm has no checksum. Damage that leaves another sensible alarm is for the storage to catch.
-  So is an edit that erases a once-only alarm's firing, or marks a time as fired while it's waiting.
+  So is an edit that erases a once-only alarm's firing, marks a time as fired while it's waiting, or
+  changes a snooze or a silence that's still to come.
