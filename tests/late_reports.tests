@@ -2,46 +2,7 @@
 // the second time the alarm is saved and read back after every call.
 
 import alarms { Alarm, Gap, Pattern, Recurrence, Repeat, Schedule, Zone }
-import bytes
-import ../helpers { utc }
-
-fn london() -> Zone { Zone(0h) }
-fn new_york() -> Zone { Zone(-5h) }
-
-fn january(day: Int, time: Str) -> Moment { utc("2027-01-{day.zero_pad(2)} {time}") }
-
-data Rang { at: Moment, local: Moment }
-
-type Phone { alarm: Alarm, restarts: Bool }
-
-fn Phone.new(take alarm: Alarm) -> Phone {
-  var phone = Phone { alarm, restarts: each(false, true) }
-  phone.after_call()
-  phone
-}
-
-fn Phone.after_call(edit self) {
-  if @restarts {
-    @alarm = bytes.try_decode<Alarm>(bytes.encode(@alarm)) else panic("it was just saved")
-  }
-}
-
-fn Phone.report(edit self, destination: Zone, since: Moment) {
-  if each(false, true) {
-    @alarm.change_zone(destination, since)
-  } else {
-    @alarm.travel(destination, since)
-  }
-
-  @after_call()
-}
-
-// Takes the next firing, however far off it is.
-fn Phone.ring(edit self) -> Rang? {
-  firing = @alarm.fire(january(31, "00:00"))
-  @after_call()
-  firing.map(given => Rang { at: given.at, local: given.local().date.at(given.local().time) })
-}
+import ./phones { Phone, Rang, january, london, new_york }
 
 // An alarm for 07:00 and 09:00 that was set at 08:00 in London, and has fired at 09:00.
 fn fired_in_london(repeat: Repeat = :first, recurrence: Recurrence = :recurring) -> Phone {
