@@ -3,7 +3,7 @@
 
 pub module
 
-part saving, proofs/memory
+part snoozing, saving, proofs/memory
 
 // Tables and instants come from the caller, so no index or sum may fail on any of them.
 must only panic explicitly
@@ -53,15 +53,29 @@ pub type Alarm {
   // Local times that hadn't fired when a move left them behind. The zone has them due in the past,
   // so they fire at these instants instead.
   overdue: Map<WallTime, Moment> = Map(),
+
+  // When the snooze that's waiting will fire, unless a scheduled firing cancels it.
+  pub readonly snoozed_until: Moment? = none,
 }
   // Every call keeps these true, and saving.stet refuses a saved alarm that breaks one.
   claim @set_at <= @planned_at <= (@last?.at else @set_at)
+  claim if @snoozed_until is some(until) { @last is some(firing) and firing.at < until }
 
-  // The last firing was one that the alarm was waiting for.
+  // The last firing was one that the alarm was waiting for, or a snooze of one that had fired.
   claim if @last is some(firing) {
     firing.at > @set_at
       and @schedule.pattern.matches(firing.wall)
-      and if firing.at == @planned_at {
+      and if firing.is_snooze {
+        not is_recent(@schedule, firing.wall, @planned_at)
+          or @fired.has(firing.wall)
+          or if @overdue.get(firing.wall) is some(at) {
+            at < firing.at
+          } else {
+            any at: Moment {
+              @planned_at < at < firing.at and @schedule.is_due_for(@zone, firing.wall, at)
+            }
+          }
+      } else if firing.at == @planned_at {
         @fired.has(firing.wall)
       } else if @overdue.get(firing.wall) is some(at) {
         firing.at == at
@@ -112,22 +126,50 @@ pub fn Alarm.new(
   Alarm { schedule, zone, recurrence, anchor, set_at: now, last: none, planned_at: now }
 }
 
-// Whether it's a once-only alarm that has fired.
-pub fn Alarm.is_finished(self) -> Bool { @recurrence is :once and @last is not none }
+// Whether it's a once-only alarm that has fired, and has no snooze waiting.
+pub fn Alarm.is_finished(self) -> Bool { @is_schedule_over() and @snoozed_until is none }
+
+internal fn Alarm.is_schedule_over(self) -> Bool { @recurrence is :once and @last is not none }
 
 // The alarm has no firings left at this instant or before it.
 internal fn Alarm.done_through(self) -> Moment { @last?.at else @set_at }
 
 // Returns the firing that `fire` will give next. It's in the past if the caller has fallen behind.
 pub fn Alarm.next(self) -> Firing? {
-  claim if result is some(firing) { @awaits(firing.wall, firing.at) }
+  claim if result is some(firing) {
+    if firing.is_snooze {
+      @snoozed_until == firing.at and @last?.wall == firing.wall
+    } else {
+      @awaits(firing.wall, firing.at)
+    }
+  }
+
+  claim if @snoozed_until is some(until) { result is some(firing) and firing.at <= until }
   claim every wall: WallTime {
     every at: Moment {
       if @awaits(wall, at) { is_no_later(result, wall, at) }
     }
   }
 
-  if @is_finished() { return none }
+  scheduled = @next_scheduled()
+  if @snoozed_until is some(at)
+      and @last is some(last)
+      and (scheduled is not some(rival) or at < rival.at) {
+    return Firing { at, wall: last.wall, is_snooze: true }
+  }
+
+  scheduled
+}
+
+internal fn Alarm.next_scheduled(self) -> Firing? {
+  claim if result is some(firing) { @awaits(firing.wall, firing.at) and not firing.is_snooze }
+  claim every wall: WallTime {
+    every at: Moment {
+      if @awaits(wall, at) { is_no_later(result, wall, at) }
+    }
+  }
+
+  if @is_schedule_over() { return none }
   done = @done_through()
   var best = match @schedule.repeat {
     :first | :second => @schedule.search(@zone, done, :forward, @fired)
@@ -151,11 +193,14 @@ pub fn Alarm.next(self) -> Firing? {
 }
 
 // Returns the next firing if it's due by `now`, and records that it has happened. If several are
-// due, each call gives the oldest.
+// due, each call gives the oldest. No snooze is left waiting after a firing of either kind.
 pub fn Alarm.fire(edit self, now: Moment) -> Firing? {
   claim result
     == if (old self).next() is some(firing) and firing.at <= now { some(firing) } else { none }
-  claim identical(self, Alarm { ..old self, last: result else old @last })
+  claim identical(
+    self,
+    if result is none { old self } else { Alarm { ..old self, last: result, snoozed_until: none } },
+  )
   claim every wall: WallTime { @keeps_account(old self, wall, result) } by {
     @firing_keeps_account(old self, wall, result)
   }
@@ -172,8 +217,8 @@ pub fn Alarm.fire(edit self, now: Moment) -> Firing? {
     }
   }
 
-  // Each firing uses up its local time.
-  claim if @schedule.repeat is not :both and result is some(firing) {
+  // Each scheduled firing uses up its local time.
+  claim if @schedule.repeat is not :both and result is some(firing) and not firing.is_snooze {
     not (old self).is_spent(firing.wall) and @is_spent(firing.wall)
   }
 
@@ -181,6 +226,7 @@ pub fn Alarm.fire(edit self, now: Moment) -> Firing? {
   if firing.at > now { return none }
   proof @schedule.due_near_its_time(@zone, firing.wall)
   @last = firing
+  @snoozed_until = none
   firing
 }
 
@@ -319,15 +365,16 @@ fn Alarm.instants_for(self, wall: WallTime) -> List<Moment> {
 
 // The claims above are written in terms of these definitions, which are never compiled.
 
-// Firings go by their instants, and a tie goes to the earlier local time.
+// Firings go by their instants, and a tie goes to the earlier local time, but never to a snooze.
 spec fn is_no_later(firing: Firing?, wall: WallTime, at: Moment) -> Bool {
-  firing is some(first) and (first.at < at or first.at == at and first.wall <= wall)
+  firing is some(first)
+    and (first.at < at or first.at == at and first.wall <= wall and not first.is_snooze)
 }
 
 // A move changes the alarm's offsets from then on, and none of its settings or its record.
 internal spec fn Alarm.has_moved(self, before: Alarm, destination: Zone, at: Moment) -> Bool {
   (@schedule, @recurrence, @anchor) == (before.schedule, before.recurrence, before.anchor)
-    and (@set_at, @last) == (before.set_at, before.last)
+    and (@set_at, @last, @snoozed_until) == (before.set_at, before.last, before.snoozed_until)
     and every instant: Moment {
       @zone.offset_at(instant)
         == if instant < at {
@@ -342,7 +389,7 @@ internal spec fn Alarm.has_moved(self, before: Alarm, destination: Zone, at: Mom
 internal spec fn Alarm.awaits(self, wall: WallTime, at: Moment) -> Bool {
   is_on_schedule =
     @schedule.fires(@zone, wall, at) and (@schedule.repeat is :both or not @fired.has(wall))
-  not @is_finished() and at > @done_through() and (is_on_schedule or @overdue.get(wall) == at)
+  not @is_schedule_over() and at > @done_through() and (is_on_schedule or @overdue.get(wall) == at)
 }
 
 // Exactly when a local time fires after a move. It goes by the whole journey, as if that had been
@@ -371,7 +418,7 @@ internal spec fn Alarm.is_replanned(self, before: Alarm, wall: WallTime, moved_a
       }
 
     @awaits(wall, at)
-      == (not before.is_finished() and at > done and (goes_by_journey or is_made_up_for))
+      == (not before.is_schedule_over() and at > done and (goes_by_journey or is_made_up_for))
   }
 }
 

@@ -253,7 +253,7 @@ test "a saved alarm keeps its plans and its memory" {
   expect restored(saved[..saved.size - 1]) is none
 }
 
-test "an alarm is saved just as the first version saved it" {
+test "an alarm that the first version saved is still read" {
   hex = "895522743dea65ee6833735988d39ff8bbd7df621ba490c9011e0020061c6264061e00d8de6e60640683d869b1"
     + "711486c0b080c0c09085cb051b24da33ba5a5268811b8d198080811b8d1bfeffffff811b8d19fe1f811b8d18fe"
     + "811b8d011e000069675b6406c0a3a3c0e259611b8492c90182ad42338a1e00d8de6e6064061b8492c901827c72"
@@ -264,7 +264,6 @@ test "an alarm is saved just as the first version saved it" {
   changes = [change("2027-01-06 05:00", 9h), change("2027-01-06 08:00", 9h)]
   alarm = Alarm { ..well_traveled(), zone: Zone(0h, changes) }
   expect restored(saved) == alarm
-  expect bytes.encode(alarm) == saved
 }
 
 test "a new alarm with a damaged byte is refused, or is one that could have been set" {
@@ -369,4 +368,21 @@ test "a saved alarm is refused if it has forgotten a local time" {
   alarm.travel(Zone(0h), utc("2027-01-06 09:00"))
   expect not is_refused(alarm, _ => {})
   expect is_refused(alarm, saved => { saved.fired = Set.of([wall("2027-01-06 08:00")]) })
+}
+
+test "a saved alarm is refused if its snooze follows no firing" {
+  var alarm = in_london(daily(7, 0))
+  seven = utc("2027-01-06 07:00")
+  expect is_refused(alarm, saved => { saved.snoozed_until = seven })
+  expect alarm.fire(seven) is not none
+  expect is_refused(alarm, saved => { saved.snoozed_until = seven })
+
+  alarm.snooze(seven, 1us)
+  snooze = alarm.fire(seven + 1us) else panic("it's due")
+  expect not is_refused(alarm, _ => {})
+  expect is_refused(alarm, saved => { saved.last = Firing { ..snooze, at: seven } })
+  expect is_refused(alarm, saved => { saved.last = Firing { ..snooze, is_snooze: false } })
+  expect is_refused(alarm, saved => {
+    saved.last = Firing { ..snooze, wall: wall("2027-01-07 07:00") }
+  })
 }

@@ -15,6 +15,7 @@ internal data SavedAlarm {
   planned_at: Moment,
   fired: Set<WallTime> = Set(),
   overdue: Map<WallTime, Moment> = Map(),
+  snoozed_until: Moment? = none,
 }
 
 pub Alarm is StandIn {
@@ -29,6 +30,7 @@ pub Alarm is StandIn {
       planned_at: @planned_at,
       fired: @fired,
       overdue: @overdue,
+      snoozed_until: @snoozed_until,
     }
   }
 
@@ -41,9 +43,31 @@ pub Alarm is StandIn {
     }
 
     if not saved.is_consistent() { return none }
-    SavedAlarm { schedule, zone, recurrence, anchor, set_at, last, planned_at, fired, overdue } =
-      take saved
-    Alarm { schedule, zone, recurrence, anchor, set_at, last, planned_at, fired, overdue }
+    SavedAlarm {
+      schedule,
+      zone,
+      recurrence,
+      anchor,
+      set_at,
+      last,
+      planned_at,
+      fired,
+      overdue,
+      snoozed_until,
+    } = take saved
+
+    Alarm {
+      schedule,
+      zone,
+      recurrence,
+      anchor,
+      set_at,
+      last,
+      planned_at,
+      fired,
+      overdue,
+      snoozed_until,
+    }
   }
 }
 
@@ -63,6 +87,7 @@ fn SavedAlarm.is_consistent(self) -> Bool {
   }
 
   @set_at <= @planned_at <= (@last?.at else @set_at)
+    and (@snoozed_until is not some(until) or (@last?.at else until) < until)
     and (@last is not some(firing) or @could_be_last(firing))
     and @fired.all(wall => @could_have_fired(wall))
     and @overdue.all((wall, at) => @could_be_overdue(wall, at))
@@ -71,10 +96,17 @@ fn SavedAlarm.is_consistent(self) -> Bool {
 
 fn SavedAlarm.could_be_last(self, firing: Firing) -> Bool {
   if firing.at <= @set_at or not @schedule.pattern.matches(firing.wall) { return false }
+  if firing.is_snooze { return @had_fired_before(firing) }
   if firing.at == @planned_at { return @fired.has(firing.wall) }
   if @overdue.get(firing.wall) is some(at) { return firing.at == at }
   @schedule.instants_for(@zone, firing.wall).has(firing.at)
     and (@schedule.repeat is :both or not @fired.has(firing.wall))
+}
+
+fn SavedAlarm.had_fired_before(self, snooze: Firing) -> Bool {
+  if not is_recent(@schedule, snooze.wall, @planned_at) or @fired.has(snooze.wall) { return true }
+  if @overdue.get(snooze.wall) is some(at) { return at < snooze.at }
+  @schedule.instants_for(@zone, snooze.wall).any(at => @planned_at < at < snooze.at)
 }
 
 fn SavedAlarm.could_have_fired(self, wall: WallTime) -> Bool {

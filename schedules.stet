@@ -18,8 +18,9 @@ pub type Repeat = first | second | both
 
 pub data Schedule { pattern: Pattern, gap: Gap, repeat: Repeat }
 
-// An instant at which an alarm fires, and the local time that it fires for.
-pub type Firing { pub at: Moment, internal wall: WallTime }
+// An instant at which an alarm fires, and the local time that it fires for. A snooze names the
+// local time of the firing before it.
+pub type Firing { pub at: Moment, internal wall: WallTime, pub is_snooze: Bool = false }
 
 pub Firing is Bytes
 
@@ -279,6 +280,7 @@ internal fn Schedule.search(
     direction.precedes(from, firing.at)
       and @fires(zone, firing.wall, firing.at)
       and not except.has(firing.wall)
+      and not firing.is_snooze
   }
 
   claim every wall: WallTime {

@@ -79,9 +79,12 @@ proof fn Alarm.move_is_exact(self, before: Alarm, destination: Zone, at: Moment,
 }
 
 proof fn Alarm.firing_keeps_account(self, before: Alarm, wall: WallTime, firing: Firing?) {
-  require identical(self, Alarm { ..before, last: firing else before.last })
+  require identical(
+    self,
+    if firing is none { before } else { Alarm { ..before, last: firing, snoozed_until: none } },
+  )
   require if firing is some(given) {
-    before.awaits(given.wall, given.at) and every at: Moment {
+    given.at > before.done_through() and every at: Moment {
       if before.awaits(wall, at) { given.at <= at }
     }
   }

@@ -4,8 +4,8 @@
 
 import alarms { Alarm, Anchor, Change, Recurrence, Zone }
 import bytes
-import ./memory { Memory }
-import ./model { Due, Offset, Setting, Tick, in_micros, instant, tick }
+import ./memory { Memory, ring_of }
+import ./model { Due, Offset, Setting, Tick, instant, tick }
 
 fn moment(at: Int) -> Moment { instant(0) + at * 1us }
 
@@ -108,6 +108,68 @@ data Dated { near: Landmark, ticks: Notice, skew: Skew }
 type Landmark = set | last_firing | next_firing | now
 type Notice = Int where -30 <= it <= 30
 
+// An alarm and its model, which are given the same calls.
+type Pair {
+  setting: Setting,
+  past: Past,
+  alarm: Alarm,
+  model: Memory,
+  journey: List<Period>,
+  now: Int,
+}
+
+const end = micros(last_tick, :exact)
+
+fn Pair.new(setting: Setting, past: Past, home: Place) -> Pair {
+  (recurrence, anchor) = (each(Recurrence.all), each(Anchor.all))
+  (journey, now) = (home.periods(), micros(first_tick, :exact))
+  alarm = Alarm(setting.schedule(past), home.zone(), moment(now), recurrence, anchor)
+  model = Memory(setting.repeat, recurrence, now, all_due(setting, past, journey))
+  Pair { setting, past, alarm, model, journey, now }
+}
+
+fn Pair.date(self, dated: Dated) -> Int {
+  micros(dated.ticks, dated.skew) + match dated.near {
+    :set => micros(first_tick, :exact)
+    :last_firing => @model.done
+    :next_firing => @model.next()?.at else @now
+    :now => @now
+  }
+}
+
+fn Pair.step(edit self, step: Step) {
+  match step {
+    :wait(ticks) => {
+      @now = min(@now + micros(ticks, :exact), end)
+      loop {
+        expected = @model.fire(@now)
+        expect @alarm.fire(moment(@now)).map(ring_of) == expected
+        if expected is none { break }
+      }
+    }
+    :fire_one => {
+      expect @alarm.fire(moment(end)).map(ring_of) == @model.fire(end)
+      @now = max(@now, @model.done)
+    }
+    :move(way, dated, destination) => {
+      at = @date(dated)
+      match way {
+        :travel => @alarm.travel(destination.zone(), moment(at))
+        :change_zone => @alarm.change_zone(destination.zone(), moment(at))
+      }
+
+      if way is :change_zone or @alarm.anchor is :traveling {
+        @journey = joined(@journey, destination.periods(), at)
+        @model.move(all_due(@setting, @past, @journey), at)
+      }
+    }
+    :restart =>
+      @alarm = bytes.try_decode<Alarm>(bytes.encode(@alarm)) else panic("it was just saved")
+  }
+
+  expect @alarm.is_finished() == @model.is_finished()
+}
+
 test "an alarm agrees with the model to the microsecond, however late a move is reported" (
   setting: Setting,
   past: Past,
@@ -115,47 +177,44 @@ test "an alarm agrees with the model to the microsecond, however late a move is 
   steps: Steps,
 ) {
   set_time_limit(120s)
-  (recurrence, anchor) = (each(Recurrence.all), each(Anchor.all))
-  var journey = home.periods(), now = micros(first_tick, :exact)
-  var alarm = Alarm(setting.schedule(past), home.zone(), moment(now), recurrence, anchor)
-  var model = Memory(setting.repeat, recurrence, now, all_due(setting, past, journey))
-  end = micros(last_tick, :exact)
-  for step in steps + [Step.wait(60), :wait(60), :wait(60)] {
-    match step {
-      :wait(ticks) => {
-        now = min(now + micros(ticks, :exact), end)
-        loop {
-          expected = model.fire(now)
-          expect alarm.fire(moment(now)).map(in_micros) == expected
-          if expected is none { break }
-        }
-      }
-      :fire_one => {
-        expect alarm.fire(moment(end)).map(in_micros) == model.fire(end)
-        now = max(now, model.done)
-      }
-      :move(way, dated, destination) => {
-        at = micros(dated.ticks, dated.skew) + match dated.near {
-          :set => micros(first_tick, :exact)
-          :last_firing => model.done
-          :next_firing => model.next()?.at else now
-          :now => now
-        }
+  var pair = Pair(setting, past, home)
+  for step in steps + [Step.wait(60), :wait(60), :wait(60)] { pair.step(step) }
+}
 
-        match way {
-          :travel => alarm.travel(destination.zone(), moment(at))
-          :change_zone => alarm.change_zone(destination.zone(), moment(at))
-        }
+type PutOff = snooze(Dated, Length, Skew) | snooze_now(Length, Skew) | dismiss
+type Length = Int where -1 <= it <= 96
+type PutOffs = List<PutOff> where it.size <= 3
+type Turns = List<(PutOffs, Step)> where it.size <= 12
 
-        if way is :change_zone or anchor is :traveling {
-          journey = joined(journey, destination.periods(), at)
-          model.move(all_due(setting, past, journey), at)
-        }
-      }
-      :restart =>
-        alarm = bytes.try_decode<Alarm>(bytes.encode(alarm)) else panic("it was just saved")
+fn Pair.put_off(edit self, call: PutOff) {
+  match call {
+    :snooze(dated, ticks, skew) => @snooze(@date(dated), micros(ticks, skew))
+    :snooze_now(ticks, skew) => @snooze(@now, micros(ticks, skew))
+    :dismiss => {
+      @alarm.dismiss()
+      @model.dismiss()
     }
-
-    expect alarm.is_finished() == model.is_finished()
   }
+}
+
+fn Pair.snooze(edit self, now: Int, length: Int) {
+  var is_accepted = true
+  @alarm.snooze(moment(now), length * 1us) catch _ { is_accepted = false }
+  expect is_accepted == @model.snooze(now, length)
+}
+
+test "an alarm agrees with the model, however it's put off" (
+  setting: Setting,
+  past: Past,
+  home: Place,
+  turns: Turns,
+) {
+  set_time_limit(120s)
+  var pair = Pair(setting, past, home)
+  for (calls, step) in turns {
+    for call in calls { pair.put_off(call) }
+    pair.step(step)
+  }
+
+  for step in [Step.restart, :wait(60), :wait(60), :wait(60), :restart] { pair.step(step) }
 }

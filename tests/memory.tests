@@ -1,8 +1,14 @@
 // A plain model of an alarm, which keeps a list of what it still has to fire and never forgets what
 // it has fired. It's told when each reading is due, and counts time in microseconds from tick 0.
 
-import alarms { Recurrence, Repeat }
-import ./model { Due }
+import alarms { Firing, Recurrence, Repeat }
+import ./model { Due, in_micros }
+
+pub data Ring { due: Due, is_snooze: Bool = false }
+
+pub fn ring_of(firing: Firing) -> Ring {
+  Ring { due: in_micros(firing), is_snooze: firing.is_snooze }
+}
 
 pub type Memory {
   repeat: Repeat,
@@ -11,29 +17,49 @@ pub type Memory {
   pub readonly done: Int,
   waiting: List<Due>,
   fired: Set<Int> = Set(),
+  last: Due? = none,
+  snoozed: Due? = none,
 }
 
 pub fn Memory.new(repeat: Repeat, recurrence: Recurrence, now: Int, all: [Due]) -> Memory {
   Memory { repeat, recurrence, set_at: now, done: now, waiting: all.filter(due => due.at > now) }
 }
 
-pub fn Memory.is_finished(self) -> Bool { @recurrence is :once and not @fired.is_empty() }
+fn Memory.has_had_its_turn(self) -> Bool { @recurrence is :once and not @fired.is_empty() }
 
+pub fn Memory.is_finished(self) -> Bool { @has_had_its_turn() and @snoozed is none }
+
+// The next scheduled firing.
 pub fn Memory.next(self) -> Due? {
-  if @is_finished() { none } else { @waiting.first() }
+  if @has_had_its_turn() { none } else { @waiting.first() }
 }
 
-pub fn Memory.fire(edit self, now: Int) -> Due? {
-  first = try @next()
-  if first.at > now { return none }
+pub fn Memory.fire(edit self, now: Int) -> Ring? {
+  var rings = List<Ring>()
+  if @next() is some(due) { rings.push(Ring { due }) }
+  if @snoozed is some(due) { rings.push(Ring { due, is_snooze: true }) }
+  first = try rings.min_by(ring => (ring.due.at, ring.is_snooze))
+  if first.due.at > now { return none }
   for due in @waiting {
-    if due.at == first.at { @fired.add(due.reading) }
+    if due.at == first.due.at and not first.is_snooze { @fired.add(due.reading) }
   }
 
-  @waiting.retain(due => due.at > first.at)
-  @done = first.at
+  @waiting.retain(due => due.at > first.due.at)
+  @done = first.due.at
+  @last = first.due
+  @snoozed = none
   first
 }
+
+// Returns false if it's refused.
+pub fn Memory.snooze(edit self, now: Int, length: Int) -> Bool {
+  last = @last else return false
+  if now < last.at or length <= 0 or length > 24h.micros() { return false }
+  @snoozed = Due { ..last, at: now + length }
+  true
+}
+
+pub fn Memory.dismiss(edit self) { @snoozed = none }
 
 // `all` is what's due on the journey, once it has a move at this instant.
 pub fn Memory.move(edit self, all: [Due], at: Int) {

@@ -1,7 +1,7 @@
 // An alarm as an app would hold it. A test that makes a Phone runs twice, and the second time the
 // alarm is saved and read back after every call.
 
-import alarms { Alarm, Zone }
+import alarms { Alarm, Firing, Gap, Pattern, Recurrence, Repeat, Schedule, Zone }
 import bytes
 import ../helpers { utc }
 
@@ -10,7 +10,24 @@ pub fn new_york() -> Zone { Zone(-5h) }
 
 pub fn january(day: Int, time: Str) -> Moment { utc("2027-01-{day.zero_pad(2)} {time}") }
 
-pub data Rang { at: Moment, local: Moment }
+pub data Rang { at: Moment, local: Moment, is_snooze: Bool = false }
+
+fn rang(firing: Firing) -> Rang {
+  Rang {
+    at: firing.at,
+    local: firing.local().date.at(firing.local().time),
+    is_snooze: firing.is_snooze,
+  }
+}
+
+// A firing at this time in UTC, for the same local time.
+pub fn scheduled(day: Int, time: Str) -> Rang {
+  Rang { at: january(day, time), local: january(day, time) }
+}
+
+pub fn snoozed(day: Int, time: Str) -> Rang { Rang { ..scheduled(day, time), is_snooze: true } }
+pub fn Rang.naming(self, day: Int, time: Str) -> Rang { Rang { ..self, local: january(day, time) } }
+pub fn Rang.just_after(self) -> Rang { Rang { ..self, at: @at + 1us } }
 
 pub type Phone { pub readonly alarm: Alarm, restarts: Bool }
 
@@ -18,6 +35,20 @@ pub fn Phone.new(take alarm: Alarm) -> Phone {
   var phone = Phone { alarm, restarts: each(false, true) }
   phone.after_call()
   phone
+}
+
+// A traveling alarm that's set on January 6.
+pub fn daily(
+  hours: [Int],
+  minutes: [Int] = [0],
+  home: Zone? = none,
+  set_at: Str = "00:00",
+  gap: Gap = :at_jump,
+  repeat: Repeat = :first,
+  recurrence: Recurrence = :recurring,
+) -> Phone {
+  schedule = Schedule { pattern: Pattern(hours, minutes), gap, repeat }
+  Phone(Alarm(schedule, home else london(), january(6, set_at), recurrence, :traveling))
 }
 
 fn Phone.after_call(edit self) {
@@ -38,7 +69,19 @@ pub fn Phone.report(edit self, destination: Zone, since: Moment) {
 
 // Takes the next firing, however far off it is.
 pub fn Phone.ring(edit self) -> Rang? {
-  firing = @alarm.fire(january(31, "00:00"))
+  announced = @alarm.next()
+  firing = @alarm.fire(Moment.epoch() + 200_000_000h)
+  expect firing == announced
   @after_call()
-  firing.map(given => Rang { at: given.at, local: given.local().date.at(given.local().time) })
+  firing.map(rang)
+}
+
+pub fn Phone.snooze(edit self, now: Moment, length: Duration) {
+  @alarm.snooze(now, length)
+  @after_call()
+}
+
+pub fn Phone.dismiss(edit self) {
+  @alarm.dismiss()
+  @after_call()
 }

@@ -3,8 +3,8 @@
 
 import alarms { Alarm, Anchor, Recurrence }
 import bytes
-import ./memory { Memory }
-import ./model { Due, Setting, Table, Timeline, in_micros, instant, tick }
+import ./memory { Memory, ring_of }
+import ./model { Due, Setting, Table, Timeline, instant, tick }
 
 // A move is some ticks from now, so it's planned if that's positive, and reported late if it's not.
 type Step = wait(Ticks) | move(Way, Notice, Table) | restart
@@ -42,7 +42,7 @@ test "an alarm agrees with the model, on any journey" (
         now = min(now + ticks, last_tick)
         loop {
           expected = model.fire(micros(now))
-          expect alarm.fire(instant(now)).map(in_micros) == expected
+          expect alarm.fire(instant(now)).map(ring_of) == expected
           if expected is none { break }
         }
       }
