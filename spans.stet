@@ -1,0 +1,52 @@
+// A set of local times that's kept as unbroken spans, so that a century costs no more than a week.
+
+import bytes { Bytes }
+import ./calendar { Direction, WallTime }
+
+// The start of a minute, or the end of the calendar.
+type Edge = Int where calendar.first_minute <= it <= calendar.last_minute + 1
+
+// The edges take turns to begin a span and to end it.
+pub type Spans { edges: List<Edge> }
+  claim @edges.is_sorted() and @edges.size % 2 == 0
+
+pub Spans is Bytes
+
+pub fn Spans.new() -> Spans { Spans { edges: [] } }
+
+pub fn Spans.has(self, wall: WallTime) -> Bool { @edges_through(wall) % 2 == 1 }
+
+fn Spans.edges_through(self, minute: Int) -> Size {
+  claim result <= @edges.size
+  claim every i in 0..@edges.size { (i < result) == (@edges[i] <= minute) }
+
+  @edges.partition_point(edge => edge <= minute)
+}
+
+// Puts all the times from first through last in the set, or takes them all out.
+pub fn Spans.set(edit self, first: WallTime, last: WallTime, is_in: Bool) {
+  claim every wall: WallTime {
+    @has(wall) == if first <= wall <= last { is_in } else { (old self).has(wall) }
+  }
+
+  claim @edges.size <= old @edges.size + 2
+
+  if last < first { return }
+  (before, after) = (@edges_through(first - 1), @edges_through(last + 1))
+  start: List<Edge> = if (before % 2 == 1) == is_in { [] } else { [first] }
+  end: List<Edge> = if (after % 2 == 1) == is_in { [] } else { [last + 1] }
+  @edges = @edges[..before] + start + end + @edges[after..]
+}
+
+// Returns the first minute in this direction that's outside the span that has this time.
+pub fn Spans.exit(self, from: WallTime, direction: Direction) -> Int {
+  proved require @has(from)
+  claim direction.precedes(from, result)
+  claim calendar.first_minute - 1 <= result <= calendar.last_minute + 1
+  claim every wall: WallTime {
+    if not direction.precedes(wall, from) and direction.precedes(wall, result) { @has(wall) }
+  }
+
+  end = @edges_through(from)
+  if direction is :forward { @edges[end] } else { @edges[end - 1] - 1 }
+}
