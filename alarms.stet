@@ -3,15 +3,17 @@
 
 pub module
 
-part snoozing, saving, proofs/memory
+part snoozing, silencing, saving, proofs/memory
 
 // Tables and instants come from the caller, so no index or sum may fail on any of them.
 must only panic explicitly
 
 import bytes { Bytes }
+import time { Date }
 import ./calendar { WallTime, instant_of, reading_at }
 import ./patterns
 import ./schedules
+import ./spans { Spans }
 import ./zones { max_offset }
 
 pub type Weekday = calendar.Weekday
@@ -45,8 +47,9 @@ pub type Alarm {
   pub readonly set_at: Moment,
   pub readonly last: Firing?,
 
-  // A move can change when a local time is due, so the zone only accounts for the firings since
-  // this instant. `fired` has the local times of the earlier ones, if a move could bring them back.
+  // A move or a silence can change when a local time fires, so the plan only accounts for the
+  // firings since this instant. `fired` has the local times of the earlier ones, if a move could
+  // bring them back.
   planned_at: Moment,
   fired: Set<WallTime> = Set(),
 
@@ -56,6 +59,10 @@ pub type Alarm {
 
   // When the snooze that's waiting will fire, unless a scheduled firing cancels it.
   pub readonly snoozed_until: Moment? = none,
+
+  // Local times that are skipped or paused. It makes no difference whether this has those that the
+  // pattern doesn't match, or those that are too old to fire.
+  internal readonly silenced: Spans = Spans(),
 }
   // Every call keeps these true, and saving.stet refuses a saved alarm that breaks one.
   claim @set_at <= @planned_at <= (@last?.at else @set_at)
@@ -71,7 +78,7 @@ pub type Alarm {
           or if @overdue.get(firing.wall) is some(at) {
             at < firing.at
           } else {
-            any at: Moment {
+            not @silenced.has(firing.wall) and any at: Moment {
               @planned_at < at < firing.at and @schedule.is_due_for(@zone, firing.wall, at)
             }
           }
@@ -82,6 +89,7 @@ pub type Alarm {
       } else {
         @schedule.is_due_for(@zone, firing.wall, firing.at)
           and (@schedule.repeat is :both or not @fired.has(firing.wall))
+          and not @silenced.has(firing.wall)
       }
   }
 
@@ -94,14 +102,16 @@ pub type Alarm {
   }
 
   claim every wall, at in @overdue {
-    not @fired.has(wall) and is_overdue(@schedule, @zone, wall, at, @planned_at)
+    not @fired.has(wall)
+      and not @silenced.has(wall)
+      and is_overdue(@schedule, @zone, wall, at, @planned_at)
   }
 
   // No local time has been forgotten, which would lose it or let it fire twice.
   claim every wall: WallTime {
     if can_still_fire(@schedule, wall, @planned_at)
         and has_passed(@schedule, @zone, wall, @set_at, @planned_at) {
-      @fired.has(wall) or @overdue.has(wall)
+      @fired.has(wall) or @overdue.has(wall) or @silenced.has(wall)
     }
   }
 
@@ -172,8 +182,8 @@ internal fn Alarm.next_scheduled(self) -> Firing? {
   if @is_schedule_over() { return none }
   done = @done_through()
   var best = match @schedule.repeat {
-    :first | :second => @schedule.search(@zone, done, :forward, @fired)
-    :both => @schedule.next(@zone, done)
+    :first | :second => @schedule.search(@zone, done, :forward, @fired, @silenced)
+    :both => @schedule.search(@zone, done, :forward, Set(), @silenced)
   }
 
   for wall, at in @overdue {
@@ -240,7 +250,8 @@ pub fn Alarm.travel(edit self, destination: Zone, at: Moment) {
   }
 
   claim if @anchor is :traveling and @last is none {
-    self == Alarm(@schedule, (old @zone).then(destination, at), @set_at, @recurrence, @anchor)
+    fresh = Alarm(@schedule, (old @zone).then(destination, at), @set_at, @recurrence, @anchor)
+    self == Alarm { ..fresh, silenced: @silenced }
   }
 
   claim @remembers(old self)
@@ -266,7 +277,8 @@ pub fn Alarm.change_zone(edit self, destination: Zone, at: Moment) {
   // Until it has fired, it makes no difference when an alarm hears of a move, or what was planned
   // and called off. It's just as if it had been set with the whole journey known.
   claim if @last is none {
-    self == Alarm(@schedule, (old @zone).then(destination, at), @set_at, @recurrence, @anchor)
+    fresh = Alarm(@schedule, (old @zone).then(destination, at), @set_at, @recurrence, @anchor)
+    self == Alarm { ..fresh, silenced: @silenced }
   }
 
   claim @has_moved(old self, destination, at)
@@ -300,10 +312,11 @@ pub fn Alarm.change_zone(edit self, destination: Zone, at: Moment) {
     }
 
     proof @schedule.due_near_its_time(@zone, wall)
-    if @fired.has(wall) or @instants_for(wall).any(instant => @planned_at < instant <= done) {
+    if @recalls(wall) {
       prove @has_fired_for(wall) and not @is_stranded(zone, wall)
       fired.add(wall)
     } else if can_still_fire(@schedule, wall, done)
+        and not @silenced.has(wall)
         and @schedule.instants_for(zone, wall).last() is some(latest)
         and @set_at < latest <= done {
       prove not @has_fired_for(wall)
@@ -325,7 +338,7 @@ pub fn Alarm.change_zone(edit self, destination: Zone, at: Moment) {
 
   prove every wall: WallTime {
     if can_still_fire(@schedule, wall, done) and has_passed(@schedule, zone, wall, @set_at, done) {
-      fired.has(wall) or overdue.has(wall)
+      fired.has(wall) or overdue.has(wall) or @silenced.has(wall)
     }
   } by {
     @schedule.due_near_its_time(zone, wall)
@@ -357,9 +370,17 @@ fn local_times_near(schedule: Schedule, at: Moment) -> List<WallTime> {
   near
 }
 
+// Whether the alarm knows that this local time has fired.
+fn Alarm.recalls(self, wall: WallTime) -> Bool {
+  claim result == @has_fired_for(wall)
+
+  @fired.has(wall) or @instants_for(wall).any(at => @planned_at < at <= @done_through())
+}
+
 fn Alarm.instants_for(self, wall: WallTime) -> List<Moment> {
   claim result.is_sorted() and every at: Moment { result.has(at) == @plans(wall, at) }
 
+  if @silenced.has(wall) { return [] }
   if @overdue.get(wall) is some(at) { [at] } else { @schedule.instants_for(@zone, wall) }
 }
 
@@ -375,6 +396,7 @@ spec fn is_no_later(firing: Firing?, wall: WallTime, at: Moment) -> Bool {
 internal spec fn Alarm.has_moved(self, before: Alarm, destination: Zone, at: Moment) -> Bool {
   (@schedule, @recurrence, @anchor) == (before.schedule, before.recurrence, before.anchor)
     and (@set_at, @last, @snoozed_until) == (before.set_at, before.last, before.snoozed_until)
+    and identical(@silenced, before.silenced)
     and every instant: Moment {
       @zone.offset_at(instant)
         == if instant < at {
@@ -387,6 +409,11 @@ internal spec fn Alarm.has_moved(self, before: Alarm, destination: Zone, at: Mom
 
 // Whether the alarm has yet to fire for this local time, and will at this instant unless it moves.
 internal spec fn Alarm.awaits(self, wall: WallTime, at: Moment) -> Bool {
+  not @silenced.has(wall) and @would_await(wall, at)
+}
+
+// The same, if nothing were silenced.
+spec fn Alarm.would_await(self, wall: WallTime, at: Moment) -> Bool {
   is_on_schedule =
     @schedule.fires(@zone, wall, at) and (@schedule.repeat is :both or not @fired.has(wall))
   not @is_schedule_over() and at > @done_through() and (is_on_schedule or @overdue.get(wall) == at)
@@ -396,7 +423,7 @@ internal spec fn Alarm.awaits(self, wall: WallTime, at: Moment) -> Bool {
 // known all along, with two exceptions. One that has fired stays silent, unless it's set for both.
 // And one that has never fired, but is now only due in the past, is owed, unless it was due before
 // the alarm was set or is past the limit. It fires at the move or just after the last firing,
-// whichever is later, and no later than it was already going to.
+// whichever is later, and no later than it was already going to. A silenced time never fires.
 internal spec fn Alarm.is_replanned(self, before: Alarm, wall: WallTime, moved_at: Moment) -> Bool {
   opaque
 
@@ -418,7 +445,10 @@ internal spec fn Alarm.is_replanned(self, before: Alarm, wall: WallTime, moved_a
       }
 
     @awaits(wall, at)
-      == (not before.is_schedule_over() and at > done and (goes_by_journey or is_made_up_for))
+      == (not before.is_schedule_over()
+        and not before.silenced.has(wall)
+        and at > done
+        and (goes_by_journey or is_made_up_for))
   }
 }
 
@@ -436,13 +466,14 @@ internal spec fn Alarm.keeps_promise(self, before: Alarm, wall: WallTime) -> Boo
   }
 }
 
-// Whether this local time is due at this instant, by the plan that was made at the last move.
+// Whether this local time is due at this instant, by the latest plan.
 spec fn Alarm.plans(self, wall: WallTime, at: Moment) -> Bool {
-  if @overdue.get(wall) is some(instant) {
-    at == instant
-  } else {
-    @schedule.is_due_for(@zone, wall, at)
-  }
+  not @silenced.has(wall)
+    and if @overdue.get(wall) is some(instant) {
+      at == instant
+    } else {
+      @schedule.is_due_for(@zone, wall, at)
+    }
 }
 
 internal spec fn Alarm.has_fired_for(self, wall: WallTime) -> Bool {
@@ -456,7 +487,7 @@ internal spec fn Alarm.accounts_for(self, wall: WallTime, has_fired: Bool) -> Bo
   (not is_recent(@schedule, wall, done) or @has_fired_for(wall) == has_fired)
     and (not is_owed or @schedule.is_due_after(@zone, wall, @set_at))
     and if @schedule.pattern.matches(wall) and has_passed(@schedule, @zone, wall, @set_at, done) {
-      has_fired or is_owed
+      has_fired or is_owed or @silenced.has(wall)
     }
 }
 

@@ -386,3 +386,18 @@ test "a saved alarm is refused if its snooze follows no firing" {
     saved.last = Firing { ..snooze, wall: wall("2027-01-07 07:00") }
   })
 }
+
+test "a saved alarm is refused if its silences don't fit its memory" {
+  (today, tomorrow) = (wall("2027-01-06 07:00"), wall("2027-01-07 07:00"))
+  expect is_refused(well_traveled(), saved => saved.silenced.set(today, today, true))
+
+  var alarm = in_london(daily(7, 0))
+  alarm.pause(calendar.date_of(today), calendar.date_of(today))
+  expect alarm.run_until("2027-01-07 08:00").size == 1
+  expect is_refused(alarm, saved => saved.silenced.set(tomorrow, tomorrow, true))
+
+  // The paused time has gone by without firing, and only its silence says why.
+  alarm.travel(Zone(0h), utc("2027-01-07 08:00"))
+  expect not is_refused(alarm, _ => {})
+  expect is_refused(alarm, saved => { saved.silenced = Spans() })
+}

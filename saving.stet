@@ -16,6 +16,7 @@ internal data SavedAlarm {
   fired: Set<WallTime> = Set(),
   overdue: Map<WallTime, Moment> = Map(),
   snoozed_until: Moment? = none,
+  silenced: Spans = Spans(),
 }
 
 pub Alarm is StandIn {
@@ -31,6 +32,7 @@ pub Alarm is StandIn {
       fired: @fired,
       overdue: @overdue,
       snoozed_until: @snoozed_until,
+      silenced: @silenced,
     }
   }
 
@@ -54,6 +56,7 @@ pub Alarm is StandIn {
       fired,
       overdue,
       snoozed_until,
+      silenced,
     } = take saved
 
     Alarm {
@@ -67,6 +70,7 @@ pub Alarm is StandIn {
       fired,
       overdue,
       snoozed_until,
+      silenced,
     }
   }
 }
@@ -82,7 +86,9 @@ fn SavedAlarm.is_consistent(self) -> Bool {
     prove every wall: WallTime { alarm.overdue.get(wall) == @overdue.get(wall) }
     prove every wall in @fired { @could_have_fired(wall) }
     prove every wall, at in @overdue {
-      not @fired.has(wall) and is_overdue(@schedule, @zone, wall, at, @planned_at)
+      not @fired.has(wall)
+        and not @silenced.has(wall)
+        and is_overdue(@schedule, @zone, wall, at, @planned_at)
     }
   }
 
@@ -101,12 +107,14 @@ fn SavedAlarm.could_be_last(self, firing: Firing) -> Bool {
   if @overdue.get(firing.wall) is some(at) { return firing.at == at }
   @schedule.instants_for(@zone, firing.wall).has(firing.at)
     and (@schedule.repeat is :both or not @fired.has(firing.wall))
+    and not @silenced.has(firing.wall)
 }
 
 fn SavedAlarm.had_fired_before(self, snooze: Firing) -> Bool {
   if not is_recent(@schedule, snooze.wall, @planned_at) or @fired.has(snooze.wall) { return true }
   if @overdue.get(snooze.wall) is some(at) { return at < snooze.at }
-  @schedule.instants_for(@zone, snooze.wall).any(at => @planned_at < at < snooze.at)
+  not @silenced.has(snooze.wall)
+    and @schedule.instants_for(@zone, snooze.wall).any(at => @planned_at < at < snooze.at)
 }
 
 fn SavedAlarm.could_have_fired(self, wall: WallTime) -> Bool {
@@ -116,10 +124,14 @@ fn SavedAlarm.could_have_fired(self, wall: WallTime) -> Bool {
 }
 
 fn SavedAlarm.could_be_overdue(self, wall: WallTime, at: Moment) -> Bool {
-  claim result == (not @fired.has(wall) and is_overdue(@schedule, @zone, wall, at, @planned_at))
+  claim result
+    == (not @fired.has(wall)
+      and not @silenced.has(wall)
+      and is_overdue(@schedule, @zone, wall, at, @planned_at))
 
   @schedule.pattern.matches(wall)
     and not @fired.has(wall)
+    and not @silenced.has(wall)
     and @planned_at < at <= instant_of(wall, -max_offset)
     and @schedule.instants_for(@zone, wall).last() is some(latest)
     and latest <= @planned_at
@@ -129,7 +141,7 @@ fn SavedAlarm.forgets_nothing(self) -> Bool {
   claim result == every wall: WallTime {
     if can_still_fire(@schedule, wall, @planned_at)
         and has_passed(@schedule, @zone, wall, @set_at, @planned_at) {
-      @fired.has(wall) or @overdue.has(wall)
+      @fired.has(wall) or @overdue.has(wall) or @silenced.has(wall)
     }
   }
 
@@ -141,11 +153,12 @@ fn SavedAlarm.forgets_nothing(self) -> Bool {
     invariant every other in near[..i] {
       @fired.has(other)
         or @overdue.has(other)
+        or @silenced.has(other)
         or not can_still_fire(@schedule, other, @planned_at)
         or not has_passed(@schedule, @zone, other, @set_at, @planned_at)
     }
 
-    if @fired.has(wall) or @overdue.has(wall) { continue }
+    if @fired.has(wall) or @overdue.has(wall) or @silenced.has(wall) { continue }
     if not can_still_fire(@schedule, wall, @planned_at) { continue }
     if @schedule.instants_for(@zone, wall).last() is some(latest)
         and @set_at < latest <= @planned_at {

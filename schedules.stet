@@ -4,6 +4,7 @@ import bytes { Bytes }
 import zone { LocalTime }
 import ./calendar { Direction, WallTime, instant_of, reading_at }
 import ./patterns { Pattern }
+import ./spans { Spans }
 import ./zones { Zone, max_offset }
 
 // What to do about a local time that the clocks jump over, such as 02:30 when 02:00 becomes 03:00.
@@ -199,7 +200,7 @@ pub fn Schedule.next(self, zone: Zone, after: Moment) -> Firing? {
 
   claim if result is some(firing) { @names_earliest(zone, firing) }
 
-  @search(zone, after, :forward, Set())
+  @search(zone, after, :forward, Set(), Spans())
 }
 
 // Returns the last firing that's earlier than `before`, or none if there's none since the year 0.
@@ -213,7 +214,7 @@ pub fn Schedule.previous(self, zone: Zone, before: Moment) -> Firing? {
 
   claim if result is some(firing) { @names_earliest(zone, firing) }
 
-  @search(zone, before, :backward, Set())
+  @search(zone, before, :backward, Set(), Spans())
 }
 
 // Lists the firings that are later than `after` and no later than `through`, in order.
@@ -263,7 +264,7 @@ spec fn Schedule.all_are_listed(
   }
 }
 
-// Finds the nearest firing for any local time but those in `except`.
+// Finds the nearest firing for any local time but those in `except` or `silenced`.
 //
 // Around a change of offset, local times aren't due in their own order. So the search goes on past
 // its first find, until no other local time could be due sooner. Away from a change, that's at
@@ -274,18 +275,23 @@ internal fn Schedule.search(
   from: Moment,
   direction: Direction,
   except: Set<WallTime>,
+  silenced: Spans,
 ) -> Firing? {
   claim terminates
   claim if result is some(firing) {
     direction.precedes(from, firing.at)
       and @fires(zone, firing.wall, firing.at)
       and not except.has(firing.wall)
+      and not silenced.has(firing.wall)
       and not firing.is_snooze
   }
 
   claim every wall: WallTime {
     every at: Moment {
-      if direction.precedes(from, at) and @fires(zone, wall, at) and not except.has(wall) {
+      if direction.precedes(from, at)
+          and @fires(zone, wall, at)
+          and not except.has(wall)
+          and not silenced.has(wall) {
         is_as_near(result, wall, at, direction)
       }
     }
@@ -300,6 +306,7 @@ internal fn Schedule.search(
         if direction.precedes(from, at)
             and @fires(zone, other, at)
             and not except.has(other)
+            and not silenced.has(other)
             and (direction.precedes(other, start) or direction.precedes(limit, other)) {
           is_as_near(best, other, at, direction)
         }
@@ -310,6 +317,11 @@ internal fn Schedule.search(
       calendar.last_minute - start
     } else {
       start - calendar.first_minute
+    }
+
+    if silenced.has(wall) {
+      start = silenced.exit(wall, direction)
+      continue
     }
 
     if not except.has(wall) and @nearest_instant(zone, wall, from, direction) is some(at) {

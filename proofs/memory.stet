@@ -8,6 +8,7 @@ spec fn Alarm.is_stranded(self, zone: Zone, wall: WallTime) -> Bool {
   opaque
 
   not @has_fired_for(wall)
+    and not @silenced.has(wall)
     and can_still_fire(@schedule, wall, @done_through())
     and @schedule.is_only_due_by(zone, wall, @done_through())
     and @schedule.is_due_after(zone, wall, @set_at)

@@ -4,6 +4,7 @@
 
 import alarms { Alarm, Anchor, Change, Recurrence, Zone }
 import bytes
+import time
 import ./memory { Memory, ring_of }
 import ./model { Due, Offset, Setting, Tick, instant, tick }
 
@@ -86,11 +87,18 @@ fn instants(setting: Setting, journey: [Period], reading: Int) -> List<Int> {
 const first_tick = -40
 const last_tick = 100
 
+fn readings(setting: Setting, past: Int) -> List<Int> {
+  var all = List<Int>()
+  for quarter in first_tick - 110..last_tick + 110 {
+    if setting.is_set_for(quarter) { all.push((tick * quarter + 1m * past).micros()) }
+  }
+
+  all
+}
+
 fn all_due(setting: Setting, past: Int, journey: [Period]) -> List<Due> {
   var all = List<Due>()
-  for quarter in first_tick - 110..last_tick + 110 {
-    if not setting.is_set_for(quarter) { continue }
-    reading = (tick * quarter + 1m * past).micros()
+  for reading in readings(setting, past) {
     for at in instants(setting, journey, reading) { all.push(Due { at, reading }) }
   }
 
@@ -181,10 +189,25 @@ test "an alarm agrees with the model to the microsecond, however late a move is 
   for step in steps + [Step.wait(60), :wait(60), :wait(60)] { pair.step(step) }
 }
 
-type PutOff = snooze(Dated, Length, Skew) | snooze_now(Length, Skew) | dismiss
+type PutOff = snooze(Dated, Length, Skew) | snooze_now(Length, Skew) | dismiss | pause(Days)
 type Length = Int where -1 <= it <= 96
 type PutOffs = List<PutOff> where it.size <= 3
 type Turns = List<(PutOffs, Step)> where it.size <= 12
+
+// Day 0 begins at tick 0.
+data Days { first: Day, last: Day? }
+type Day = Int where -2 <= it <= 2
+
+fn date_of(day: Day) -> time.Date { time.date(instant(0) + 24h * day) }
+
+fn Days.are_in_order(self) -> Bool { @first <= (@last else @first) }
+
+fn Pair.readings_on(self, days: Days) -> List<Int> {
+  readings(@setting, @past).filter(reading => {
+    day = reading.floor_div(24h.micros())
+    days.first <= day <= (days.last else day)
+  })
+}
 
 fn Pair.put_off(edit self, call: PutOff) {
   match call {
@@ -193,6 +216,12 @@ fn Pair.put_off(edit self, call: PutOff) {
     :dismiss => {
       @alarm.dismiss()
       @model.dismiss()
+    }
+    :pause(days) => {
+      var is_accepted = true
+      @alarm.pause(date_of(days.first), days.last.map(date_of)) catch _ { is_accepted = false }
+      expect is_accepted == days.are_in_order()
+      @model.silence(@readings_on(days))
     }
   }
 }

@@ -19,6 +19,7 @@ pub type Memory {
   fired: Set<Int> = Set(),
   last: Due? = none,
   snoozed: Due? = none,
+  silent: Set<Int> = Set(),
 }
 
 pub fn Memory.new(repeat: Repeat, recurrence: Recurrence, now: Int, all: [Due]) -> Memory {
@@ -61,6 +62,11 @@ pub fn Memory.snooze(edit self, now: Int, length: Int) -> Bool {
 
 pub fn Memory.dismiss(edit self) { @snoozed = none }
 
+pub fn Memory.silence(edit self, readings: [Int]) {
+  @silent.extend(readings)
+  @waiting = @waiting.filter(due => not @silent.has(due.reading))
+}
+
 // `all` is what's due on the journey, once it has a move at this instant.
 pub fn Memory.move(edit self, all: [Due], at: Int) {
   var waiting =
@@ -82,5 +88,6 @@ pub fn Memory.move(edit self, all: [Due], at: Int) {
     if reading > @done - 26h.micros() { waiting.push(Due { at: soonest, reading }) }
   }
 
+  waiting.retain(due => not @silent.has(due.reading))
   @waiting = waiting.sorted_by(due => (due.at, due.reading))
 }

@@ -3,6 +3,7 @@
 
 import alarms { Alarm, Firing, Gap, Pattern, Recurrence, Repeat, Schedule, Zone }
 import bytes
+import time { Date }
 import ../helpers { utc }
 
 pub fn london() -> Zone { Zone(0h) }
@@ -83,5 +84,10 @@ pub fn Phone.snooze(edit self, now: Moment, length: Duration) {
 
 pub fn Phone.dismiss(edit self) {
   @alarm.dismiss()
+  @after_call()
+}
+
+pub fn Phone.pause(edit self, first: Date, last: Date?) {
+  @alarm.pause(first, last)
   @after_call()
 }

@@ -1,0 +1,103 @@
+// Silences belong to local dates and times, and not to instants, so no move can get around one.
+
+part of alarms
+
+pub data DatesOutOfOrder { first: Date, last: Date }
+
+pub DatesOutOfOrder is Shown {
+  fn text(self) -> Text { "the last date, {@last}, is before the first, {@first}" }
+}
+
+// Silences every local time on these dates, even one that's due and hasn't been taken. Both dates
+// are included, and with no last date the pause has no end.
+pub fn Alarm.pause(edit self, first: Date, last: Date? = none) fails DatesOutOfOrder {
+  claim fails == (last is some(date) and date < first)
+  claim if fails { identical(self, old self) }
+  claim @has_same_course(old self) and @remembers(old self)
+  claim every wall: WallTime {
+    if succeeds {
+      @is_resilenced(old self, wall, (old @silenced).has(wall) or is_on_dates(wall, first, last))
+    }
+  }
+
+  (start, end) = local_times_on(first, last)
+  var silenced = @silenced
+  silenced.set(start, end, true)
+  @set_silenced(silenced)
+}
+
+// Returns the first local time on these dates, and the last.
+fn local_times_on(first: Date, last: Date?) -> (WallTime, WallTime) fails DatesOutOfOrder {
+  claim fails == (last is some(date) and date < first)
+  claim every wall: WallTime {
+    if succeeds {
+      (result.0 <= wall <= result.1) == is_on_dates(wall, first, last)
+    }
+  }
+
+  start = first.day_number() * calendar.minutes_per_day
+  date = last else return (start, calendar.last_minute)
+  if date < first { fail DatesOutOfOrder { first, last: date } }
+  (start, (date.day_number() + 1) * calendar.minutes_per_day - 1)
+}
+
+// What has fired since the last plan depends on what was silenced then. So, like a move, this
+// writes that down first, and starts a new plan.
+fn Alarm.set_silenced(edit self, take silenced: Spans) {
+  proved require every wall: WallTime {
+    if @silenced.has(wall) and has_passed(@schedule, @zone, wall, @set_at, @done_through()) {
+      silenced.has(wall)
+    }
+  }
+
+  claim @has_same_course(old self) and @remembers(old self)
+  claim every wall: WallTime { @is_resilenced(old self, wall, (old silenced).has(wall)) }
+
+  done = @done_through()
+  fired = Set.of(local_times_near(@schedule, done).filter(wall => @recalls(wall)))
+  var overdue = @overdue
+  overdue.retain((wall, at) => at > done and not silenced.has(wall))
+
+  // No move can bring back a time that's this old, so its silence needn't take up space.
+  if WallTime.of(reading_at(done, -max_offset)) is some(too_old) {
+    silenced.set(calendar.first_minute, too_old, false)
+  }
+
+  @planned_at = done
+  @fired = fired
+  @overdue = overdue
+  @silenced = silenced
+}
+
+internal spec fn is_on_dates(wall: WallTime, first: Date, last: Date?) -> Bool {
+  day = calendar.date_of(wall).day_number()
+  first.day_number() <= day and (last is not some(date) or day <= date.day_number())
+}
+
+// Whether the alarm has the same settings, journey, last firing and snooze.
+internal spec fn Alarm.has_same_course(self, before: Alarm) -> Bool {
+  identical(
+    (@schedule, @zone, @recurrence, @anchor),
+    (before.schedule, before.zone, before.recurrence, before.anchor),
+  )
+    and identical(
+      (@set_at, @last, @snoozed_until),
+      (before.set_at, before.last, before.snoozed_until),
+    )
+}
+
+// Exactly what a change of silences does to one local time. If it's silent it doesn't fire, and
+// that's kept for as long as any zone could make it due. Otherwise it fires whenever it would have
+// without any silences.
+internal spec fn Alarm.is_resilenced(self, before: Alarm, wall: WallTime, is_silent: Bool) -> Bool {
+  opaque
+
+  (every at: Moment {
+    @awaits(wall, at) == (not is_silent and before.would_await(wall, at))
+  })
+    and if can_still_fire(@schedule, wall, @done_through()) {
+      @silenced.has(wall) == is_silent and @keeps_account(before, wall, none)
+    } else {
+      is_silent and @schedule.pattern.matches(wall) or @keeps_account(before, wall, none)
+    }
+}

@@ -1,0 +1,80 @@
+// Skipping, pausing and resuming, with and without a restart after every call.
+
+import alarms { DatesOutOfOrder, Repeat, every_hour, every_minute }
+import bytes
+import time { Date }
+import ./phones { Phone, daily, january, london, new_york, scheduled, snoozed }
+
+fn day(number: Int) -> Date { Date { year: 2027, month: 1, day: number } }
+
+fn paused_twice() -> Phone {
+  var phone = daily([7])
+  phone.pause(day(7), day(10))
+  phone.pause(day(9), day(12))
+  expect phone.ring() == scheduled(6, "07:00")
+  phone
+}
+
+test "pauses add up" {
+  var phone = paused_twice()
+  expect phone.ring() == scheduled(13, "07:00")
+}
+
+test "a last date before the first is refused, and changes nothing" {
+  var phone = paused_twice()
+  before = phone.alarm
+  expect phone.pause(day(10), day(9)) fails DatesOutOfOrder { .. }
+  expect phone.alarm == before
+  expect "{DatesOutOfOrder { first: day(10), last: day(9) }}"
+    == "the last date, 2027-01-09, is before the first, 2027-01-10"
+}
+
+// Its next firing, as it lands, stands for the 6th's 23:00 and the 7th's 01:00.
+fn on_night_flight() -> Phone {
+  var phone = daily([1, 23], home: new_york(), set_at: "12:00")
+  phone.report(london(), january(7, "03:00"))
+  phone
+}
+
+test "a pause goes by a local time's own date, and a firing names its earliest unsilenced time" {
+  (paused, named, following) = each(
+    (6, january(7, "01:00"), scheduled(7, "23:00")),
+    (7, january(6, "23:00"), scheduled(8, "01:00")),
+  )
+  var phone = on_night_flight()
+  phone.pause(day(paused), day(paused))
+  expect phone.ring() == phones.Rang { at: january(7, "03:00"), local: named }
+  expect phone.ring() == following
+}
+
+test "a pause silences a time that's owed, or that a late move would make owed" {
+  var phone = daily([9, 12], home: new_york())
+  expect phone.ring()?.at == january(6, "14:00")
+  if each(false, true) { phone.report(london(), january(6, "06:00")) }
+  phone.pause(day(6), day(6))
+  phone.report(london(), january(6, "06:00"))
+  expect phone.ring() == scheduled(7, "09:00")
+}
+
+test "a paused time doesn't finish a once-only alarm" {
+  var phone = daily([7], repeat: each(Repeat.all), recurrence: :once)
+  phone.pause(day(6), day(7))
+  expect phone.ring() == scheduled(8, "07:00")
+  expect phone.alarm.is_finished()
+}
+
+test "a pause leaves a snooze alone, and a paused time doesn't cancel it" {
+  var phone = daily([7], [0, 30])
+  expect phone.ring() == scheduled(6, "07:00")
+  phone.snooze(january(6, "07:00"), 45m)
+  phone.pause(day(6), none)
+  expect phone.ring() == snoozed(6, "07:45").naming(6, "07:00")
+  expect phone.ring() is none
+}
+
+test "a pause of a century, or without end, is saved in as few bytes as one of a week" {
+  var week = daily(every_hour, every_minute).alarm, longer = copy week
+  week.pause(day(6), day(12))
+  longer.pause(day(6), each(some(Date { year: 2127, month: 1, day: 6 }), none))
+  expect bytes.encode(longer).size == bytes.encode(week).size
+}
