@@ -181,6 +181,15 @@ test "an alarm forgets the firings that no move could bring back" {
   }
 }
 
+test "an alarm forgets the silences that no move could get around" {
+  var alarm = in_london(daily(7, 0))
+  for _ in 0..100 {
+    expect alarm.skip() is not none
+    expect alarm.fire(utc("2028-01-01 00:00")) is not none
+    expect bytes.encode(alarm.silenced).size <= 24
+  }
+}
+
 test "an alarm doesn't grow when it's told again and again where its owner still is" {
   var alarm = Alarm(daily(7, 0), berlin(), utc("2027-01-06 00:00"), anchor: :traveling)
   for day in 0..365 {

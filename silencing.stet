@@ -8,6 +8,63 @@ pub DatesOutOfOrder is Shown {
   fn text(self) -> Text { "the last date, {@last}, is before the first, {@first}" }
 }
 
+// Silences every local time that the next scheduled firing stands for, and returns that firing.
+pub fn Alarm.skip(edit self) -> Firing? {
+  claim result == (old self).next_scheduled()
+  claim @has_same_course(old self) and @remembers(old self)
+  claim if result is none { identical(self, old self) }
+  claim every wall: WallTime {
+    if result is some(firing) {
+      @is_resilenced(
+        old self,
+        wall,
+        (old @silenced).has(wall) or (old self).awaits(wall, firing.at),
+      )
+    }
+  }
+
+  firing = try @next_scheduled()
+  @set_silenced(@silenced_with_firing(firing.at))
+  firing
+}
+
+// Adds the local times that are due at this instant to those that are silenced.
+fn Alarm.silenced_with_firing(self, at: Moment) -> Spans {
+  claim every wall: WallTime {
+    if @schedule.pattern.matches(wall) {
+      result.has(wall) == (@silenced.has(wall) or @awaits(wall, at))
+    }
+  }
+
+  var silenced = @silenced
+  near = local_times_near(@schedule, at)
+  for i, wall in near {
+    invariant every other: WallTime {
+      if @schedule.pattern.matches(other) {
+        silenced.has(other) == (@silenced.has(other) or near[..i].has(other) and @awaits(other, at))
+      }
+    }
+
+    if @is_waiting_for(wall, at) {
+      // With the unused minutes before each time, any number of skips in a row make one span.
+      previous = @schedule.pattern.seek(wall - 1, calendar.first_minute, :backward)
+      silenced.set((previous else (wall - 1)) + 1, wall, true)
+    }
+  }
+
+  silenced
+}
+
+fn Alarm.is_waiting_for(self, wall: WallTime, at: Moment) -> Bool {
+  claim result == @awaits(wall, at)
+
+  not @is_schedule_over()
+    and at > @done_through()
+    and @schedule.pattern.matches(wall)
+    and (@schedule.repeat is :both or not @fired.has(wall))
+    and @instants_for(wall).has(at)
+}
+
 // Silences every local time on these dates, even one that's due and hasn't been taken. Both dates
 // are included, and with no last date the pause has no end.
 pub fn Alarm.pause(edit self, first: Date, last: Date? = none) fails DatesOutOfOrder {
@@ -45,7 +102,9 @@ fn local_times_on(first: Date, last: Date?) -> (WallTime, WallTime) fails DatesO
 // writes that down first, and starts a new plan.
 fn Alarm.set_silenced(edit self, take silenced: Spans) {
   proved require every wall: WallTime {
-    if @silenced.has(wall) and has_passed(@schedule, @zone, wall, @set_at, @done_through()) {
+    if @schedule.pattern.matches(wall)
+        and @silenced.has(wall)
+        and has_passed(@schedule, @zone, wall, @set_at, @done_through()) {
       silenced.has(wall)
     }
   }

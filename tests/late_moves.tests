@@ -189,7 +189,7 @@ test "an alarm agrees with the model to the microsecond, however late a move is 
   for step in steps + [Step.wait(60), :wait(60), :wait(60)] { pair.step(step) }
 }
 
-type PutOff = snooze(Dated, Length, Skew) | snooze_now(Length, Skew) | dismiss | pause(Days)
+type PutOff = snooze(Dated, Length, Skew) | snooze_now(Length, Skew) | dismiss | skip | pause(Days)
 type Length = Int where -1 <= it <= 96
 type PutOffs = List<PutOff> where it.size <= 3
 type Turns = List<(PutOffs, Step)> where it.size <= 12
@@ -216,6 +216,12 @@ fn Pair.put_off(edit self, call: PutOff) {
     :dismiss => {
       @alarm.dismiss()
       @model.dismiss()
+    }
+    :skip => {
+      // The model doesn't know all that's due after the end.
+      if @model.next() is some(due) and due.at <= end {
+        expect @alarm.skip().map(ring_of) == @model.skip()
+      }
     }
     :pause(days) => {
       var is_accepted = true

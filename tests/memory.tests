@@ -67,6 +67,12 @@ pub fn Memory.silence(edit self, readings: [Int]) {
   @waiting = @waiting.filter(due => not @silent.has(due.reading))
 }
 
+pub fn Memory.skip(edit self) -> Ring? {
+  first = try @next()
+  @silence(@waiting.filter(due => due.at == first.at).map(due => due.reading))
+  Ring { due: first }
+}
+
 // `all` is what's due on the journey, once it has a move at this instant.
 pub fn Memory.move(edit self, all: [Due], at: Int) {
   var waiting =

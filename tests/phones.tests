@@ -91,3 +91,9 @@ pub fn Phone.pause(edit self, first: Date, last: Date?) {
   @alarm.pause(first, last)
   @after_call()
 }
+
+pub fn Phone.skip(edit self) -> Rang? {
+  firing = @alarm.skip()
+  @after_call()
+  firing.map(rang)
+}

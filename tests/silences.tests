@@ -1,6 +1,6 @@
 // Skipping, pausing and resuming, with and without a restart after every call.
 
-import alarms { DatesOutOfOrder, Repeat, every_hour, every_minute }
+import alarms { DatesOutOfOrder, Recurrence, Repeat, every_hour, every_minute }
 import bytes
 import time { Date }
 import ./phones { Phone, daily, january, london, new_york, scheduled, snoozed }
@@ -77,4 +77,66 @@ test "a pause of a century, or without end, is saved in as few bytes as one of a
   week.pause(day(6), day(12))
   longer.pause(day(6), each(some(Date { year: 2127, month: 1, day: 6 }), none))
   expect bytes.encode(longer).size == bytes.encode(week).size
+}
+
+test "a skip passes over a snooze, and lets it ring" {
+  var phone = daily([7], [0, 30])
+  expect phone.ring() == scheduled(6, "07:00")
+  (length, due) = each((45m, "07:45"), (10m, "07:10"))
+  phone.snooze(january(6, "07:00"), length)
+  expect phone.skip() == scheduled(6, "07:30")
+  expect phone.ring() == snoozed(6, due).naming(6, "07:00")
+  expect phone.ring() == scheduled(7, "07:00")
+}
+
+test "nothing is owed after a skip just before a late report, or just after it" {
+  var phone = daily([9, 12], home: new_york())
+  expect phone.ring()?.at == january(6, "14:00")
+  phone.snooze(january(6, "14:00"), 10m)
+  expect phone.ring()?.at == january(6, "14:10")
+  if each(false, true) {
+    expect phone.skip() == scheduled(6, "17:00").naming(6, "12:00")
+    phone.report(london(), january(6, "06:00"))
+  } else {
+    phone.report(london(), january(6, "06:00"))
+    expect phone.skip() == scheduled(6, "14:10").naming(6, "12:00").just_after()
+  }
+
+  expect phone.ring() == scheduled(7, "09:00")
+}
+
+fn skipped_and_flown_west(repeat: Repeat) -> Phone {
+  var phone = daily([7], repeat: repeat, recurrence: each(Recurrence.all))
+  expect phone.skip() == scheduled(6, "07:00")
+  phone.report(new_york(), january(6, "11:00"))
+  phone
+}
+
+test "a skipped time is silent at every occurrence" {
+  var phone = skipped_and_flown_west(each(Repeat.all))
+  expect phone.ring() == scheduled(7, "12:00").naming(7, "07:00")
+}
+
+test "a skip silences all that its firing stands for, even if the trip is called off" {
+  var phone = on_night_flight()
+  expect phone.skip() == scheduled(7, "03:00").naming(6, "23:00")
+  phone.report(new_york(), january(7, "03:00"))
+  expect phone.ring() == scheduled(8, "04:00").naming(7, "23:00")
+}
+
+test "skipping again skips the following firing, and takes no more space" {
+  var phone = daily([7])
+  expect phone.skip() == scheduled(6, "07:00")
+  size = bytes.encode(phone.alarm).size
+  for number in 7..31 { expect phone.skip() == scheduled(number, "07:00") }
+  expect bytes.encode(phone.alarm).size == size
+  expect phone.ring() == scheduled(31, "07:00")
+}
+
+test "a once-only alarm that has fired has nothing to skip" {
+  var phone = daily([7], recurrence: :once)
+  expect phone.ring() == scheduled(6, "07:00")
+  phone.snooze(january(6, "07:00"), 10m)
+  expect phone.skip() is none
+  expect phone.ring() == snoozed(6, "07:10").naming(6, "07:00")
 }
