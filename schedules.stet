@@ -101,6 +101,24 @@ internal fn Schedule.instants_for(self, zone: Zone, wall: WallTime) -> List<Mome
   }
 }
 
+// Whether this local time has been due by this instant, even once, or been dropped in a gap.
+internal spec fn Schedule.is_gone_by(self, zone: Zone, wall: WallTime, now: Moment) -> Bool {
+  opaque
+
+  is_dropped = @gap is :skip and not (any shown: Moment { zone.shows(wall, shown) })
+  any at: Moment {
+    at <= now and (@is_due_for(zone, wall, at) or is_dropped and zone.first_passes(wall, at))
+  }
+}
+
+// Returns the first instant at which this local time is due, or else the jump that drops it.
+internal fn Schedule.goes_by_at(self, zone: Zone, wall: WallTime) -> Moment {
+  claim every now: Moment { (result <= now) == @is_gone_by(zone, wall, now) }
+  claim instant_of(wall, max_offset) <= result <= instant_of(wall, -max_offset)
+
+  @instants_for(zone, wall).first() else zone.jump_over(wall)
+}
+
 // A skipped time lies between what the clocks read just before its jump and just after it.
 proof fn Schedule.due_by_its_jump(self, zone: Zone, wall: WallTime, at: Moment) {
   claim if @is_due_for(zone, wall, at) and not (any shown: Moment { zone.shows(wall, shown) }) {

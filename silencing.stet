@@ -83,6 +83,52 @@ pub fn Alarm.pause(edit self, first: Date, last: Date? = none) fails DatesOutOfO
   @set_silenced(silenced)
 }
 
+// Lifts the skips and pauses on these dates. A local time stays silent if it has been due, or been
+// dropped in a gap, by `now` or the last firing, whichever is later.
+pub fn Alarm.resume(edit self, now: Moment, first: Date, last: Date? = none) fails DatesOutOfOrder {
+  claim fails == (last is some(date) and date < first)
+  claim if fails { identical(self, old self) }
+  claim @has_same_course(old self) and @remembers(old self)
+  claim every wall: WallTime {
+    if succeeds {
+      is_lifted = is_on_dates(wall, first, last) and not (old self).is_too_late_to_resume(wall, now)
+      @is_resilenced(old self, wall, (old @silenced).has(wall) and not is_lifted)
+    }
+  }
+
+  (start, end) = local_times_on(first, last)
+  @set_silenced(@silenced_without(start, end, max(now, @last?.at else now)))
+}
+
+// Takes the local times from start through end out of those that are silenced, unless they've gone
+// by.
+fn Alarm.silenced_without(self, start: WallTime, end: WallTime, now: Moment) -> Spans {
+  claim every wall: WallTime {
+    result.has(wall)
+      == (@silenced.has(wall)
+        and (not (start <= wall <= end) or @schedule.is_gone_by(@zone, wall, now)))
+  }
+
+  // In any zone, the times before `near` have gone by, and those from `far` on are still to come.
+  near = max(start, reading_at(now, -max_offset) + 1)
+  far = max(start, reading_at(now, max_offset) + 1)
+  var silenced = @silenced
+  for wall in near..min(far, end + 1) {
+    invariant every other: WallTime {
+      silenced.has(other)
+        == (@silenced.has(other)
+          and (not (near <= other < wall) or @schedule.is_gone_by(@zone, other, now)))
+    }
+
+    if silenced.has(wall) and @schedule.goes_by_at(@zone, wall) > now {
+      silenced.set(wall, wall, false)
+    }
+  }
+
+  if far <= end { silenced.set(far, end, false) }
+  silenced
+}
+
 // Returns the first local time on these dates, and the last.
 fn local_times_on(first: Date, last: Date?) -> (WallTime, WallTime) fails DatesOutOfOrder {
   claim fails == (last is some(date) and date < first)
@@ -131,6 +177,14 @@ fn Alarm.set_silenced(edit self, take silenced: Spans) {
 internal spec fn is_on_dates(wall: WallTime, first: Date, last: Date?) -> Bool {
   day = calendar.date_of(wall).day_number()
   first.day_number() <= day and (last is not some(date) or day <= date.day_number())
+}
+
+internal spec fn Alarm.is_too_late_to_resume(self, wall: WallTime, now: Moment) -> Bool {
+  @schedule.is_gone_by(
+    @zone,
+    wall,
+    if @last is some(firing) and firing.at > now { firing.at } else { now },
+  )
 }
 
 // Whether the alarm has the same settings, journey, last firing and snooze.

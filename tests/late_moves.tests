@@ -189,7 +189,14 @@ test "an alarm agrees with the model to the microsecond, however late a move is 
   for step in steps + [Step.wait(60), :wait(60), :wait(60)] { pair.step(step) }
 }
 
-type PutOff = snooze(Dated, Length, Skew) | snooze_now(Length, Skew) | dismiss | skip | pause(Days)
+type PutOff =
+  | snooze(Dated, Length, Skew)
+  | snooze_now(Length, Skew)
+  | dismiss
+  | skip
+  | pause(Days)
+  | resume(Dated, Days)
+
 type Length = Int where -1 <= it <= 96
 type PutOffs = List<PutOff> where it.size <= 3
 type Turns = List<(PutOffs, Step)> where it.size <= 12
@@ -229,7 +236,24 @@ fn Pair.put_off(edit self, call: PutOff) {
       expect is_accepted == days.are_in_order()
       @model.silence(@readings_on(days))
     }
+    :resume(dated, days) => @resume(@date(dated), days)
   }
+}
+
+fn Pair.resume(edit self, now: Int, days: Days) {
+  var is_accepted = true
+  @alarm.resume(moment(now), date_of(days.first), days.last.map(date_of)) catch _ {
+    is_accepted = false
+  }
+
+  expect is_accepted == days.are_in_order()
+
+  // A reading is dropped when it would have fired at the jump.
+  judge = Setting { ..@setting, gap: if @setting.gap is :skip { :at_jump } else { @setting.gap } }
+  cutoff = max(now, @model.last?.at else now)
+  to_come =
+    @readings_on(days).filter(reading => instants(judge, @journey, reading).all(at => at > cutoff))
+  @model.lift(all_due(@setting, @past, @journey), to_come)
 }
 
 fn Pair.snooze(edit self, now: Int, length: Int) {

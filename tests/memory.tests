@@ -17,7 +17,7 @@ pub type Memory {
   pub readonly done: Int,
   waiting: List<Due>,
   fired: Set<Int> = Set(),
-  last: Due? = none,
+  pub readonly last: Due? = none,
   snoozed: Due? = none,
   silent: Set<Int> = Set(),
 }
@@ -71,6 +71,18 @@ pub fn Memory.skip(edit self) -> Ring? {
   first = try @next()
   @silence(@waiting.filter(due => due.at == first.at).map(due => due.reading))
   Ring { due: first }
+}
+
+// `all` is what's due on the journey.
+pub fn Memory.lift(edit self, all: [Due], readings: [Int]) {
+  lifted = @silent.intersection(Set.of(readings))
+  @silent = @silent.difference(lifted)
+  back = all.filter(
+    due => lifted.has(due.reading)
+      and due.at > @done
+      and (@repeat is :both or not @fired.has(due.reading))
+  )
+  @waiting = (@waiting + back).sorted_by(due => (due.at, due.reading))
 }
 
 // `all` is what's due on the journey, once it has a move at this instant.

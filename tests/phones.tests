@@ -97,3 +97,8 @@ pub fn Phone.skip(edit self) -> Rang? {
   @after_call()
   firing.map(rang)
 }
+
+pub fn Phone.resume(edit self, now: Moment, first: Date, last: Date?) {
+  @alarm.resume(now, first, last)
+  @after_call()
+}

@@ -1,6 +1,6 @@
 // Skipping, pausing and resuming, with and without a restart after every call.
 
-import alarms { DatesOutOfOrder, Recurrence, Repeat, every_hour, every_minute }
+import alarms { DatesOutOfOrder, Gap, Recurrence, Repeat, Zone, every_hour, every_minute }
 import bytes
 import time { Date }
 import ./phones { Phone, daily, january, london, new_york, scheduled, snoozed }
@@ -24,6 +24,7 @@ test "a last date before the first is refused, and changes nothing" {
   var phone = paused_twice()
   before = phone.alarm
   expect phone.pause(day(10), day(9)) fails DatesOutOfOrder { .. }
+  expect phone.resume(january(6, "08:00"), day(10), day(9)) fails DatesOutOfOrder { .. }
   expect phone.alarm == before
   expect "{DatesOutOfOrder { first: day(10), last: day(9) }}"
     == "the last date, 2027-01-09, is before the first, 2027-01-10"
@@ -139,4 +140,83 @@ test "a once-only alarm that has fired has nothing to skip" {
   phone.snooze(january(6, "07:00"), 10m)
   expect phone.skip() is none
   expect phone.ring() == snoozed(6, "07:10").naming(6, "07:00")
+}
+
+test "a time that's been due even once isn't resumed" {
+  repeat = each(Repeat.all)
+  var phone = skipped_and_flown_west(repeat)
+  phone.resume(january(6, "11:30"), day(6), day(6))
+  number = if repeat is :second { 6 } else { 7 }
+  expect phone.ring() == scheduled(number, "12:00").naming(number, "07:00")
+}
+
+test "a resume lifts its own dates alone, and only what's still to come" {
+  now = each("06:59", "07:00")
+  var phone = paused_twice()
+  phone.resume(january(10, now), day(7), day(11))
+  if now == "06:59" { expect phone.ring() == scheduled(10, "07:00") }
+  expect phone.ring() == scheduled(11, "07:00")
+  expect phone.ring() == scheduled(13, "07:00")
+}
+
+test "a pause without end is resumed a century later" {
+  var phone = daily(every_hour, every_minute)
+  phone.pause(day(6), none)
+  expect phone.ring() is none
+  expect not phone.alarm.is_finished()
+  expect phone.skip() is none
+
+  noon = Date { year: 2127, month: 1, day: 6 }.start_of_day() + 12h
+  phone.resume(noon, day(6), none)
+  expect phone.ring()?.at == noon + 1m
+}
+
+test "a resume goes by the last firing, if the caller's clock is behind it" {
+  var phone = daily([7], [0, 30], repeat: :both)
+  expect phone.ring() == scheduled(6, "07:00")
+  phone.snooze(january(6, "07:00"), 45m)
+  expect phone.skip() == scheduled(6, "07:30")
+  expect phone.ring()?.at == january(6, "07:45")
+  phone.report(new_york(), january(6, "11:00"))
+  phone.resume(january(6, "07:10"), day(6), day(6))
+  expect phone.ring() == scheduled(6, "12:00").naming(6, "07:00")
+  expect phone.ring() == scheduled(7, "12:00").naming(7, "07:00")
+}
+
+test "a time in a gap is only resumed if it had yet to be due or dropped" {
+  (gap, now) = (each(Gap.all), each("04:59", "05:00"))
+  var phone = daily([7], gap: gap)
+  phone.pause(day(6), day(6))
+  phone.report(Zone(9h), january(6, "05:00"))
+  phone.resume(january(6, now), day(6), day(6))
+  phone.report(london(), january(6, "05:00"))
+  expect phone.ring() == scheduled(if now == "04:59" or gap is :shifted { 6 } else { 7 }, "07:00")
+}
+
+test "a pause and a resume don't make an alarm forget what has fired" {
+  var phone = daily([7])
+  expect phone.ring() == scheduled(6, "07:00")
+  phone.pause(day(6), day(6))
+  phone.report(new_york(), january(6, "06:00"))
+  phone.resume(january(6, "08:00"), day(6), day(6))
+  expect phone.ring() == scheduled(7, "12:00").naming(7, "07:00")
+}
+
+test "a skipped time isn't taken for one that has fired" {
+  var phone = daily([7, 8])
+  expect phone.skip() == scheduled(6, "07:00")
+  expect phone.ring() == scheduled(6, "08:00")
+  phone.report(new_york(), january(6, "06:00"))
+  phone.resume(january(6, "08:00"), day(6), day(6))
+  expect phone.ring() == scheduled(6, "12:00").naming(6, "07:00")
+}
+
+test "the whole calendar can be paused, and resumed at any instant" {
+  (first, last) = (Date { year: 0, month: 1, day: 1 }, Date { year: 9999, month: 12, day: 31 })
+  var phone = daily([7])
+  phone.pause(first, last)
+  phone.resume(Moment.epoch() + 200_000_000h, first, last)
+  expect phone.ring() is none
+  phone.resume(Moment.epoch() - 200_000_000h, first, last)
+  expect phone.ring() == scheduled(6, "07:00")
 }
