@@ -298,6 +298,7 @@ pub fn Alarm.change_zone(edit self, destination: Zone, at: Moment) {
   var fired = Set<WallTime>(), overdue = Map<WallTime, Moment>()
   near = local_times_near(@schedule, done)
   for i, wall in near {
+    invariant @last is not none or overdue.is_empty()
     invariant every other: WallTime {
       fired.has(other) == (near[..i].has(other) and @has_fired_for(other))
     }
@@ -324,6 +325,7 @@ pub fn Alarm.change_zone(edit self, destination: Zone, at: Moment) {
       prove @schedule.is_only_due_by(zone, wall, done)
       prove @is_stranded(zone, wall)
       proof if at > done {
+        @is_not_forgotten(wall)
         @was_due_already(zone, wall)
         @stranded_from(zone, at, wall)
       }
@@ -346,7 +348,7 @@ pub fn Alarm.change_zone(edit self, destination: Zone, at: Moment) {
     prove @has_fired_for(wall) or @is_stranded(zone, wall)
   }
 
-  proof if @last is some(firing) { @schedule.due_near_its_time(@zone, firing.wall) }
+  proof @last_has_fired()
   @zone = zone
   @planned_at = done
   @fired = fired
@@ -413,7 +415,7 @@ internal spec fn Alarm.awaits(self, wall: WallTime, at: Moment) -> Bool {
 }
 
 // The same, if nothing were silenced.
-spec fn Alarm.would_await(self, wall: WallTime, at: Moment) -> Bool {
+internal spec fn Alarm.would_await(self, wall: WallTime, at: Moment) -> Bool {
   is_on_schedule =
     @schedule.fires(@zone, wall, at) and (@schedule.repeat is :both or not @fired.has(wall))
   not @is_schedule_over() and at > @done_through() and (is_on_schedule or @overdue.get(wall) == at)
@@ -482,6 +484,7 @@ internal spec fn Alarm.has_fired_for(self, wall: WallTime) -> Bool {
 
 // Whether the alarm's memory of a local time agrees with what has really happened to it.
 internal spec fn Alarm.accounts_for(self, wall: WallTime, has_fired: Bool) -> Bool {
+  if @has_outlived_schedule() { return true }
   done = @done_through()
   is_owed = @overdue.get(wall) is some(at) and at > done
   (not is_recent(@schedule, wall, done) or @has_fired_for(wall) == has_fired)
@@ -489,6 +492,11 @@ internal spec fn Alarm.accounts_for(self, wall: WallTime, has_fired: Bool) -> Bo
     and if @schedule.pattern.matches(wall) and has_passed(@schedule, @zone, wall, @set_at, done) {
       has_fired or is_owed or @silenced.has(wall)
     }
+}
+
+// A once-only alarm's snoozes can take it past local times that it will never fire for.
+internal spec fn Alarm.has_outlived_schedule(self) -> Bool {
+  @recurrence is :once and @last is some(firing) and firing.is_snooze
 }
 
 // A firing is for every local time that the alarm was waiting for at its instant.

@@ -2,8 +2,9 @@
 // and can't be imported by the package's users.
 
 import bytes
+import time { Date }
 import ./alarms {
-  Alarm, Anchor, Firing, Pattern, Recurrence, Schedule, Zone, every_hour, every_minute,
+  Alarm, Anchor, Firing, Pattern, Recurrence, Schedule, Zone, every_hour, every_minute, is_on_dates,
 }
 import ./calendar { WallTime, instant_of }
 
@@ -15,7 +16,16 @@ pub fn matches_any_time(wall: WallTime) -> Bool {
 }
 
 // Every call that can change an alarm. The instants can be any at all, in any order.
-pub type Call = fire(Moment) | travel(Zone, Moment) | change_zone(Zone, Moment) | restart
+pub type Call =
+  | fire(Moment)
+  | travel(Zone, Moment)
+  | change_zone(Zone, Moment)
+  | snooze(Moment, Duration)
+  | dismiss
+  | skip
+  | pause(Date, Date?)
+  | resume(Moment, Date, Date?)
+  | restart
 
 // Where a call says that the alarm is, and since when. A tied alarm doesn't travel.
 spec fn Call.move(self, anchor: Anchor) -> (Zone, Moment)? {
@@ -46,6 +56,84 @@ spec fn Call.comes_too_late(self, alarm: Alarm, wall: WallTime) -> Bool {
     and instant_of(wall, 0h) + 26h <= firing.at
 }
 
+// Whether this local time is silenced after the call, by what its owner has asked for.
+spec fn Call.leaves_silent(self, alarm: Alarm, wall: WallTime, was_silent: Bool) -> Bool {
+  match self {
+    :skip => was_silent or alarm.is_next_for(wall)
+    :pause(first, last) => was_silent or is_on_dates(wall, first, last)
+    :resume(now, first, last) =>
+      was_silent and (not is_on_dates(wall, first, last) or alarm.is_too_late_to_resume(wall, now))
+    else => was_silent
+  }
+}
+
+// When its owner expects a snooze after this call, if it gives no firing.
+spec fn Call.leaves_snooze(self, last: Firing?, asked_for: Moment?) -> Moment? {
+  match self {
+    :snooze(now, length)
+      if last is some(firing)
+        and now >= firing.at
+        and 0h < length <= 24h
+        and (now + length) - now == length => now + length
+    :dismiss => none
+    else => asked_for
+  }
+}
+
+// Whether the alarm's memory of a local time agrees with whether it has fired and is silenced.
+spec fn is_tracked(alarm: Alarm, wall: WallTime, has_fired: Bool, is_silent: Bool) -> Bool {
+  if not alarm.schedule.pattern.matches(wall) or instant_of(wall, -26h) <= alarm.set_at {
+    return true
+  }
+
+  if instant_of(wall, -26h) > alarm.done_through() {
+    alarm.silenced.has(wall) == is_silent and alarm.accounts_for(wall, has_fired)
+  } else {
+    is_silent or not alarm.silenced.has(wall) and alarm.accounts_for(wall, has_fired)
+  }
+}
+
+// A call keeps a local time's silence and its record straight, unless it's silent and long gone.
+spec fn Call.keeps_track(
+  self,
+  before: Alarm,
+  after: Alarm,
+  wall: WallTime,
+  firing: Firing?,
+) -> Bool {
+  opaque
+
+  is_silent = @leaves_silent(before, wall, before.silenced.has(wall))
+  not before.schedule.pattern.matches(wall)
+    or is_silent and instant_of(wall, -26h) <= before.done_through()
+    or after.silenced.has(wall) == is_silent and after.keeps_account(before, wall, firing)
+}
+
+proof fn Call.stays_tracked(
+  self,
+  before: Alarm,
+  after: Alarm,
+  wall: WallTime,
+  firing: Firing?,
+  has_fired: Bool,
+  is_silent: Bool,
+) {
+  spec fires_now = firing is some(given) and before.awaits(wall, given.at)
+
+  require (after.schedule, after.set_at) == (before.schedule, before.set_at)
+  require after.done_through() >= before.done_through()
+
+  claim if is_tracked(before, wall, has_fired, is_silent)
+      and @keeps_track(before, after, wall, firing) {
+    is_tracked(after, wall, has_fired or fires_now, @leaves_silent(before, wall, is_silent))
+  }
+
+  if self is :resume(now, _, _) {
+    before.schedule.goes_near_its_time(before.zone, wall, now)
+    before.schedule.goes_near_its_time(before.zone, wall, before.done_through())
+  }
+}
+
 // Saves an alarm and reads it back, as a program does when it's restarted.
 pub fn restarted(alarm: Alarm) -> Alarm? {
   claim result == alarm
@@ -56,13 +144,38 @@ pub fn restarted(alarm: Alarm) -> Alarm? {
 // Makes one call, and returns the firing that it gave, if any.
 fn make(edit alarm: Alarm, call: Call) -> Firing? {
   claim every wall: WallTime {
-    alarm.keeps_account(old alarm, wall, result) or call.comes_too_late(old alarm, wall)
+    call.keeps_track(old alarm, alarm, wall, result) or call.comes_too_late(old alarm, wall)
   }
 
+  claim alarm.snoozed_until
+    == if result is none {
+      call.leaves_snooze((old alarm).last, (old alarm).snoozed_until)
+    } else {
+      none
+    }
+
+  claim alarm.last == (result else (old alarm).last) and alarm.remembers(old alarm)
+  claim (alarm.schedule, alarm.set_at, alarm.recurrence, alarm.anchor)
+    == old (alarm.schedule, alarm.set_at, alarm.recurrence, alarm.anchor)
+  claim if result is some(firing) {
+    firing.at > (old alarm).done_through()
+      and (firing.is_snooze or not (old alarm).is_schedule_over())
+  }
+
+  claim if alarm.schedule.repeat is not :both and result is some(firing) and not firing.is_snooze {
+    not (old alarm).is_spent(firing.wall) and alarm.is_spent(firing.wall)
+  }
+
+  // A call that's refused is part of a life too.
   match call {
     :fire(now) => return alarm.fire(now)
     :travel(destination, at) => alarm.travel(destination, at)
     :change_zone(destination, at) => alarm.change_zone(destination, at)
+    :snooze(now, length) => alarm.snooze(now, length) catch _ {}
+    :dismiss => alarm.dismiss()
+    :skip => _ = alarm.skip()
+    :pause(first, last) => alarm.pause(first, last) catch _ {}
+    :resume(now, first, last) => alarm.resume(now, first, last) catch _ {}
     :restart => {
       again = restarted(alarm) else panic("it's proved to read back")
       proof again.acts_like(alarm)
@@ -73,30 +186,69 @@ fn make(edit alarm: Alarm, call: Call) -> Firing? {
   none
 }
 
-// Makes the calls, and returns the instants at which the alarm fired.
-pub fn live(edit alarm: Alarm, calls: [Call]) -> List<Moment> {
+// Makes the calls, and returns the firings that they gave.
+pub fn live(edit alarm: Alarm, calls: [Call]) -> List<Firing> {
   // The instants increase strictly, and go on from where the alarm was.
   claim every j in 0..result.size {
-    every i in 0..j { result[i] < result[j] }
+    every i in 0..j { result[i].at < result[j].at }
   }
 
-  claim every at in result { at > (old alarm).done_through() }
+  claim every firing in result { firing.at > (old alarm).done_through() }
 
-  // A once-only alarm fires at most once, and never if it has already fired.
-  claim if (old alarm).recurrence is :once {
-    result.size <= if (old alarm).last is none { 1 } else { 0 }
+  // After its very first firing, a once-only alarm only gives snoozes.
+  claim every i, firing in result {
+    if (old alarm).recurrence is :once and not firing.is_snooze {
+      i == 0 and (old alarm).last is none
+    }
   }
 
-  var fired = List<Moment>()
+  var fired = List<Firing>()
   for call in calls {
-    invariant every at in fired { (old alarm).done_through() < at <= alarm.done_through() }
+    invariant every firing in fired {
+      (old alarm).done_through() < firing.at <= alarm.done_through()
+    }
+
     invariant alarm.done_through() >= (old alarm).done_through()
     invariant (alarm.last is none) == ((old alarm).last is none and fired.is_empty())
+    invariant alarm.recurrence == (old alarm).recurrence
+    invariant every j in 0..fired.size {
+      every i in 0..j { fired[i].at < fired[j].at }
+    }
 
-    if make(edit alarm, call) is some(firing) { fired.push(firing.at) }
+    invariant every i, firing in fired {
+      if (old alarm).recurrence is :once and not firing.is_snooze {
+        i == 0 and (old alarm).last is none
+      }
+    }
+
+    if make(edit alarm, call) is some(firing) { fired.push(firing) }
   }
 
   fired
+}
+
+// Makes the calls. Returns the firing that's next, and when its owner expects a snooze, which is
+// worked out from the calls and the firings.
+pub fn next_after(edit alarm: Alarm, calls: [Call]) -> (Firing?, ProofOnly<Moment?>) {
+  spec next = result.0
+  spec expected = result.1
+
+  // The snooze rings, unless a scheduled firing comes no later.
+  claim if expected is some(until) { next is some(firing) and firing.at <= until }
+
+  // None rings at another instant, or a second time, or without being asked for.
+  claim if next is some(firing) and firing.is_snooze { expected == firing.at }
+
+  spec var asked_for = alarm.snoozed_until
+  for call in calls {
+    invariant alarm.snoozed_until == asked_for
+
+    spec last = alarm.last
+    firing = make(edit alarm, call)
+    spec asked_for = if firing is none { call.leaves_snooze(last, asked_for) } else { none }
+  }
+
+  (alarm.next(), proof_only(asked_for))
 }
 
 // Makes the calls, and returns the offset that the alarm then has for this instant.
@@ -115,7 +267,7 @@ pub fn offset_after(edit alarm: Alarm, calls: [Call], instant: Moment) -> Durati
   alarm.zone.offset_at(instant)
 }
 
-// Sets an alarm and makes the calls. Returns the local times that its firings named.
+// Sets an alarm and makes the calls. Returns the local times that its scheduled firings named.
 pub fn local_times_of_a_life(
   take schedule: Schedule,
   take zone: Zone,
@@ -138,15 +290,15 @@ pub fn local_times_of_a_life(
       }
     }
 
-    if make(edit alarm, call) is some(firing) { fired.push(firing.wall) }
+    if make(edit alarm, call) is some(firing) and not firing.is_snooze { fired.push(firing.wall) }
   }
 
   fired
 }
 
 // Sets an alarm and makes the calls. Returns the alarm, whether any firing that it gave was for
-// this local time, and whether any move came too late for it. Those are worked out from the calls
-// and the firings, and not from the local times that the alarm remembers.
+// this local time, whether any move came too late for it, and whether it's silenced. Those are
+// worked out from the calls and the firings, and not from the local times that the alarm remembers.
 pub fn one_local_time(
   take schedule: Schedule,
   take zone: Zone,
@@ -155,19 +307,24 @@ pub fn one_local_time(
   anchor: Anchor,
   calls: [Call],
   wall: WallTime,
-) -> (Alarm, ProofOnly<Bool>, ProofOnly<Bool>) {
+) -> (Alarm, ProofOnly<Bool>, ProofOnly<Bool>, ProofOnly<Bool>) {
   spec alarm = result.0
   spec has_fired = result.1
   spec is_past_limit = result.2
+  spec is_silent = result.3
   spec is_both = alarm.schedule.repeat is :both
 
   claim (alarm.schedule, alarm.set_at, alarm.recurrence) == (old schedule, now, recurrence)
 
-  // Wherever the journey has it due from now on, it fires, unless that would be a repeat.
+  // If it's silenced, it doesn't fire, whatever moves have been reported.
+  claim every at: Moment { not (is_silent and alarm.awaits(wall, at)) }
+
+  // Otherwise it fires wherever the journey has it due from now on, unless that would be a repeat.
   claim every at: Moment {
     if alarm.schedule.fires(alarm.zone, wall, at)
         and at > alarm.done_through()
-        and not alarm.is_finished() {
+        and not alarm.is_schedule_over()
+        and not is_silent {
       alarm.awaits(wall, at) == (is_both or not has_fired)
     }
   }
@@ -185,34 +342,43 @@ pub fn one_local_time(
   }
 
   // If the journey has it due at any time since the alarm was set, it has fired or it's going to,
-  // unless a late move was reported when it was already past the limit.
+  // unless it's silenced, or a late move was reported when it was already past the limit.
   claim every due: Moment {
-    if alarm.schedule.fires(alarm.zone, wall, due) and due > now and not alarm.is_finished() {
+    if alarm.schedule.fires(alarm.zone, wall, due)
+        and due > now
+        and not alarm.is_schedule_over()
+        and not is_silent {
       has_fired or is_past_limit or any at: Moment { alarm.awaits(wall, at) }
     }
   }
 
   // So the `has_fired_for` that a move goes by is the truth, for as long as it can matter.
-  claim if alarm.schedule.pattern.matches(wall) and instant_of(wall, -26h) > alarm.done_through() {
+  claim if alarm.schedule.pattern.matches(wall)
+      and instant_of(wall, -26h) > alarm.done_through()
+      and not alarm.has_outlived_schedule() {
     alarm.has_fired_for(wall) == has_fired
   }
 
   var living = Alarm(schedule, zone, now, recurrence, anchor)
   spec var was_given = false
   spec var was_too_late = false
+  spec var was_silenced = false
   for call in calls {
     invariant if was_too_late {
       instant_of(wall, -26h) <= living.done_through()
     } else {
-      living.accounts_for(wall, was_given)
+      is_tracked(living, wall, was_given, was_silenced)
     }
 
     spec before = living
     firing = make(edit living, call)
+    proof call.stays_tracked(before, living, wall, firing, was_given, was_silenced)
     spec was_given = was_given or firing is some(given) and before.awaits(wall, given.at)
     spec was_too_late = was_too_late or call.comes_too_late(before, wall)
+    spec was_silenced = call.leaves_silent(before, wall, was_silenced)
   }
 
+  proof living.owes_only_the_past(wall)
   proof living.schedule.due_near_its_time(living.zone, wall)
-  (living, proof_only(was_given), proof_only(was_too_late))
+  (living, proof_only(was_given), proof_only(was_too_late), proof_only(was_silenced))
 }

@@ -114,9 +114,33 @@ internal spec fn Schedule.is_gone_by(self, zone: Zone, wall: WallTime, now: Mome
 // Returns the first instant at which this local time is due, or else the jump that drops it.
 internal fn Schedule.goes_by_at(self, zone: Zone, wall: WallTime) -> Moment {
   claim every now: Moment { (result <= now) == @is_gone_by(zone, wall, now) }
-  claim instant_of(wall, max_offset) <= result <= instant_of(wall, -max_offset)
 
   @instants_for(zone, wall).first() else zone.jump_over(wall)
+}
+
+// In any zone, a local time goes by within the largest offset of itself.
+internal proof fn Schedule.goes_near_its_time(self, zone: Zone, wall: WallTime, now: Moment) {
+  claim if now >= instant_of(wall, -max_offset) { @is_gone_by(zone, wall, now) }
+  claim if now < instant_of(wall, max_offset) { not @is_gone_by(zone, wall, now) }
+
+  @due_near_its_time(zone, wall)
+  prove every shown: Moment {
+    if zone.shows(wall, shown) {
+      any due: Moment { @is_due_for(zone, wall, due) }
+    }
+  } by {
+    @due_if_shown(zone, wall, shown)
+  }
+
+  if not (any shown: Moment { zone.shows(wall, shown) }) {
+    jump = zone.jump_over(wall)
+    prove zone.first_passes(wall, jump)
+    prove not zone.shows(wall, jump - 1us) and not zone.is_past(wall, jump - 1us)
+    prove instant_of(wall, max_offset) < jump <= instant_of(wall, -max_offset)
+    prove @gap is :skip
+      or @is_due_for(zone, wall, jump)
+      or @is_due_for(zone, wall, instant_of(wall, zone.offset_at(jump - 1us)))
+  }
 }
 
 // A skipped time lies between what the clocks read just before its jump and just after it.

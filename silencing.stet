@@ -14,12 +14,12 @@ pub fn Alarm.skip(edit self) -> Firing? {
   claim @has_same_course(old self) and @remembers(old self)
   claim if result is none { identical(self, old self) }
   claim every wall: WallTime {
-    if result is some(firing) {
-      @is_resilenced(
-        old self,
-        wall,
-        (old @silenced).has(wall) or (old self).awaits(wall, firing.at),
-      )
+    (old self).is_next_for(wall) == (result is some(firing) and (old self).awaits(wall, firing.at))
+  }
+
+  claim every wall: WallTime {
+    if result is not none {
+      @is_resilenced(old self, wall, (old @silenced).has(wall) or (old self).is_next_for(wall))
     }
   }
 
@@ -34,6 +34,8 @@ fn Alarm.silenced_with_firing(self, at: Moment) -> Spans {
     if @schedule.pattern.matches(wall) {
       result.has(wall) == (@silenced.has(wall) or @awaits(wall, at))
     }
+  } by {
+    @schedule.due_near_its_time(@zone, wall)
   }
 
   var silenced = @silenced
@@ -96,6 +98,13 @@ pub fn Alarm.resume(edit self, now: Moment, first: Date, last: Date? = none) fai
     }
   }
 
+  // Nothing comes back from the past, and nothing that was waiting is lost.
+  claim every wall: WallTime {
+    every at: Moment {
+      if @awaits(wall, at) != (old self).awaits(wall, at) { @awaits(wall, at) and at > now }
+    }
+  }
+
   (start, end) = local_times_on(first, last)
   @set_silenced(@silenced_without(start, end, max(now, @last?.at else now)))
 }
@@ -107,6 +116,8 @@ fn Alarm.silenced_without(self, start: WallTime, end: WallTime, now: Moment) -> 
     result.has(wall)
       == (@silenced.has(wall)
         and (not (start <= wall <= end) or @schedule.is_gone_by(@zone, wall, now)))
+  } by {
+    @schedule.goes_near_its_time(@zone, wall, now)
   }
 
   // In any zone, the times before `near` have gone by, and those from `far` on are still to come.
@@ -144,9 +155,8 @@ fn local_times_on(first: Date, last: Date?) -> (WallTime, WallTime) fails DatesO
   (start, (date.day_number() + 1) * calendar.minutes_per_day - 1)
 }
 
-// What has fired since the last plan depends on what was silenced then. So, like a move, this
-// writes that down first, and starts a new plan.
 fn Alarm.set_silenced(edit self, take silenced: Spans) {
+  // A time that has passed in silence stays silent, or else it would be lost.
   proved require every wall: WallTime {
     if @schedule.pattern.matches(wall)
         and @silenced.has(wall)
@@ -156,10 +166,14 @@ fn Alarm.set_silenced(edit self, take silenced: Spans) {
   }
 
   claim @has_same_course(old self) and @remembers(old self)
-  claim every wall: WallTime { @is_resilenced(old self, wall, (old silenced).has(wall)) }
+  claim every wall: WallTime { @is_resilenced(old self, wall, (old silenced).has(wall)) } by {
+    @silencing_is_exact(old self, wall, (old silenced).has(wall))
+  }
 
+  // What has fired since the last plan depends on what was silenced then. So, as a move does, this
+  // writes that down, and starts a new plan.
   done = @done_through()
-  fired = Set.of(local_times_near(@schedule, done).filter(wall => @recalls(wall)))
+  fired = @recent_firings()
   var overdue = @overdue
   overdue.retain((wall, at) => at > done and not silenced.has(wall))
 
@@ -168,15 +182,48 @@ fn Alarm.set_silenced(edit self, take silenced: Spans) {
     silenced.set(calendar.first_minute, too_old, false)
   }
 
+  prove every wall: WallTime {
+    if can_still_fire(@schedule, wall, done) and has_passed(@schedule, @zone, wall, @set_at, done) {
+      fired.has(wall) or overdue.has(wall) or silenced.has(wall)
+    }
+  } by {
+    @is_not_forgotten(wall)
+  }
+
+  proof @last_has_fired()
   @planned_at = done
   @fired = fired
   @overdue = overdue
   @silenced = silenced
 }
 
+fn Alarm.recent_firings(self) -> Set<WallTime> {
+  claim every wall: WallTime {
+    result.has(wall)
+      == (is_recent(@schedule, wall, @done_through())
+        and wall <= reading_at(@done_through(), max_offset)
+        and @has_fired_for(wall))
+  }
+
+  Set.of(local_times_near(@schedule, @done_through()).filter(wall => @recalls(wall)))
+}
+
 internal spec fn is_on_dates(wall: WallTime, first: Date, last: Date?) -> Bool {
   day = calendar.date_of(wall).day_number()
   first.day_number() <= day and (last is not some(date) or day <= date.day_number())
+}
+
+// Whether the next scheduled firing stands for this local time.
+internal spec fn Alarm.is_next_for(self, wall: WallTime) -> Bool {
+  opaque
+
+  any at: Moment {
+    @awaits(wall, at) and every other: WallTime {
+      every due: Moment {
+        if @awaits(other, due) { at <= due }
+      }
+    }
+  }
 }
 
 internal spec fn Alarm.is_too_late_to_resume(self, wall: WallTime, now: Moment) -> Bool {
@@ -211,6 +258,8 @@ internal spec fn Alarm.is_resilenced(self, before: Alarm, wall: WallTime, is_sil
     and if can_still_fire(@schedule, wall, @done_through()) {
       @silenced.has(wall) == is_silent and @keeps_account(before, wall, none)
     } else {
-      is_silent and @schedule.pattern.matches(wall) or @keeps_account(before, wall, none)
+      is_silent
+        or not @schedule.pattern.matches(wall)
+        or not @silenced.has(wall) and @keeps_account(before, wall, none)
     }
 }

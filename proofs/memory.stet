@@ -79,15 +79,92 @@ proof fn Alarm.move_is_exact(self, before: Alarm, destination: Zone, at: Moment,
   prove @overdue.has(wall) == (@schedule.pattern.matches(wall) and before.is_stranded(@zone, wall))
 }
 
+// What the type claims as of the latest plan is still true as of the last firing.
+proof fn Alarm.is_not_forgotten(self, wall: WallTime) {
+  spec done = @done_through()
+
+  claim if can_still_fire(@schedule, wall, done)
+      and has_passed(@schedule, @zone, wall, @set_at, done) {
+    wall <= reading_at(done, max_offset)
+      and (@has_fired_for(wall)
+        or @silenced.has(wall)
+        or @overdue.get(wall) is some(at) and at > done)
+  }
+
+  @schedule.due_near_its_time(@zone, wall)
+}
+
+// The type's claims about one local time, for proofs that can't see its private fields.
+internal proof fn Alarm.owes_only_the_past(self, wall: WallTime) {
+  claim every at: Moment {
+    if @awaits(wall, at) and not @schedule.fires(@zone, wall, at) {
+      @schedule.pattern.matches(wall)
+        and at <= instant_of(wall, -max_offset)
+        and not @has_fired_for(wall)
+        and @schedule.is_only_due_by(@zone, wall, @done_through())
+    }
+  }
+}
+
+// Only a snooze can name a local time that's too old to be remembered.
+proof fn Alarm.last_has_fired(self) {
+  claim if @last is some(firing) {
+    firing.is_snooze or is_recent(@schedule, firing.wall, firing.at)
+  }
+
+  claim if @last is some(firing) and is_recent(@schedule, firing.wall, firing.at) {
+    firing.wall <= reading_at(firing.at, max_offset) and @has_fired_for(firing.wall)
+  }
+
+  if @last is some(firing) { @schedule.due_near_its_time(@zone, firing.wall) }
+}
+
+// From the memory that `set_silenced` builds to what it claims.
+proof fn Alarm.silencing_is_exact(self, before: Alarm, wall: WallTime, is_silent: Bool) {
+  spec done = before.done_through()
+  spec is_near = is_recent(@schedule, wall, done) and wall <= reading_at(done, max_offset)
+
+  require @has_same_course(before), @planned_at == done
+  require @fired.has(wall) == (is_near and before.has_fired_for(wall))
+  require @overdue.get(wall)
+    == if not is_silent and before.overdue.get(wall) is some(at) and at > done {
+      some(at)
+    } else {
+      none
+    }
+
+  require @silenced.has(wall) == is_silent or is_silent and wall <= reading_at(done, -max_offset)
+  require if @schedule.pattern.matches(wall)
+      and before.silenced.has(wall)
+      and has_passed(@schedule, @zone, wall, @set_at, done) {
+    is_silent
+  }
+
+  claim @is_resilenced(before, wall, is_silent)
+
+  @schedule.due_near_its_time(@zone, wall)
+  prove @has_fired_for(wall) == @fired.has(wall)
+  prove if before.has_fired_for(wall) { wall <= reading_at(done, max_offset) }
+  prove every at: Moment {
+    if before.would_await(wall, at) { can_still_fire(@schedule, wall, done) }
+  }
+
+  prove every at: Moment {
+    @awaits(wall, at) == (not is_silent and before.would_await(wall, at))
+  }
+}
+
 proof fn Alarm.firing_keeps_account(self, before: Alarm, wall: WallTime, firing: Firing?) {
   require identical(
     self,
     if firing is none { before } else { Alarm { ..before, last: firing, snoozed_until: none } },
   )
   require if firing is some(given) {
-    given.at > before.done_through() and every at: Moment {
-      if before.awaits(wall, at) { given.at <= at }
-    }
+    given.at > before.done_through()
+      and (given.is_snooze or not before.is_schedule_over())
+      and every at: Moment {
+        if before.awaits(wall, at) { given.at <= at }
+      }
   }
 
   claim @keeps_account(before, wall, firing)
@@ -103,6 +180,7 @@ internal proof fn Alarm.acts_like(self, other: Alarm) {
 
   // Without these, the search takes far longer.
   prove identical((@schedule, @zone, @last), (other.schedule, other.zone, other.last))
+  prove identical(@silenced, other.silenced)
   prove every wall: WallTime { @overdue.get(wall) == other.overdue.get(wall) }
   prove every wall: WallTime { @has_fired_for(wall) == other.has_fired_for(wall) }
 }
