@@ -275,6 +275,21 @@ test "an alarm that the first version saved is still read" {
   expect restored(saved) == alarm
 }
 
+test "an alarm is saved just as the first version with snoozes and silences saved it" {
+  hex = "8bd6025522743dea65ee6833735988d39ff8bbd7dfebfd81cbb1ea02e09fc901a089bbfb621ba490c9011e0020"
+    + "061c6264061e005f727260640683d869b1711486c0b080c0c09085cb051b24da33ba5a5268811b8d198080811b"
+    + "8d1bfeffffff811b8d19fe1f811b8d18fe811b8d011e000069675b6406c0a3a3c0e259611b8492c90183ad4233"
+    + "8afbe31e005f72726064061b8492c90101827c7263ec0061621e00344b985f64061c00c4308b071e00e6057660"
+    + "6406"
+  var alarm = well_traveled()
+  alarm.snooze(utc("2027-01-06 06:00"), 1m)
+  expect alarm.run_until("2027-01-06 06:01").size == 1
+  alarm.snooze(utc("2027-01-06 06:01"), 1m)
+  alarm.pause(Date { year: 2027, month: 1, day: 9 })
+  expect codec.hex(bytes.encode(alarm)) == hex
+  expect restored(codec.from_hex(hex) else panic("that isn't hex")) == alarm
+}
+
 test "a new alarm with a damaged byte is refused, or is one that could have been set" {
   saved = bytes.encode(in_london(daily(7, 0)))
   for at in 0..saved.size {
