@@ -83,7 +83,7 @@ Next at 2027-01-07T12:00:00.000Z
 | `alarm.fire(now)` | Returns the oldest firing that's due, and records it. Call it until it returns none. |
 | `alarm.travel(destination, at)` | Moves a traveling alarm, as of any instant, past or future. A tied alarm ignores it. |
 | `alarm.change_zone(destination, at)` | Moves any alarm, as when its zone's table is revised. |
-| `alarm.last`, `alarm.is_finished()` | Give its latest firing, and whether it's a once-only alarm that has fired. |
+| `alarm.last`, `alarm.is_finished()` | Give its latest firing, and whether it's a once-only alarm that has fired and has no snooze waiting. |
 
 Going east makes a gap and going west makes a repeat, and the alarm's policies apply to those too.
 For `:second` to wait for the destination's occurrence, announce the move before the first one fires.
@@ -101,7 +101,64 @@ earliest.
 last firing's UTC date and time less 26 hours. Older ones never fire. So after a firing at 09:00 UTC on
 7 January, 07:01 on the 6th can be owed, in any zone, and 07:00 can't.
 
-To keep an alarm across restarts, save `bytes.encode(alarm)` whenever it fires or moves, and read it
+## Putting an alarm off
+
+```stet
+import time { Date }
+import local/alarms { Alarm, Pattern, Schedule, Zone }
+
+fn january(day: Int) -> Date { Date { year: 2027, month: 1, day } }
+
+fn ring(edit alarm: Alarm, now: Moment) {
+  while alarm.fire(now) is some(firing) {
+    Console.print("{if firing.is_snooze { "Snooze" } else { "Alarm" }} at {firing.at}")
+  }
+}
+
+fn main() {
+  midnight = january(6).start_of_day()
+  seven = Schedule { pattern: Pattern(hours: [7], minutes: [0]), gap: :at_jump, repeat: :first }
+  var alarm = Alarm(seven, Zone(0h), midnight)
+
+  // Ten more minutes.
+  ring(edit alarm, midnight + 7h)
+  alarm.snooze(midnight + 7h, 10m)
+  ring(edit alarm, midnight + 7h + 10m)
+
+  // A week off.
+  alarm.pause(january(7), january(13))
+  if alarm.next() is some(firing) { Console.print("Next at {firing.at}") }
+}
+```
+```text
+Alarm at 2027-01-06T07:00:00.000Z
+Snooze at 2027-01-06T07:10:00.000Z
+Next at 2027-01-14T07:00:00.000Z
+```
+
+| Call | What it does |
+|-|-|
+| `alarm.snooze(now, length)` | Fires again exactly that much later, in place of any waiting snooze. `alarm.snoozed_until` says when. |
+| `alarm.dismiss()` | Cancels any waiting snooze. |
+| `alarm.skip()` | Silences every local time that the next scheduled firing stands for, and returns that firing, if there is one. |
+| `alarm.pause(first, last)` | Silences every local time on those dates, both included. Without `last`, it has no end. Pauses add up. |
+| `alarm.resume(now, first, last)` | Lifts the skips and pauses on those dates, for the times that are still to come. |
+
+A snooze comes from `next` and `fire` like any firing. It has `is_snooze` set, and names the local time
+of the firing before it. A scheduled firing that comes no later cancels it. `snooze` fails with a
+`SnoozeError` if the alarm has never fired, `now` is before the last firing, the length is zero, negative
+or over 24 hours, or no instant is that late. `pause` and `resume` fail with `DatesOutOfOrder` if the
+last date is before the first. A call that fails changes nothing.
+
+A *silenced* local date and time gives no scheduled firing at any occurrence, in any zone, and is never
+owed. A pause goes by the local time's own date, and not the date on which it would ring. A resume leaves
+a time silent if it has been due, even once, or been dropped in a gap. It judges that at `now` or the
+last firing, whichever is later, by the journey as then known. Silences leave a waiting snooze alone,
+and a pause costs the same however long it is.
+
+## Saving
+
+To keep an alarm across restarts, save `bytes.encode(alarm)` whenever a call changes it, and read it
 with `bytes.try_decode<Alarm>`. That includes its zone's table, so `through` makes it much smaller.
 The reader returns none if the alarm's pattern, table or memory makes no sense. There's no checksum,
 so it can't notice damage that leaves another sensible alarm, such as one for a different minute.
@@ -132,31 +189,43 @@ rely on std's calendar and its binary format, and assume that memory doesn't run
 
 **Each call of an alarm**
 - A new alarm waits for exactly its schedule's later firings. `fire` gives the earliest that it's
-  waiting for once that's due, and a recurring alarm goes on waiting for all the later ones.
+  waiting for once that's due, and a recurring alarm goes on waiting for all the later scheduled ones.
+  A tie never goes to a snooze.
 - A move joins the destination to the alarm's journey at its date, whatever has fired since.
   Traveling leaves a tied alarm just as it was.
-- Until an alarm has fired, a move leaves it just as if it had been set with the whole journey known.
-- After a move, whether it's announced, sudden or reported late, each local time fires exactly when
-  the whole journey has it due, with two exceptions. One that has fired stays silent, unless it's set
-  for `:both`. One that's owed, within the 26 hours, fires at the move or a microsecond after the last
-  firing, whichever is later, unless it was already going to fire sooner.
+- Until an alarm has fired, a move leaves it just as if it had been set with the whole journey known,
+  and with the same times silenced.
+- After a move, whether it's announced, sudden or reported late, each unsilenced local time fires
+  exactly when the whole journey has it due, with two exceptions. One that has fired stays silent,
+  unless it's set for `:both`. One that's owed, within the 26 hours, fires at the move or a microsecond
+  after the last firing, whichever is later, unless it was already going to fire sooner.
+- `snooze`, `pause` and `resume` are refused in just the cases above, and then change nothing. `snooze`
+  and `dismiss` change only the waiting snooze.
+- `skip`, `pause` and `resume` silence or lift just the local times that they should. They leave all
+  the others, the journey, the last firing and a waiting snooze as they were.
+- Any firing that a resume brings back is later than both `now` and the last firing. A move that's
+  reported afterward treats that time like any other, and so can put it in the past.
 - An alarm that's saved is read back equal to what it was.
 
-**An alarm's whole life,** which is any firings, moves and restarts, in any order (proved.stet)
+**An alarm's whole life,** which is any of its calls and any restarts, in any order (proved.stet)
 - Its journey is the one that was reported. Each instant has the offset of the latest report that's
   dated then or earlier.
-- Its firing instants increase strictly, and a once-only alarm fires at most once.
-- Unless it's set for `:both`, no local date and time fires twice.
+- Its firing instants increase strictly, and after its first firing a once-only alarm gives only snoozes.
+- Unless it's set for `:both`, no local date and time is named by two scheduled firings.
+- A local time that's been skipped or paused gives no scheduled firing until a resume lifts it,
+  whatever moves are reported.
+- A snooze rings once, at the instant that was asked for, unless it's replaced or dismissed or a
+  scheduled firing comes no later. No other snooze rings.
 - No local time is lost. If the journey has one due since the alarm was set, it has fired or the alarm
-  is waiting for it, unless a once-only alarm has finished, or the time was already past the 26-hour
-  limit when a move came that was dated at or before the last firing.
+  is waiting for it, unless it's silenced, a once-only alarm has fired, or the time was already past the
+  26-hour limit when a move came that was dated at or before the last firing.
 - None is made up. An alarm only waits for a local time that the journey has due since it was set.
 
 **Whatever bytes are read,** an alarm that comes of them keeps the rules above for each call, its
-instants increase strictly from its last firing, and if it's once-only it fires at most once. Its
-pattern and its table are valid, and its memory fits them. The reader checks that on every read. It
-isn't proved that some real history led to that alarm, since it keeps no record of earlier plans.
-So the reader believes that a local time has fired if any zone's clocks could have got to it.
+instants increase strictly from its last firing, and if it's once-only it gives at most one scheduled
+firing. Its pattern and its table are valid, and its memory fits them. The reader checks that on every
+read. It isn't proved that some real history led to that alarm, since it keeps no record of earlier
+plans. So the reader believes that a local time has fired if any zone's clocks could have got to it.
 
 No index or arithmetic in the package can fail.
 
@@ -166,8 +235,11 @@ No index or arithmetic in the package can fail.
 - That a pattern which is accepted matches some time, since every date falls on each weekday.
 - That the reader's test of a pattern is as strict as `Pattern`'s own, which is tried on every bit.
 - That alarms which the first version saved are still read, which is tried on one.
+- That a long pause takes no more saved space than a short one, and that old silences don't pile up.
+  bench/main.stet times both lengths.
 - Which error a refusal gives, and that an alarm is `:recurring` and `:tied` by default.
 
 The claims could share a mistake with the code, so tests/ also compares the code with plain models. One
 watches a wall clock tick in generated zones. Another takes every kind of alarm on generated journeys
 to the microsecond, with restarts, and with moves that are dated before, at and after the last firing.
+It does that again with snoozes, skips, pauses and resumes among them.

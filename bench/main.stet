@@ -29,6 +29,19 @@ fn main() {
     1000
   })
 
+  today = time.date(now)
+  for (label, last) in [("a week", today.plus_days(6)), ("a century", today.plus_months(1200))] {
+    time_it("Pausing for {label}, and finding the next firing", () => {
+      var alarm = Alarm(busy, berlin, now), found = 0
+      for _ in 0..1000 {
+        alarm.pause(today, last) catch _ { panic("the dates are in order") }
+        if alarm.next() is not none { found += 1 }
+      }
+
+      found
+    })
+  }
+
   // Each minute, this zone swings between the largest offset and the smallest.
   swings = List.filled_by(1_000_000, i => Change {
     at: now + 1m * i,
