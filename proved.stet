@@ -211,15 +211,6 @@ pub fn live(edit alarm: Alarm, calls: [Call]) -> List<Firing> {
     invariant alarm.done_through() >= (old alarm).done_through()
     invariant (alarm.last is none) == ((old alarm).last is none and fired.is_empty())
     invariant alarm.recurrence == (old alarm).recurrence
-    invariant every j in 0..fired.size {
-      every i in 0..j { fired[i].at < fired[j].at }
-    }
-
-    invariant every i, firing in fired {
-      if (old alarm).recurrence is :once and not firing.is_snooze {
-        i == 0 and (old alarm).last is none
-      }
-    }
 
     if make(edit alarm, call) is some(firing) { fired.push(firing) }
   }

@@ -123,7 +123,6 @@ internal proof fn Schedule.goes_near_its_time(self, zone: Zone, wall: WallTime, 
   claim if now >= instant_of(wall, -max_offset) { @is_gone_by(zone, wall, now) }
   claim if now < instant_of(wall, max_offset) { not @is_gone_by(zone, wall, now) }
 
-  @due_near_its_time(zone, wall)
   prove every shown: Moment {
     if zone.shows(wall, shown) {
       any due: Moment { @is_due_for(zone, wall, due) }
@@ -134,9 +133,6 @@ internal proof fn Schedule.goes_near_its_time(self, zone: Zone, wall: WallTime, 
 
   if not (any shown: Moment { zone.shows(wall, shown) }) {
     jump = zone.jump_over(wall)
-    prove zone.first_passes(wall, jump)
-    prove not zone.shows(wall, jump - 1us) and not zone.is_past(wall, jump - 1us)
-    prove instant_of(wall, max_offset) < jump <= instant_of(wall, -max_offset)
     prove @gap is :skip
       or @is_due_for(zone, wall, jump)
       or @is_due_for(zone, wall, instant_of(wall, zone.offset_at(jump - 1us)))

@@ -90,8 +90,6 @@ proof fn Alarm.is_not_forgotten(self, wall: WallTime) {
         or @silenced.has(wall)
         or @overdue.get(wall) is some(at) and at > done)
   }
-
-  @schedule.due_near_its_time(@zone, wall)
 }
 
 // The type's claims about one local time, for proofs that can't see its private fields.
@@ -145,9 +143,6 @@ proof fn Alarm.silencing_is_exact(self, before: Alarm, wall: WallTime, is_silent
   @schedule.due_near_its_time(@zone, wall)
   prove @has_fired_for(wall) == @fired.has(wall)
   prove if before.has_fired_for(wall) { wall <= reading_at(done, max_offset) }
-  prove every at: Moment {
-    if before.would_await(wall, at) { can_still_fire(@schedule, wall, done) }
-  }
 
   prove every at: Moment {
     @awaits(wall, at) == (not is_silent and before.would_await(wall, at))
