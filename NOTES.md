@@ -2,7 +2,10 @@
 
 ## Open questions about the spec
 
-None.
+- Should a resume also hold against moves that are reported after it? Say that 07:00 is resumed at
+  06:30, and the alarm then hears of a flight east that made it due at 06:00. Today it fires, with that
+  instant, since a resume judges "by the journey as then known" and rule 8 says that it isn't lost. A
+  stricter reading of rule 12 would keep it silent.
 
 ## Rules that must always hold
 
