@@ -2,10 +2,7 @@
 
 ## Open questions about the spec
 
-- Should a resume also hold against moves that are reported after it? Say that 07:00 is resumed at
-  06:30, and the alarm then hears of a flight east that made it due at 06:00. Today it fires, with that
-  instant, since a resume judges "by the journey as then known" and rule 8 says that it isn't lost. A
-  stricter reading of rule 12 would keep it silent.
+None.
 
 ## Rules that must always hold
 
@@ -28,7 +25,7 @@
     report it, and silencing it loses no other time.
 11. A snooze rings once, exactly when I asked, unless I replace or dismiss it or a scheduled firing
     comes no later. None rings that I didn't ask for.
-12. Resuming never brings back a firing from the past.
+12. Resuming never brings back a firing from the past, by the journey as then known.
 13. A call that's refused says why, and changes nothing.
 
 ## Other rules
@@ -68,7 +65,7 @@
 - Each resume judges afresh. A time that one left silent is lifted by a later one, if a move has since
   put it in the future.
 - A time that's been resumed is like any other. If a later report shows that it was due before the
-  resume, it fires or is owed.
+  resume, it fires or is owed, since I asked to have it back.
 - A saved alarm has no checksum. Damage that leaves another sensible alarm is for the storage to catch.
   So is an edit that erases a once-only alarm's firing, marks a time as fired while it's waiting, or
   changes a snooze or a silence that's still to come.
