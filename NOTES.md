@@ -2,23 +2,30 @@
 
 ## Open questions about the spec
 
-None.
+- Should a skip follow an edit? The ticket doesn't name skips. Today a skip stays with its local time, by
+  rule 10. If I skip tomorrow's 07:00 and add Saturdays, it's still skipped. If I move the alarm to 06:30,
+  it rings tomorrow.
+- Is a whole silent date in an alarm that was saved before edits existed a pause? Those versions saved a
+  skip as all the minutes since the pattern's time before it, so a weekday alarm's skip of Monday has the
+  same bytes as that skip with the weekend paused. Today such dates are read as paused, since an edit
+  must lose no pause. So if that alarm gains Saturdays, that one Saturday is silent until it's resumed.
 
 ## Rules that must always hold
 
 1. Each time that my alarm fires, by its schedule or for a snooze, is strictly later than the last.
 2. When a local time occurs twice, my alarm fires at the first, the second or both, as I chose.
 3. When the clocks skip my alarm's time, it does what I chose, and it's only dropped if I chose that.
-4. A once-only alarm that has fired never gives another scheduled firing, wherever I go.
+4. A once-only alarm that has fired never gives another scheduled firing, wherever I go and however I
+   edit it.
 5. The next firing really is the next, and the previous one the previous. None is missed or made up,
-   apart from what I've silenced, and what's past the limit in rule 8.
+   apart from what I've silenced, what was due by my last edit, and what's past the limit in rule 8.
 6. An alarm that's tied to a zone ignores my travels, and one that follows me goes by the local time
    where I am.
 7. Saving my alarm and reading it back changes nothing. A saved alarm is refused if its pattern or
    its table is one that I couldn't have given, or if its memory doesn't fit them.
-8. However late I report a move, each time that my reported journey has due since I set the alarm has
-   fired or will fire, unless I've silenced it, it's past the 26-hour limit or a once-only alarm has
-   fired.
+8. However late I report a move, each time that my reported journey has due since I set or last edited
+   the alarm has fired or will fire, unless I've silenced it, it's past the 26-hour limit or a once-only
+   alarm has fired.
 9. A late report never makes my alarm fire out of order, revives a once-only alarm, or repeats a local
    time unless I chose `both`. A snooze doesn't count as a repeat.
 10. A time that I've silenced never gives a scheduled firing unless I resume it, however I travel or
@@ -27,6 +34,9 @@ None.
     comes no later. None rings that I didn't ask for.
 12. Resuming never brings back a firing from the past, by the journey as then known.
 13. A call that's refused says why, and changes nothing.
+14. After an edit, each scheduled firing is later than the edit, and is for a time that my new pattern
+    allows.
+15. An edit loses none of my trips or pauses.
 
 ## Other rules
 
@@ -37,9 +47,9 @@ None.
   then shown once the clocks go back, fires when it's shown.
 - If the clocks jump over a local time more than once, the gap policy goes by the first jump.
 - Local times that are due at the same instant make one firing, which names the earliest of them.
-- An alarm doesn't fire at the very instant that it's set.
-- An occurrence from before the alarm was set counts as the first. So an alarm for 07:00 with `first`
-  that's set at 08:00 in London, just before a flight west, waits until the next day.
+- An alarm doesn't fire at the very instant that it's set or edited, except for a snooze.
+- An occurrence from before the alarm was set or edited counts as the first. So an alarm for 07:00 with
+  `first` that's set at 08:00 in London, just before a flight west, waits until the next day.
 - With `second`, a second occurrence that's announced after the first has fired stays silent.
 - Of three or more occurrences, `second` is the last and `both` is all of them.
 - A once-only alarm with `both` fires once.
@@ -47,19 +57,25 @@ None.
 - Firings never expire. A caller that asks late gets each one in turn, with its original instant.
 - A move takes effect at its date even if that's before the alarm was set.
 - A move replaces any that were planned or reported for the same instant or later.
-- Unless it's set for `both`, no local date and time gives two scheduled firings, however it moves.
+- Unless it's set for `both`, no local date and time gives two scheduled firings, however it moves, and
+  even if it's edited to another time and back.
 - With `both`, a skipped time that has fired will fire again if a later move makes the clocks show it.
 - If a local time is waiting for a later occurrence, and a move takes that occurrence away, it still
-  fires, unless its earlier instant isn't after the alarm was set. It's due at that instant, or is
-  owed if the alarm has fired since then.
+  fires, unless its earlier instant isn't after the alarm was set or last edited. It's due at that
+  instant, or is owed if the alarm has fired since then.
 - A further move treats an owed time like any other that's waiting. If the journey has it due after
-  the last firing again, it fires then, and if it's no longer due since the alarm was set, it's
-  dropped. If it's still owed, the move can bring its firing forward, but never puts it off.
+  the last firing again, it fires then, and if it's no longer due since the alarm was set or last
+  edited, it's dropped. If it's still owed, the move can bring its firing forward, but never puts it off.
 - A scheduled firing that's due but not yet taken when I snooze still comes first, and cancels the
   snooze.
 - If a snooze is refused for several reasons, it gives the first of: never fired, before the last
   firing, a bad length, no such instant.
-- Skip, pause and resume are accepted by a finished alarm, and don't revive it.
+- Skip, pause, resume and edit are accepted by a finished alarm, and don't revive it.
+- An edit to the same pattern is an edit like any other, and drops what's due.
+- A firing that an edit drops hasn't fired. It cancels no snooze, and if the new pattern allows its time
+  and a later report puts that after the edit, it fires then.
+- A snooze that's due but not yet taken when I edit still rings, with its own instant.
+- An edit that's too early names the latest of the setting, the last edit and the last firing.
 - For resume, a time that was due before the alarm was set has been due. With `second` only the last
   occurrence counts, and with `shifted` the shifted instant does, and not the jump.
 - Each resume judges afresh. A time that one left silent is lifted by a later one, if a move has since
@@ -67,5 +83,5 @@ None.
 - A time that's been resumed is like any other. If a later report shows that it was due before the
   resume, it fires or is owed, since I asked to have it back.
 - A saved alarm has no checksum. Damage that leaves another sensible alarm is for the storage to catch.
-  So is an edit that erases a once-only alarm's firing, marks a time as fired while it's waiting, or
+  So is damage that erases a once-only alarm's firing, marks a time as fired while it's waiting, or
   changes a snooze or a silence that's still to come.
