@@ -13,6 +13,7 @@ import time { Date }
 import ./calendar { WallTime, instant_of, reading_at }
 import ./patterns
 import ./schedules
+import ./silences { Silences }
 import ./spans { Spans }
 import ./zones { max_offset }
 
@@ -60,9 +61,9 @@ pub type Alarm {
   // When the snooze that's waiting will fire, unless a scheduled firing cancels it.
   pub readonly snoozed_until: Moment? = none,
 
-  // Local times that are skipped or paused. It makes no difference whether this has those that the
-  // pattern doesn't match, or those that are too old to fire.
-  internal readonly silenced: Spans = Spans(),
+  // Local times that are skipped or paused. It makes no difference whether this has those that are
+  // too old to fire.
+  internal readonly silenced: Silences = Silences {},
 }
   // Every call keeps these true, and saving.stet refuses a saved alarm that breaks one.
   claim @set_at <= @planned_at <= (@last?.at else @set_at)

@@ -186,7 +186,7 @@ test "an alarm forgets the silences that no move could get around" {
   for _ in 0..100 {
     expect alarm.skip() is not none
     expect alarm.fire(utc("2028-01-01 00:00")) is not none
-    expect bytes.encode(alarm.silenced).size <= 24
+    expect bytes.encode(alarm.silenced.skipped).size <= 24 and alarm.silenced.lasting == Spans()
   }
 }
 
@@ -275,7 +275,7 @@ test "an alarm that the first version saved is still read" {
   expect restored(saved) == alarm
 }
 
-test "an alarm is saved just as the first version with snoozes and silences saved it" {
+test "an alarm that the first version with snoozes and silences saved is still read" {
   hex = "8bd6025522743dea65ee6833735988d39ff8bbd7dfebfd81cbb1ea02e09fc901a089bbfb621ba490c9011e0020"
     + "061c6264061e005f727260640683d869b1711486c0b080c0c09085cb051b24da33ba5a5268811b8d198080811b"
     + "8d1bfeffffff811b8d19fe1f811b8d18fe811b8d011e000069675b6406c0a3a3c0e259611b8492c90183ad4233"
@@ -286,8 +286,20 @@ test "an alarm is saved just as the first version with snoozes and silences save
   expect alarm.run_until("2027-01-06 06:01").size == 1
   alarm.snooze(utc("2027-01-06 06:01"), 1m)
   alarm.pause(Date { year: 2027, month: 1, day: 9 })
-  expect codec.hex(bytes.encode(alarm)) == hex
   expect restored(codec.from_hex(hex) else panic("that isn't hex")) == alarm
+}
+
+// The version that kept skips and pauses together saved this alarm for 07:00, after a skip of
+// January 6, a pause of the 7th and the 8th, and a skip of the 9th.
+fn saved_with_mixed_silences() -> Alarm {
+  hex = "8bd6025522743dea65ee6833735988d39ff8bbd7dfebfd81cbb1ea04058bc901a590c901a094c90185a1c90160"
+    + "1e000069675b640683d869b1711486c0b080c0c09085cb051b24da33ba5a5268811b8d1880811b8d1bfeffffff"
+    + "811b8d19fe1f811b8d18fe811b8d011e000069675b6406c0a3a3c0e25960e0827c7263ec0060e0"
+  restored(codec.from_hex(hex) else panic("that isn't hex")) else panic("it was really saved")
+}
+
+test "an alarm that was saved with its skips and pauses together keeps both" {
+  expect saved_with_mixed_silences().next()?.at == utc("2027-01-10 07:00")
 }
 
 test "a new alarm with a damaged byte is refused, or is one that could have been set" {
@@ -419,6 +431,9 @@ test "a saved alarm is refused if its silences don't fit its memory" {
   alarm.pause(calendar.date_of(today), calendar.date_of(today))
   expect alarm.run_until("2027-01-07 08:00").size == 1
   expect is_refused(alarm, saved => saved.silenced.set(tomorrow, tomorrow, true))
+  expect is_refused(alarm, saved => {
+    if edit saved.skipped is some(skipped) { skipped.set(tomorrow, tomorrow, true) }
+  })
 
   // The paused time has gone by without firing, and only its silence says why.
   alarm.travel(Zone(0h), utc("2027-01-07 08:00"))

@@ -17,6 +17,9 @@ internal data SavedAlarm {
   overdue: Map<WallTime, Moment> = Map(),
   snoozed_until: Moment? = none,
   silenced: Spans = Spans(),
+
+  // Earlier versions have none, and kept their skips in `silenced`.
+  skipped: Spans? = none,
 }
 
 pub Alarm is StandIn {
@@ -32,7 +35,8 @@ pub Alarm is StandIn {
       fired: @fired,
       overdue: @overdue,
       snoozed_until: @snoozed_until,
-      silenced: @silenced,
+      silenced: @silenced.lasting,
+      skipped: @silenced.skipped,
     }
   }
 
@@ -44,6 +48,7 @@ pub Alarm is StandIn {
       if alarm.stand_in() == old saved { result == alarm }
     }
 
+    saved.separate_skips()
     if not saved.is_consistent() { return none }
     SavedAlarm {
       schedule,
@@ -57,6 +62,7 @@ pub Alarm is StandIn {
       overdue,
       snoozed_until,
       silenced,
+      skipped,
     } = take saved
 
     Alarm {
@@ -70,9 +76,20 @@ pub Alarm is StandIn {
       fired,
       overdue,
       snoozed_until,
-      silenced,
+      silenced: Silences { lasting: silenced, skipped: skipped else Spans() },
     }
   }
+}
+
+fn SavedAlarm.separate_skips(edit self) {
+  if @skipped is not none { return }
+  silences = Silences.from_mixed(@silenced, @schedule.pattern, reading_at(@planned_at, -max_offset))
+  @silenced = silences.lasting
+  @skipped = silences.skipped
+}
+
+fn SavedAlarm.is_silenced(self, wall: WallTime) -> Bool {
+  @silenced.has(wall) or @skipped is some(skipped) and skipped.has(wall)
 }
 
 fn SavedAlarm.is_consistent(self) -> Bool {
@@ -87,7 +104,7 @@ fn SavedAlarm.is_consistent(self) -> Bool {
     prove every wall in @fired { @could_have_fired(wall) }
     prove every wall, at in @overdue {
       not @fired.has(wall)
-        and not @silenced.has(wall)
+        and not @is_silenced(wall)
         and is_overdue(@schedule, @zone, wall, at, @planned_at)
     }
   }
@@ -107,13 +124,13 @@ fn SavedAlarm.could_be_last(self, firing: Firing) -> Bool {
   if @overdue.get(firing.wall) is some(at) { return firing.at == at }
   @schedule.instants_for(@zone, firing.wall).has(firing.at)
     and (@schedule.repeat is :both or not @fired.has(firing.wall))
-    and not @silenced.has(firing.wall)
+    and not @is_silenced(firing.wall)
 }
 
 fn SavedAlarm.had_fired_before(self, snooze: Firing) -> Bool {
   if not is_recent(@schedule, snooze.wall, @planned_at) or @fired.has(snooze.wall) { return true }
   if @overdue.get(snooze.wall) is some(at) { return at < snooze.at }
-  not @silenced.has(snooze.wall)
+  not @is_silenced(snooze.wall)
     and @schedule.instants_for(@zone, snooze.wall).any(at => @planned_at < at < snooze.at)
 }
 
@@ -126,12 +143,12 @@ fn SavedAlarm.could_have_fired(self, wall: WallTime) -> Bool {
 fn SavedAlarm.could_be_overdue(self, wall: WallTime, at: Moment) -> Bool {
   claim result
     == (not @fired.has(wall)
-      and not @silenced.has(wall)
+      and not @is_silenced(wall)
       and is_overdue(@schedule, @zone, wall, at, @planned_at))
 
   @schedule.pattern.matches(wall)
     and not @fired.has(wall)
-    and not @silenced.has(wall)
+    and not @is_silenced(wall)
     and @planned_at < at <= instant_of(wall, -max_offset)
     and @schedule.instants_for(@zone, wall).last() is some(latest)
     and latest <= @planned_at
@@ -141,7 +158,7 @@ fn SavedAlarm.forgets_nothing(self) -> Bool {
   claim result == every wall: WallTime {
     if can_still_fire(@schedule, wall, @planned_at)
         and has_passed(@schedule, @zone, wall, @set_at, @planned_at) {
-      @fired.has(wall) or @overdue.has(wall) or @silenced.has(wall)
+      @fired.has(wall) or @overdue.has(wall) or @is_silenced(wall)
     }
   }
 
@@ -153,12 +170,12 @@ fn SavedAlarm.forgets_nothing(self) -> Bool {
     invariant every other in near[..i] {
       @fired.has(other)
         or @overdue.has(other)
-        or @silenced.has(other)
+        or @is_silenced(other)
         or not can_still_fire(@schedule, other, @planned_at)
         or not has_passed(@schedule, @zone, other, @set_at, @planned_at)
     }
 
-    if @fired.has(wall) or @overdue.has(wall) or @silenced.has(wall) { continue }
+    if @fired.has(wall) or @overdue.has(wall) or @is_silenced(wall) { continue }
     if not can_still_fire(@schedule, wall, @planned_at) { continue }
     if @schedule.instants_for(@zone, wall).last() is some(latest)
         and @set_at < latest <= @planned_at {

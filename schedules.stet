@@ -4,7 +4,7 @@ import bytes { Bytes }
 import zone { LocalTime }
 import ./calendar { Direction, WallTime, instant_of, reading_at }
 import ./patterns { Pattern }
-import ./spans { Spans }
+import ./silences { Silences }
 import ./zones { Zone, max_offset }
 
 // What to do about a local time that the clocks jump over, such as 02:30 when 02:00 becomes 03:00.
@@ -238,7 +238,7 @@ pub fn Schedule.next(self, zone: Zone, after: Moment) -> Firing? {
 
   claim if result is some(firing) { @names_earliest(zone, firing) }
 
-  @search(zone, after, :forward, Set(), Spans())
+  @search(zone, after, :forward, Set(), Silences {})
 }
 
 // Returns the last firing that's earlier than `before`, or none if there's none since the year 0.
@@ -252,7 +252,7 @@ pub fn Schedule.previous(self, zone: Zone, before: Moment) -> Firing? {
 
   claim if result is some(firing) { @names_earliest(zone, firing) }
 
-  @search(zone, before, :backward, Set(), Spans())
+  @search(zone, before, :backward, Set(), Silences {})
 }
 
 // Lists the firings that are later than `after` and no later than `through`, in order.
@@ -313,7 +313,7 @@ internal fn Schedule.search(
   from: Moment,
   direction: Direction,
   except: Set<WallTime>,
-  silenced: Spans,
+  silenced: Silences,
 ) -> Firing? {
   claim terminates
   claim if result is some(firing) {

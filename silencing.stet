@@ -29,7 +29,7 @@ pub fn Alarm.skip(edit self) -> Firing? {
 }
 
 // Adds the local times that are due at this instant to those that are silenced.
-fn Alarm.silenced_with_firing(self, at: Moment) -> Spans {
+fn Alarm.silenced_with_firing(self, at: Moment) -> Silences {
   claim every wall: WallTime {
     if @schedule.pattern.matches(wall) {
       result.has(wall) == (@silenced.has(wall) or @awaits(wall, at))
@@ -47,11 +47,7 @@ fn Alarm.silenced_with_firing(self, at: Moment) -> Spans {
       }
     }
 
-    if @is_waiting_for(wall, at) {
-      // With the unused minutes before each time, any number of skips in a row make one span.
-      previous = @schedule.pattern.seek(wall - 1, calendar.first_minute, :backward)
-      silenced.set((previous else (wall - 1)) + 1, wall, true)
-    }
+    if @is_waiting_for(wall, at) { silenced.skip(@schedule.pattern, wall) }
   }
 
   silenced
@@ -81,7 +77,7 @@ pub fn Alarm.pause(edit self, first: Date, last: Date? = none) fails DatesOutOfO
 
   (start, end) = local_times_on(first, last)
   var silenced = @silenced
-  silenced.set(start, end, true)
+  silenced.pause(start, end)
   @set_silenced(silenced)
 }
 
@@ -111,7 +107,7 @@ pub fn Alarm.resume(edit self, now: Moment, first: Date, last: Date? = none) fai
 
 // Takes the local times from start through end out of those that are silenced, unless they've gone
 // by.
-fn Alarm.silenced_without(self, start: WallTime, end: WallTime, now: Moment) -> Spans {
+fn Alarm.silenced_without(self, start: WallTime, end: WallTime, now: Moment) -> Silences {
   claim every wall: WallTime {
     result.has(wall)
       == (@silenced.has(wall)
@@ -131,12 +127,10 @@ fn Alarm.silenced_without(self, start: WallTime, end: WallTime, now: Moment) -> 
           and (not (near <= other < wall) or @schedule.is_gone_by(@zone, other, now)))
     }
 
-    if silenced.has(wall) and @schedule.goes_by_at(@zone, wall) > now {
-      silenced.set(wall, wall, false)
-    }
+    if silenced.has(wall) and @schedule.goes_by_at(@zone, wall) > now { silenced.lift(wall, wall) }
   }
 
-  if far <= end { silenced.set(far, end, false) }
+  if far <= end { silenced.lift(far, end) }
   silenced
 }
 
@@ -155,7 +149,7 @@ fn local_times_on(first: Date, last: Date?) -> (WallTime, WallTime) fails DatesO
   (start, (date.day_number() + 1) * calendar.minutes_per_day - 1)
 }
 
-fn Alarm.set_silenced(edit self, take silenced: Spans) {
+fn Alarm.set_silenced(edit self, take silenced: Silences) {
   // A time that has passed in silence stays silent, or else it would be lost.
   proved require every wall: WallTime {
     if @schedule.pattern.matches(wall)
@@ -179,7 +173,7 @@ fn Alarm.set_silenced(edit self, take silenced: Spans) {
 
   // No move can bring back a time that's this old, so its silence needn't take up space.
   if WallTime.of(reading_at(done, -max_offset)) is some(too_old) {
-    silenced.set(calendar.first_minute, too_old, false)
+    silenced.lift(calendar.first_minute, too_old)
   }
 
   prove every wall: WallTime {

@@ -35,7 +35,17 @@ pub fn Spans.set(edit self, first: WallTime, last: WallTime, is_in: Bool) {
   (before, after) = (@edges_through(first - 1), @edges_through(last + 1))
   start: List<Edge> = if (before % 2 == 1) == is_in { [] } else { [first] }
   end: List<Edge> = if (after % 2 == 1) == is_in { [] } else { [last + 1] }
-  @edges = @edges[..before] + start + end + @edges[after..]
+
+  // The earlier edges stay in place, so a set that's built in order is never copied.
+  rest = start + end + @edges[after..]
+  @edges.truncate(before)
+  @edges.append(rest)
+}
+
+// Returns the earliest time in the set that isn't before this minute.
+pub fn Spans.first_from(self, minute: Int) -> WallTime? {
+  count = @edges_through(minute)
+  WallTime.of(if count % 2 == 1 { minute } else { try @edges.get(count) })
 }
 
 // Returns the first minute in this direction that's outside the span that has this time.

@@ -15,6 +15,7 @@ test "spans agree with a plain set, and keep no edge that they don't need" (
 
   for wall in -1..14 {
     expect spans.has(wall) == plain.has(wall)
+    expect spans.first_from(wall) == plain.keys().filter(other => other >= wall).min()
     expect spans.edges.count(edge => edge == wall)
       == if plain.has(wall) == plain.has(wall - 1) { 0 } else { 1 }
   }

@@ -1,0 +1,72 @@
+// The local times that an alarm has been told to stay silent for.
+
+import ./calendar { Direction, WallTime, minutes_per_day }
+import ./patterns { Pattern }
+import ./spans { Spans }
+
+pub data Silences {
+  // These are silent whatever the pattern is, as a pause's times are.
+  lasting: Spans = Spans(),
+
+  // A skip takes in the unused minutes before its time, so that any number of skips in a row make
+  // one span. Only the pattern's own times here were really skipped.
+  skipped: Spans = Spans(),
+}
+
+// Whether one of the pattern's times is silent. For any other time, the answer means nothing.
+pub fn Silences.has(self, wall: WallTime) -> Bool { @lasting.has(wall) or @skipped.has(wall) }
+
+// Whether any local time is silent, even one that only a later pattern may allow.
+pub spec fn Silences.covers(self, pattern: Pattern, wall: WallTime) -> Bool {
+  @lasting.has(wall) or pattern.matches(wall) and @skipped.has(wall)
+}
+
+// Returns a minute in this direction, such that all those from this time up to it are silent.
+pub fn Silences.exit(self, from: WallTime, direction: Direction) -> Int {
+  proved require @has(from)
+
+  if @lasting.has(from) { @lasting.exit(from, direction) } else { @skipped.exit(from, direction) }
+}
+
+pub fn Silences.pause(edit self, first: WallTime, last: WallTime) {
+  @lasting.set(first, last, true)
+}
+
+pub fn Silences.skip(edit self, pattern: Pattern, wall: WallTime) {
+  previous = pattern.seek(wall - 1, calendar.first_minute, :backward)
+  @skipped.set((previous else (wall - 1)) + 1, wall, true)
+}
+
+pub fn Silences.lift(edit self, first: WallTime, last: WallTime) {
+  @lasting.set(first, last, false)
+  @skipped.set(first, last, false)
+}
+
+// Earlier versions saved skips and pauses in one set, and may have dropped its times through
+// `forgotten`. Some such sets could have come from either, so this takes all that it can as paused.
+pub fn Silences.from_mixed(mixed: Spans, pattern: Pattern, forgotten: Int) -> Silences {
+  var silences = Silences {}, start = calendar.first_minute
+  while mixed.first_from(start) is some(first) {
+    start = mixed.exit(first, :forward)
+    last = start - 1
+
+    // A pause begins at midnight. A skip ends at one of the pattern's times, and a resume can end a
+    // pause at any other.
+    paused_from = if first <= forgotten + 1 {
+      first
+    } else {
+      start_of_day(first + minutes_per_day - 1)
+    }
+
+    paused_until = if pattern.matches(last) { start_of_day(start) } else { start }
+    silences.skipped.set(first, last, true)
+    if paused_from < paused_until {
+      silences.lift(paused_from, paused_until - 1)
+      silences.pause(paused_from, paused_until - 1)
+    }
+  }
+
+  silences
+}
+
+inline fn start_of_day(minute: Int) -> Int { minute - minute.floor_mod(minutes_per_day) }
