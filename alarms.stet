@@ -3,7 +3,7 @@
 
 pub module
 
-part snoozing, silencing, saving, proofs/memory
+part snoozing, silencing, editing, saving, proofs/memory
 
 // Tables and instants come from the caller, so no index or sum may fail on any of them.
 must only panic explicitly
@@ -46,11 +46,12 @@ pub type Alarm {
   pub readonly recurrence: Recurrence,
   pub readonly anchor: Anchor,
   pub readonly set_at: Moment,
+  pub readonly edited_at: Moment? = none,
   pub readonly last: Firing?,
 
-  // A move or a silence can change when a local time fires, so the plan only accounts for the
-  // firings since this instant. `fired` has the local times of the earlier ones, if a move could
-  // bring them back.
+  // A move, a silence or an edit can change when a local time fires, so the plan only accounts for
+  // the firings since this instant. `fired` has the local times of the earlier ones, by any
+  // pattern, if a move could bring them back.
   planned_at: Moment,
   fired: Set<WallTime> = Set(),
 
@@ -66,40 +67,49 @@ pub type Alarm {
   internal readonly silenced: Silences = Silences {},
 }
   // Every call keeps these true, and saving.stet refuses a saved alarm that breaks one.
-  claim @set_at <= @planned_at <= (@last?.at else @set_at)
+  claim @set_at <= (@edited_at else @set_at) <= @planned_at
+  claim @planned_at <= max(@last?.at else @set_at, @edited_at else @set_at)
   claim if @snoozed_until is some(until) { @last is some(firing) and firing.at < until }
+
+  claim if @last is some(firing) {
+    firing.at > @set_at
+      and (@edited_at is not none or @schedule.pattern.matches(firing.wall))
+      and (firing.is_snooze or is_recent(firing.wall, firing.at))
+  }
 
   // The last firing was one that the alarm was waiting for, or a snooze of one that had fired.
   claim if @last is some(firing) {
-    firing.at > @set_at
-      and @schedule.pattern.matches(firing.wall)
-      and if firing.is_snooze {
-        not is_recent(@schedule, firing.wall, @planned_at)
-          or @fired.has(firing.wall)
-          or if @overdue.get(firing.wall) is some(at) {
-            at < firing.at
-          } else {
-            not @silenced.has(firing.wall) and any at: Moment {
+    is_on_record = not is_recent(firing.wall, @planned_at) or @fired.has(firing.wall)
+    if firing.at <= @planned_at {
+      is_on_record
+    } else if firing.is_snooze {
+      is_on_record
+        or if @overdue.get(firing.wall) is some(at) {
+          at < firing.at
+        } else {
+          @schedule.pattern.matches(firing.wall)
+            and not @silenced.has(firing.wall)
+            and any at: Moment {
               @planned_at < at < firing.at and @schedule.is_due_for(@zone, firing.wall, at)
             }
-          }
-      } else if firing.at == @planned_at {
-        @fired.has(firing.wall)
-      } else if @overdue.get(firing.wall) is some(at) {
-        firing.at == at
-      } else {
-        @schedule.is_due_for(@zone, firing.wall, firing.at)
-          and (@schedule.repeat is :both or not @fired.has(firing.wall))
-          and not @silenced.has(firing.wall)
-      }
+        }
+    } else if @overdue.get(firing.wall) is some(at) {
+      firing.at == at
+    } else {
+      @schedule.fires(@zone, firing.wall, firing.at)
+        and (@schedule.repeat is :both or not @fired.has(firing.wall))
+        and not @silenced.has(firing.wall)
+    }
   }
 
   // No local time is marked as fired before it could have been, which would silence it. A late
   // move may have replaced the clocks that it fired by, so this allows for any offset.
   claim every wall in @fired {
     @planned_at > @set_at
-      and is_recent(@schedule, wall, @planned_at)
-      and wall <= reading_at(@planned_at, max_offset)
+      and (@edited_at is not none or @schedule.pattern.matches(wall))
+      and is_recent(wall, @planned_at)
+      and @last is some(firing)
+      and wall <= reading_at(min(@planned_at, firing.at), max_offset)
   }
 
   claim every wall, at in @overdue {
@@ -111,7 +121,7 @@ pub type Alarm {
   // No local time has been forgotten, which would lose it or let it fire twice.
   claim every wall: WallTime {
     if can_still_fire(@schedule, wall, @planned_at)
-        and has_passed(@schedule, @zone, wall, @set_at, @planned_at) {
+        and has_passed(@schedule, @zone, wall, @edited_at else @set_at, @planned_at) {
       @fired.has(wall) or @overdue.has(wall) or @silenced.has(wall)
     }
   }
@@ -142,8 +152,11 @@ pub fn Alarm.is_finished(self) -> Bool { @is_schedule_over() and @snoozed_until 
 
 internal fn Alarm.is_schedule_over(self) -> Bool { @recurrence is :once and @last is not none }
 
-// The alarm has no firings left at this instant or before it.
-internal fn Alarm.done_through(self) -> Moment { @last?.at else @set_at }
+// When the alarm was set or last edited. Only what's due after this counts.
+internal fn Alarm.begins_at(self) -> Moment { @edited_at else @set_at }
+
+// The alarm has no scheduled firings left at this instant or before it.
+internal fn Alarm.done_through(self) -> Moment { max(@last?.at else @set_at, @begins_at()) }
 
 // Returns the firing that `fire` will give next. It's in the past if the caller has fallen behind.
 pub fn Alarm.next(self) -> Firing? {
@@ -251,8 +264,8 @@ pub fn Alarm.travel(edit self, destination: Zone, at: Moment) {
   }
 
   claim if @anchor is :traveling and @last is none {
-    fresh = Alarm(@schedule, (old @zone).then(destination, at), @set_at, @recurrence, @anchor)
-    self == Alarm { ..fresh, silenced: @silenced }
+    fresh = Alarm(@schedule, (old @zone).then(destination, at), @begins_at(), @recurrence, @anchor)
+    self == Alarm { ..fresh, set_at: @set_at, edited_at: @edited_at, silenced: @silenced }
   }
 
   claim @remembers(old self)
@@ -278,8 +291,8 @@ pub fn Alarm.change_zone(edit self, destination: Zone, at: Moment) {
   // Until it has fired, it makes no difference when an alarm hears of a move, or what was planned
   // and called off. It's just as if it had been set with the whole journey known.
   claim if @last is none {
-    fresh = Alarm(@schedule, (old @zone).then(destination, at), @set_at, @recurrence, @anchor)
-    self == Alarm { ..fresh, silenced: @silenced }
+    fresh = Alarm(@schedule, (old @zone).then(destination, at), @begins_at(), @recurrence, @anchor)
+    self == Alarm { ..fresh, set_at: @set_at, edited_at: @edited_at, silenced: @silenced }
   }
 
   claim @has_moved(old self, destination, at)
@@ -296,12 +309,14 @@ pub fn Alarm.change_zone(edit self, destination: Zone, at: Moment) {
   soonest = max(at, done + 1us)
   zone = @zone.then(destination, at)
 
-  var fired = Set<WallTime>(), overdue = Map<WallTime, Moment>()
+  var fired = @fired_by_earlier_patterns(), overdue = Map<WallTime, Moment>()
   near = local_times_near(@schedule, done)
   for i, wall in near {
     invariant @last is not none or overdue.is_empty()
     invariant every other: WallTime {
-      fired.has(other) == (near[..i].has(other) and @has_fired_for(other))
+      fired.has(other)
+        == (@fired_by_earlier_patterns().has(other)
+          or near[..i].has(other) and @has_fired_for(other))
     }
 
     invariant every other: WallTime {
@@ -320,7 +335,7 @@ pub fn Alarm.change_zone(edit self, destination: Zone, at: Moment) {
     } else if can_still_fire(@schedule, wall, done)
         and not @silenced.has(wall)
         and @schedule.instants_for(zone, wall).last() is some(latest)
-        and @set_at < latest <= done {
+        and @begins_at() < latest <= done {
       prove not @has_fired_for(wall)
       prove @schedule.is_due_for(zone, wall, latest)
       prove @schedule.is_only_due_by(zone, wall, done)
@@ -340,7 +355,8 @@ pub fn Alarm.change_zone(edit self, destination: Zone, at: Moment) {
   }
 
   prove every wall: WallTime {
-    if can_still_fire(@schedule, wall, done) and has_passed(@schedule, zone, wall, @set_at, done) {
+    if can_still_fire(@schedule, wall, done)
+        and has_passed(@schedule, zone, wall, @begins_at(), done) {
       fired.has(wall) or overdue.has(wall) or @silenced.has(wall)
     }
   } by {
@@ -373,9 +389,14 @@ fn local_times_near(schedule: Schedule, at: Moment) -> List<WallTime> {
   near
 }
 
-// Whether the alarm knows that this local time has fired.
+// The recent local times that have fired, and that an edit has since taken out of the pattern.
+fn Alarm.fired_by_earlier_patterns(self) -> Set<WallTime> {
+  @fired.filter(wall => is_recent(wall, @done_through()) and not @schedule.pattern.matches(wall))
+}
+
+// Whether the alarm knows that this time of its pattern has fired.
 fn Alarm.recalls(self, wall: WallTime) -> Bool {
-  claim result == @has_fired_for(wall)
+  claim if @schedule.pattern.matches(wall) { result == @has_fired_for(wall) }
 
   @fired.has(wall) or @instants_for(wall).any(at => @planned_at < at <= @done_through())
 }
@@ -399,6 +420,7 @@ spec fn is_no_later(firing: Firing?, wall: WallTime, at: Moment) -> Bool {
 internal spec fn Alarm.has_moved(self, before: Alarm, destination: Zone, at: Moment) -> Bool {
   (@schedule, @recurrence, @anchor) == (before.schedule, before.recurrence, before.anchor)
     and (@set_at, @last, @snoozed_until) == (before.set_at, before.last, before.snoozed_until)
+    and @edited_at == before.edited_at
     and identical(@silenced, before.silenced)
     and every instant: Moment {
       @zone.offset_at(instant)
@@ -425,8 +447,9 @@ internal spec fn Alarm.would_await(self, wall: WallTime, at: Moment) -> Bool {
 // Exactly when a local time fires after a move. It goes by the whole journey, as if that had been
 // known all along, with two exceptions. One that has fired stays silent, unless it's set for both.
 // And one that has never fired, but is now only due in the past, is owed, unless it was due before
-// the alarm was set or is past the limit. It fires at the move or just after the last firing,
-// whichever is later, and no later than it was already going to. A silenced time never fires.
+// the alarm was set or last edited, or is past the limit. It fires at the move or just after the
+// last firing, whichever is later, and no later than it was already going to. A silenced time never
+// fires.
 internal spec fn Alarm.is_replanned(self, before: Alarm, wall: WallTime, moved_at: Moment) -> Bool {
   opaque
 
@@ -438,7 +461,7 @@ internal spec fn Alarm.is_replanned(self, before: Alarm, wall: WallTime, moved_a
       @schedule.fires(@zone, wall, at) and (@schedule.repeat is :both or not has_fired)
     is_made_up_for = not has_fired
       and @schedule.is_only_due_by(@zone, wall, done)
-      and @schedule.is_due_after(@zone, wall, @set_at)
+      and @schedule.is_due_after(@zone, wall, @begins_at())
       and @schedule.pattern.matches(wall)
       and instant_of(wall, 0h) + 26h > done
       and at <= soonest
@@ -456,14 +479,14 @@ internal spec fn Alarm.is_replanned(self, before: Alarm, wall: WallTime, moved_a
 }
 
 // If this local time had yet to fire, it still will, unless the gap policy now skips it or the
-// journey only has it due before the alarm was set.
+// journey only has it due before the alarm was set or last edited.
 internal spec fn Alarm.keeps_promise(self, before: Alarm, wall: WallTime) -> Bool {
   opaque
 
   every promised: Moment {
     if before.awaits(wall, promised)
         and not before.is_spent(wall)
-        and @schedule.is_due_after(@zone, wall, @set_at) {
+        and @schedule.is_due_after(@zone, wall, @begins_at()) {
       any at: Moment { @awaits(wall, at) }
     }
   }
@@ -480,7 +503,9 @@ spec fn Alarm.plans(self, wall: WallTime, at: Moment) -> Bool {
 }
 
 internal spec fn Alarm.has_fired_for(self, wall: WallTime) -> Bool {
-  @fired.has(wall) or any at: Moment { @planned_at < at <= @done_through() and @plans(wall, at) }
+  @fired.has(wall)
+    or @schedule.pattern.matches(wall)
+      and any at: Moment { @planned_at < at <= @done_through() and @plans(wall, at) }
 }
 
 // Whether the alarm's memory of a local time agrees with what has really happened to it.
@@ -488,11 +513,12 @@ internal spec fn Alarm.accounts_for(self, wall: WallTime, has_fired: Bool) -> Bo
   if @has_outlived_schedule() { return true }
   done = @done_through()
   is_owed = @overdue.get(wall) is some(at) and at > done
-  (not is_recent(@schedule, wall, done) or @has_fired_for(wall) == has_fired)
-    and (not is_owed or @schedule.is_due_after(@zone, wall, @set_at))
-    and if @schedule.pattern.matches(wall) and has_passed(@schedule, @zone, wall, @set_at, done) {
-      has_fired or is_owed or @silenced.has(wall)
-    }
+  (not is_recent(wall, done) or @has_fired_for(wall) == has_fired)
+    and (not is_owed or @schedule.is_due_after(@zone, wall, @begins_at()))
+    and if @schedule.pattern.matches(wall)
+        and has_passed(@schedule, @zone, wall, @begins_at(), done) {
+          has_fired or is_owed or @silenced.has(wall)
+        }
 }
 
 // A once-only alarm's snoozes can take it past local times that it will never fire for.
@@ -516,8 +542,7 @@ internal spec fn Alarm.is_too_late_for(self, wall: WallTime, moved_at: Moment) -
 
 // Whether this local time has fired, or is so old that no zone could make it due again.
 internal spec fn Alarm.is_spent(self, wall: WallTime) -> Bool {
-  @schedule.pattern.matches(wall)
-    and wall <= reading_at(@done_through(), max_offset)
+  wall <= reading_at(@done_through(), max_offset)
     and (wall < reading_at(@done_through(), -max_offset) or @has_fired_for(wall))
 }
 
@@ -527,11 +552,8 @@ internal spec fn Alarm.remembers(self, before: Alarm) -> Bool {
   }
 }
 
-// Whether it's one of the pattern's local times, and no earlier than the minute that the slowest
-// clocks read at this instant.
-fn is_recent(schedule: Schedule, wall: WallTime, at: Moment) -> Bool {
-  schedule.pattern.matches(wall) and wall >= reading_at(at, -max_offset)
-}
+// Whether a local time is no earlier than the minute that the slowest clocks read at this instant.
+fn is_recent(wall: WallTime, at: Moment) -> Bool { wall >= reading_at(at, -max_offset) }
 
 // Whether it's one of the pattern's local times, and some zone could make it due after this
 // instant. Nothing older is owed, since an alarm soon forgets whether those have fired.

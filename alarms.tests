@@ -299,7 +299,12 @@ fn saved_with_mixed_silences() -> Alarm {
 }
 
 test "an alarm that was saved with its skips and pauses together keeps both" {
-  expect saved_with_mixed_silences().next()?.at == utc("2027-01-10 07:00")
+  var alarm = saved_with_mixed_silences()
+  expect alarm.next()?.at == utc("2027-01-10 07:00")
+
+  alarm.edit(utc("2027-01-06 01:00"), Pattern([6, 7, 8], [0]))
+  expect alarm.run_until("2027-01-10 00:00")
+    == ["06 06:00", "06 08:00", "09 06:00", "09 08:00"].map(at => utc("2027-01-{at}"))
 }
 
 test "a new alarm with a damaged byte is refused, or is one that could have been set" {
@@ -439,4 +444,25 @@ test "a saved alarm is refused if its silences don't fit its memory" {
   alarm.travel(Zone(0h), utc("2027-01-07 08:00"))
   expect not is_refused(alarm, _ => {})
   expect is_refused(alarm, saved => { saved.silenced = Spans() })
+}
+
+test "a saved alarm is refused if its edit doesn't fit its memory" {
+  var alarm = in_london(daily(7, 0))
+  expect alarm.run_until("2027-01-06 08:00").size == 1
+  alarm.edit(utc("2027-01-06 12:00"), Pattern([10], [0]))
+  expect not is_refused(alarm, _ => {})
+
+  expect is_refused(alarm, saved => { saved.edited_at = none })
+  expect is_refused(alarm, saved => { saved.edited_at = saved.planned_at + each(-1us, 1us) })
+  expect is_refused(alarm, saved => { saved.last = none })
+  expect is_refused(alarm, saved => {
+    saved.last = Firing { at: utc("2027-01-06 07:00"), wall: wall("2027-01-01 07:00") }
+  })
+
+  expect is_refused(alarm, saved => { saved.fired = Set() })
+  expect is_refused(alarm, saved => { saved.fired.add(wall("2027-01-07 10:00")) })
+  expect is_refused(in_london(daily(7, 0)), saved => { saved.edited_at = saved.set_at - 1us })
+
+  // Only an edit can explain a firing that the pattern doesn't allow.
+  expect is_refused(well_traveled(), saved => { saved.fired.add(wall("2027-01-06 06:00")) })
 }

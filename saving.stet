@@ -20,6 +20,7 @@ internal data SavedAlarm {
 
   // Earlier versions have none, and kept their skips in `silenced`.
   skipped: Spans? = none,
+  edited_at: Moment? = none,
 }
 
 pub Alarm is StandIn {
@@ -30,6 +31,7 @@ pub Alarm is StandIn {
       recurrence: @recurrence,
       anchor: @anchor,
       set_at: @set_at,
+      edited_at: @edited_at,
       last: @last,
       planned_at: @planned_at,
       fired: @fired,
@@ -56,6 +58,7 @@ pub Alarm is StandIn {
       recurrence,
       anchor,
       set_at,
+      edited_at,
       last,
       planned_at,
       fired,
@@ -71,6 +74,7 @@ pub Alarm is StandIn {
       recurrence,
       anchor,
       set_at,
+      edited_at,
       last,
       planned_at,
       fired,
@@ -86,6 +90,13 @@ fn SavedAlarm.separate_skips(edit self) {
   silences = Silences.from_mixed(@silenced, @schedule.pattern, reading_at(@planned_at, -max_offset))
   @silenced = silences.lasting
   @skipped = silences.skipped
+}
+
+fn SavedAlarm.begins_at(self) -> Moment { @edited_at else @set_at }
+
+// An alarm keeps no record of its earlier patterns.
+fn SavedAlarm.could_have_matched(self, wall: WallTime) -> Bool {
+  @edited_at is not none or @schedule.pattern.matches(wall)
 }
 
 fn SavedAlarm.is_silenced(self, wall: WallTime) -> Bool {
@@ -109,7 +120,7 @@ fn SavedAlarm.is_consistent(self) -> Bool {
     }
   }
 
-  @set_at <= @planned_at <= (@last?.at else @set_at)
+  @set_at <= @begins_at() <= @planned_at <= max(@last?.at else @set_at, @begins_at())
     and (@snoozed_until is not some(until) or (@last?.at else until) < until)
     and (@last is not some(firing) or @could_be_last(firing))
     and @fired.all(wall => @could_have_fired(wall))
@@ -118,26 +129,31 @@ fn SavedAlarm.is_consistent(self) -> Bool {
 }
 
 fn SavedAlarm.could_be_last(self, firing: Firing) -> Bool {
-  if firing.at <= @set_at or not @schedule.pattern.matches(firing.wall) { return false }
-  if firing.is_snooze { return @had_fired_before(firing) }
-  if firing.at == @planned_at { return @fired.has(firing.wall) }
+  if firing.at <= @set_at or not @could_have_matched(firing.wall) { return false }
+  if not firing.is_snooze and not is_recent(firing.wall, firing.at) { return false }
+  is_on_record = not is_recent(firing.wall, @planned_at) or @fired.has(firing.wall)
+  if firing.at <= @planned_at { return is_on_record }
+  if firing.is_snooze { return is_on_record or @had_fired_before(firing) }
   if @overdue.get(firing.wall) is some(at) { return firing.at == at }
-  @schedule.instants_for(@zone, firing.wall).has(firing.at)
+  @schedule.pattern.matches(firing.wall)
+    and @schedule.instants_for(@zone, firing.wall).has(firing.at)
     and (@schedule.repeat is :both or not @fired.has(firing.wall))
     and not @is_silenced(firing.wall)
 }
 
 fn SavedAlarm.had_fired_before(self, snooze: Firing) -> Bool {
-  if not is_recent(@schedule, snooze.wall, @planned_at) or @fired.has(snooze.wall) { return true }
   if @overdue.get(snooze.wall) is some(at) { return at < snooze.at }
-  not @is_silenced(snooze.wall)
+  @schedule.pattern.matches(snooze.wall)
+    and not @is_silenced(snooze.wall)
     and @schedule.instants_for(@zone, snooze.wall).any(at => @planned_at < at < snooze.at)
 }
 
 fn SavedAlarm.could_have_fired(self, wall: WallTime) -> Bool {
   @planned_at > @set_at
-    and is_recent(@schedule, wall, @planned_at)
-    and wall <= reading_at(@planned_at, max_offset)
+    and @could_have_matched(wall)
+    and is_recent(wall, @planned_at)
+    and @last is some(firing)
+    and wall <= reading_at(min(@planned_at, firing.at), max_offset)
 }
 
 fn SavedAlarm.could_be_overdue(self, wall: WallTime, at: Moment) -> Bool {
@@ -157,13 +173,13 @@ fn SavedAlarm.could_be_overdue(self, wall: WallTime, at: Moment) -> Bool {
 fn SavedAlarm.forgets_nothing(self) -> Bool {
   claim result == every wall: WallTime {
     if can_still_fire(@schedule, wall, @planned_at)
-        and has_passed(@schedule, @zone, wall, @set_at, @planned_at) {
+        and has_passed(@schedule, @zone, wall, @begins_at(), @planned_at) {
       @fired.has(wall) or @overdue.has(wall) or @is_silenced(wall)
     }
   }
 
   // Most alarms have never moved, and this saves them the search.
-  if @planned_at == @set_at { return true }
+  if @planned_at == @begins_at() { return true }
 
   near = local_times_near(@schedule, @planned_at)
   for i, wall in near {
@@ -172,22 +188,22 @@ fn SavedAlarm.forgets_nothing(self) -> Bool {
         or @overdue.has(other)
         or @is_silenced(other)
         or not can_still_fire(@schedule, other, @planned_at)
-        or not has_passed(@schedule, @zone, other, @set_at, @planned_at)
+        or not has_passed(@schedule, @zone, other, @begins_at(), @planned_at)
     }
 
     if @fired.has(wall) or @overdue.has(wall) or @is_silenced(wall) { continue }
     if not can_still_fire(@schedule, wall, @planned_at) { continue }
     if @schedule.instants_for(@zone, wall).last() is some(latest)
-        and @set_at < latest <= @planned_at {
+        and @begins_at() < latest <= @planned_at {
       return false
     }
 
-    prove not has_passed(@schedule, @zone, wall, @set_at, @planned_at)
+    prove not has_passed(@schedule, @zone, wall, @begins_at(), @planned_at)
   }
 
   prove every wall: WallTime {
     if can_still_fire(@schedule, wall, @planned_at)
-        and has_passed(@schedule, @zone, wall, @set_at, @planned_at) {
+        and has_passed(@schedule, @zone, wall, @begins_at(), @planned_at) {
       near.has(wall)
     }
   } by {

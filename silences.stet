@@ -5,7 +5,8 @@ import ./patterns { Pattern }
 import ./spans { Spans }
 
 pub data Silences {
-  // These are silent whatever the pattern is, as a pause's times are.
+  // These are silent whatever the pattern is, as are a pause's times and those that were skipped
+  // before an edit.
   lasting: Spans = Spans(),
 
   // A skip takes in the unused minutes before its time, so that any number of skips in a row make
@@ -40,6 +41,18 @@ pub fn Silences.skip(edit self, pattern: Pattern, wall: WallTime) {
 pub fn Silences.lift(edit self, first: WallTime, last: WallTime) {
   @lasting.set(first, last, false)
   @skipped.set(first, last, false)
+}
+
+// Returns the same silences, with each skip of this pattern narrowed to its own minute.
+pub fn Silences.for_any_pattern(self, pattern: Pattern) -> Silences {
+  var lasting = @lasting, start = calendar.first_minute
+  while @skipped.first_from(start) is some(from)
+      and pattern.seek(from, calendar.last_minute, :forward) is some(wall) {
+    if @skipped.has(wall) { lasting.set(wall, wall, true) }
+    start = wall + 1
+  }
+
+  Silences { lasting }
 }
 
 // Earlier versions saved skips and pauses in one set, and may have dropped its times through

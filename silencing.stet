@@ -154,7 +154,7 @@ fn Alarm.set_silenced(edit self, take silenced: Silences) {
   proved require every wall: WallTime {
     if @schedule.pattern.matches(wall)
         and @silenced.has(wall)
-        and has_passed(@schedule, @zone, wall, @set_at, @done_through()) {
+        and has_passed(@schedule, @zone, wall, @begins_at(), @done_through()) {
       silenced.has(wall)
     }
   }
@@ -177,7 +177,8 @@ fn Alarm.set_silenced(edit self, take silenced: Silences) {
   }
 
   prove every wall: WallTime {
-    if can_still_fire(@schedule, wall, done) and has_passed(@schedule, @zone, wall, @set_at, done) {
+    if can_still_fire(@schedule, wall, done)
+        and has_passed(@schedule, @zone, wall, @begins_at(), done) {
       fired.has(wall) or overdue.has(wall) or silenced.has(wall)
     }
   } by {
@@ -194,12 +195,14 @@ fn Alarm.set_silenced(edit self, take silenced: Silences) {
 fn Alarm.recent_firings(self) -> Set<WallTime> {
   claim every wall: WallTime {
     result.has(wall)
-      == (is_recent(@schedule, wall, @done_through())
+      == (is_recent(wall, @done_through())
         and wall <= reading_at(@done_through(), max_offset)
         and @has_fired_for(wall))
   }
 
-  Set.of(local_times_near(@schedule, @done_through()).filter(wall => @recalls(wall)))
+  var fired = @fired_by_earlier_patterns()
+  fired.extend(local_times_near(@schedule, @done_through()).filter(wall => @recalls(wall)))
+  fired
 }
 
 internal spec fn is_on_dates(wall: WallTime, first: Date, last: Date?) -> Bool {
@@ -235,8 +238,8 @@ internal spec fn Alarm.has_same_course(self, before: Alarm) -> Bool {
     (before.schedule, before.zone, before.recurrence, before.anchor),
   )
     and identical(
-      (@set_at, @last, @snoozed_until),
-      (before.set_at, before.last, before.snoozed_until),
+      (@set_at, @edited_at, @last, @snoozed_until),
+      (before.set_at, before.edited_at, before.last, before.snoozed_until),
     )
 }
 

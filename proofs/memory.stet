@@ -3,7 +3,7 @@
 part of alarms
 
 // Whether this local time has never fired and still can, and the new zone only has it due in the
-// past, but since the alarm was set.
+// past, but since the alarm was set or last edited.
 spec fn Alarm.is_stranded(self, zone: Zone, wall: WallTime) -> Bool {
   opaque
 
@@ -11,7 +11,7 @@ spec fn Alarm.is_stranded(self, zone: Zone, wall: WallTime) -> Bool {
     and not @silenced.has(wall)
     and can_still_fire(@schedule, wall, @done_through())
     and @schedule.is_only_due_by(zone, wall, @done_through())
-    and @schedule.is_due_after(zone, wall, @set_at)
+    and @schedule.is_due_after(zone, wall, @begins_at())
 }
 
 // A move can only take away an occurrence that doesn't come before it.
@@ -37,8 +37,8 @@ proof fn Alarm.stranded_from(self, zone: Zone, start: Moment, wall: WallTime) {
 proof fn Alarm.was_due_already(self, zone: Zone, wall: WallTime) {
   require zone.agrees_with(@zone, @done_through())
   claim every at: Moment {
-    if @set_at < at <= @done_through() and @schedule.is_due_for(zone, wall, at) {
-      @schedule.is_due_after(@zone, wall, @set_at)
+    if @begins_at() < at <= @done_through() and @schedule.is_due_for(zone, wall, at) {
+      @schedule.is_due_after(@zone, wall, @begins_at())
     }
   } by {
     @schedule.stays_due(zone, @zone, wall, at)
@@ -49,7 +49,7 @@ proof fn Alarm.was_due_already(self, zone: Zone, wall: WallTime) {
 proof fn Alarm.move_is_exact(self, before: Alarm, destination: Zone, at: Moment, wall: WallTime) {
   spec done = before.done_through()
   spec soonest = max(at, done + 1us)
-  spec is_near = is_recent(@schedule, wall, done) and wall <= reading_at(done, max_offset)
+  spec is_near = is_recent(wall, done) and wall <= reading_at(done, max_offset)
 
   require @has_moved(before, destination, at), @planned_at == done
   require @fired.has(wall) == (is_near and before.has_fired_for(wall))
@@ -68,14 +68,12 @@ proof fn Alarm.move_is_exact(self, before: Alarm, destination: Zone, at: Moment,
   if at > done { before.was_due_already(@zone, wall) }
   prove @has_fired_for(wall) == @fired.has(wall)
   prove every promised: Moment {
-    if before.awaits(wall, promised) {
-      before.plans(wall, promised) and is_recent(@schedule, wall, done)
-    }
+    if before.awaits(wall, promised) { before.plans(wall, promised) and is_recent(wall, done) }
   }
 
   prove if @schedule.is_only_due_by(@zone, wall, done) { wall <= reading_at(done, max_offset) }
   prove if before.has_fired_for(wall) { wall <= reading_at(done, max_offset) }
-  prove if @overdue.has(wall) { @schedule.is_due_after(@zone, wall, @set_at) }
+  prove if @overdue.has(wall) { @schedule.is_due_after(@zone, wall, @begins_at()) }
   prove @overdue.has(wall) == (@schedule.pattern.matches(wall) and before.is_stranded(@zone, wall))
 }
 
@@ -84,7 +82,7 @@ proof fn Alarm.is_not_forgotten(self, wall: WallTime) {
   spec done = @done_through()
 
   claim if can_still_fire(@schedule, wall, done)
-      and has_passed(@schedule, @zone, wall, @set_at, done) {
+      and has_passed(@schedule, @zone, wall, @begins_at(), done) {
     wall <= reading_at(done, max_offset)
       and (@has_fired_for(wall)
         or @silenced.has(wall)
@@ -106,11 +104,9 @@ internal proof fn Alarm.owes_only_the_past(self, wall: WallTime) {
 
 // Only a snooze can name a local time that's too old to be remembered.
 proof fn Alarm.last_has_fired(self) {
-  claim if @last is some(firing) {
-    firing.is_snooze or is_recent(@schedule, firing.wall, firing.at)
-  }
+  claim if @last is some(firing) { firing.is_snooze or is_recent(firing.wall, firing.at) }
 
-  claim if @last is some(firing) and is_recent(@schedule, firing.wall, firing.at) {
+  claim if @last is some(firing) and is_recent(firing.wall, firing.at) {
     firing.wall <= reading_at(firing.at, max_offset) and @has_fired_for(firing.wall)
   }
 
@@ -120,7 +116,7 @@ proof fn Alarm.last_has_fired(self) {
 // From the memory that `set_silenced` builds to what it claims.
 proof fn Alarm.silencing_is_exact(self, before: Alarm, wall: WallTime, is_silent: Bool) {
   spec done = before.done_through()
-  spec is_near = is_recent(@schedule, wall, done) and wall <= reading_at(done, max_offset)
+  spec is_near = is_recent(wall, done) and wall <= reading_at(done, max_offset)
 
   require @has_same_course(before), @planned_at == done
   require @fired.has(wall) == (is_near and before.has_fired_for(wall))
@@ -134,7 +130,7 @@ proof fn Alarm.silencing_is_exact(self, before: Alarm, wall: WallTime, is_silent
   require @silenced.has(wall) == is_silent or is_silent and wall <= reading_at(done, -max_offset)
   require if @schedule.pattern.matches(wall)
       and before.silenced.has(wall)
-      and has_passed(@schedule, @zone, wall, @set_at, done) {
+      and has_passed(@schedule, @zone, wall, @begins_at(), done) {
     is_silent
   }
 

@@ -68,6 +68,11 @@ pub fn Phone.report(edit self, destination: Zone, since: Moment) {
   @after_call()
 }
 
+pub fn Phone.travel(edit self, destination: Zone, since: Moment) {
+  @alarm.travel(destination, since)
+  @after_call()
+}
+
 // Takes the next firing, however far off it is.
 pub fn Phone.ring(edit self) -> Rang? {
   announced = @alarm.next()
@@ -100,5 +105,10 @@ pub fn Phone.skip(edit self) -> Rang? {
 
 pub fn Phone.resume(edit self, now: Moment, first: Date, last: Date?) {
   @alarm.resume(now, first, last)
+  @after_call()
+}
+
+pub fn Phone.edit(edit self, now: Moment, pattern: Pattern) {
+  @alarm.edit(now, pattern)
   @after_call()
 }
