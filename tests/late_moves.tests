@@ -209,8 +209,9 @@ fn date_of(day: Day) -> time.Date { time.date(instant(0) + 24h * day) }
 
 fn Days.are_in_order(self) -> Bool { @first <= (@last else @first) }
 
+// This has all that any pattern could allow, since an edit may bring them into use.
 fn Pair.readings_on(self, days: Days) -> List<Int> {
-  readings(@setting, @past).filter(reading => {
+  readings(Setting { ..@setting, quarters: 0, hours: 0, days: :daily }, @past).filter(reading => {
     day = reading.floor_div(24h.micros())
     days.first <= day <= (days.last else day)
   })
@@ -272,6 +273,40 @@ test "an alarm agrees with the model, however it's put off" (
   var pair = Pair(setting, past, home)
   for (calls, step) in turns {
     for call in calls { pair.put_off(call) }
+    pair.step(step)
+  }
+
+  for step in [Step.restart, :wait(60), :wait(60), :wait(60), :restart] { pair.step(step) }
+}
+
+// Only the setting's pattern is used. Most dates would be refused, so an edit needn't have one.
+data Edit { dated: Dated?, setting: Setting }
+type TurnsWithEdits = List<(PutOffs, Edit?, Step)> where it.size <= 12
+
+fn Pair.edit(edit self, call: Edit) {
+  now = call.dated.map(dated => @date(dated)) else @now
+  setting = Setting { ..call.setting, gap: @setting.gap, repeat: @setting.repeat }
+
+  // The model doesn't know all that's due after the end.
+  if now > end { return }
+  var is_accepted = true
+  pattern = setting.schedule(@past).pattern
+  @alarm.edit(moment(now), pattern) catch _ { is_accepted = false }
+  expect is_accepted == @model.edit(all_due(setting, @past, @journey), now)
+  if is_accepted { @setting = setting }
+}
+
+test "an alarm agrees with the model, however it's edited" (
+  setting: Setting,
+  past: Past,
+  home: Place,
+  turns: TurnsWithEdits,
+) {
+  set_time_limit(120s)
+  var pair = Pair(setting, past, home)
+  for (calls, change, step) in turns {
+    for call in calls { pair.put_off(call) }
+    if change is some(call) { pair.edit(call) }
     pair.step(step)
   }
 

@@ -13,7 +13,7 @@ pub fn ring_of(firing: Firing) -> Ring {
 pub type Memory {
   repeat: Repeat,
   recurrence: Recurrence,
-  set_at: Int,
+  begins_at: Int,  // When it was set or last edited.
   pub readonly done: Int,
   waiting: List<Due>,
   fired: Set<Int> = Set(),
@@ -23,7 +23,7 @@ pub type Memory {
 }
 
 pub fn Memory.new(repeat: Repeat, recurrence: Recurrence, now: Int, all: [Due]) -> Memory {
-  Memory { repeat, recurrence, set_at: now, done: now, waiting: all.filter(due => due.at > now) }
+  Memory { repeat, recurrence, begins_at: now, done: now, waiting: all.filter(due => due.at > now) }
 }
 
 fn Memory.has_had_its_turn(self) -> Bool { @recurrence is :once and not @fired.is_empty() }
@@ -46,7 +46,7 @@ pub fn Memory.fire(edit self, now: Int) -> Ring? {
   }
 
   @waiting.retain(due => due.at > first.due.at)
-  @done = first.due.at
+  @done = max(@done, first.due.at)
   @last = first.due
   @snoozed = none
   first
@@ -91,9 +91,9 @@ pub fn Memory.move(edit self, all: [Due], at: Int) {
     all.filter(due => due.at > @done and (@repeat is :both or not @fired.has(due.reading)))
 
   // Nothing that was waiting is dropped, unless it has fired or the journey no longer has it due
-  // since the alarm was set.
+  // since the alarm was set or last edited.
   kept = Set.of(waiting.map(due => due.reading))
-  since_set = Set.of(all.filter(due => due.at > @set_at).map(due => due.reading))
+  since_set = Set.of(all.filter(due => due.at > @begins_at).map(due => due.reading))
   missed = since_set.difference(kept).difference(@fired)
   soonest = max(at, @done + 1)
   for due in @waiting {
@@ -108,4 +108,17 @@ pub fn Memory.move(edit self, all: [Due], at: Int) {
 
   waiting.retain(due => not @silent.has(due.reading))
   @waiting = waiting.sorted_by(due => (due.at, due.reading))
+}
+
+// `all` is what the new pattern has due on the journey. Returns false if it's refused.
+pub fn Memory.edit(edit self, all: [Due], now: Int) -> Bool {
+  if now < @begins_at or now < (@last?.at else now) { return false }
+  @begins_at = now
+  @done = now
+  @waiting = all.filter(
+    due => due.at > now
+      and not @silent.has(due.reading)
+      and (@repeat is :both or not @fired.has(due.reading))
+  )
+  true
 }

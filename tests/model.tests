@@ -61,7 +61,7 @@ pub fn Timeline.then(self, destination: Timeline, at: Int) -> Timeline {
 pub data Setting { quarters: Quarters, hours: Hours, days: Days, gap: Gap, repeat: Repeat }
 type Quarters = Int where 0 <= it < 15
 type Hours = Int where 0 <= it < 0xff_ffff
-type Days = daily | wednesdays | leap_day | in_march
+pub type Days = daily | wednesdays | leap_day | in_march
 
 fn allowed(mask: Int, count: Size) -> List<Int> {
   List.filled_by(count, i => i).filter(i => (mask >> i) & 1 == 0)
