@@ -25,6 +25,7 @@ pub type Call =
   | skip
   | pause(Date, Date?)
   | resume(Moment, Date, Date?)
+  | edit(Moment, Pattern)
   | restart
 
 // Where a call says that the alarm is, and since when. A tied alarm doesn't travel.
@@ -80,16 +81,26 @@ spec fn Call.leaves_snooze(self, last: Firing?, asked_for: Moment?) -> Moment? {
   }
 }
 
+// The pattern that its owner expects after this call, and the instant after which it counts.
+spec fn Call.leaves_pattern(
+  self,
+  last: Firing?,
+  asked_for: (Pattern, Moment),
+) -> (Pattern, Moment) {
+  match self {
+    :edit(now, pattern) if now >= asked_for.1 and now >= (last?.at else now) => (pattern, now)
+    else => asked_for
+  }
+}
+
 // Whether the alarm's memory of a local time agrees with whether it has fired and is silenced.
 spec fn is_tracked(alarm: Alarm, wall: WallTime, has_fired: Bool, is_silent: Bool) -> Bool {
-  if not alarm.schedule.pattern.matches(wall) or instant_of(wall, -26h) <= alarm.set_at {
-    return true
-  }
+  if instant_of(wall, -26h) <= alarm.begins_at() { return true }
 
   if instant_of(wall, -26h) > alarm.done_through() {
-    alarm.silenced.has(wall) == is_silent and alarm.accounts_for(wall, has_fired)
+    alarm.is_silent(wall) == is_silent and alarm.accounts_for(wall, has_fired)
   } else {
-    is_silent or not alarm.silenced.has(wall) and alarm.accounts_for(wall, has_fired)
+    is_silent or not alarm.is_silent(wall) and alarm.accounts_for(wall, has_fired)
   }
 }
 
@@ -103,10 +114,9 @@ spec fn Call.keeps_track(
 ) -> Bool {
   opaque
 
-  is_silent = @leaves_silent(before, wall, before.silenced.has(wall))
-  not before.schedule.pattern.matches(wall)
-    or is_silent and instant_of(wall, -26h) <= before.done_through()
-    or after.silenced.has(wall) == is_silent and after.keeps_account(before, wall, firing)
+  is_silent = @leaves_silent(before, wall, before.is_silent(wall))
+  is_silent and instant_of(wall, -26h) <= before.done_through()
+    or after.is_silent(wall) == is_silent and after.keeps_account(before, wall, firing)
 }
 
 proof fn Call.stays_tracked(
@@ -120,7 +130,7 @@ proof fn Call.stays_tracked(
 ) {
   spec fires_now = firing is some(given) and before.awaits(wall, given.at)
 
-  require (after.schedule, after.set_at) == (before.schedule, before.set_at)
+  require after.begins_at() >= before.begins_at()
   require after.done_through() >= before.done_through()
 
   claim if is_tracked(before, wall, has_fired, is_silent)
@@ -155,11 +165,15 @@ fn make(edit alarm: Alarm, call: Call) -> Firing? {
     }
 
   claim alarm.last == (result else (old alarm).last) and alarm.remembers(old alarm)
-  claim (alarm.schedule, alarm.set_at, alarm.recurrence, alarm.anchor)
-    == old (alarm.schedule, alarm.set_at, alarm.recurrence, alarm.anchor)
+  claim (alarm.schedule.gap, alarm.schedule.repeat, alarm.set_at, alarm.recurrence, alarm.anchor)
+    == old (alarm.schedule.gap, alarm.schedule.repeat, alarm.set_at, alarm.recurrence, alarm.anchor)
+  claim (alarm.schedule.pattern, alarm.begins_at()) == call.leaves_pattern(
+    (old alarm).last,
+    ((old alarm).schedule.pattern, (old alarm).begins_at()),
+  )
   claim if result is some(firing) {
-    firing.at > (old alarm).done_through()
-      and (firing.is_snooze or not (old alarm).is_schedule_over())
+    firing.at > ((old alarm).last?.at else alarm.set_at)
+      and (firing.is_snooze or firing.at > alarm.begins_at() and not (old alarm).is_schedule_over())
   }
 
   claim if alarm.schedule.repeat is not :both and result is some(firing) and not firing.is_snooze {
@@ -176,6 +190,7 @@ fn make(edit alarm: Alarm, call: Call) -> Firing? {
     :skip => _ = alarm.skip()
     :pause(first, last) => alarm.pause(first, last) catch _ {}
     :resume(now, first, last) => alarm.resume(now, first, last) catch _ {}
+    :edit(now, pattern) => alarm.edit(now, pattern) catch _ {}
     :restart => {
       again = restarted(alarm) else panic("it's proved to read back")
       proof again.acts_like(alarm)
@@ -188,12 +203,17 @@ fn make(edit alarm: Alarm, call: Call) -> Firing? {
 
 // Makes the calls, and returns the firings that they gave.
 pub fn live(edit alarm: Alarm, calls: [Call]) -> List<Firing> {
-  // The instants increase strictly, and go on from where the alarm was.
+  spec start = (old alarm).last?.at else (old alarm).set_at
+
+  // The instants increase strictly, and go on from where the alarm was. Only a snooze can be from
+  // before its last edit.
   claim every j in 0..result.size {
     every i in 0..j { result[i].at < result[j].at }
   }
 
-  claim every firing in result { firing.at > (old alarm).done_through() }
+  claim every firing in result {
+    firing.at > start and (firing.is_snooze or firing.at > (old alarm).begins_at())
+  }
 
   // After its very first firing, a once-only alarm only gives snoozes.
   claim every i, firing in result {
@@ -205,10 +225,12 @@ pub fn live(edit alarm: Alarm, calls: [Call]) -> List<Firing> {
   var fired = List<Firing>()
   for call in calls {
     invariant every firing in fired {
-      (old alarm).done_through() < firing.at <= alarm.done_through()
+      start < firing.at <= (alarm.last?.at else alarm.set_at)
+        and (firing.is_snooze or firing.at > (old alarm).begins_at())
     }
 
-    invariant alarm.done_through() >= (old alarm).done_through()
+    invariant (alarm.last?.at else alarm.set_at) >= start
+    invariant alarm.begins_at() >= (old alarm).begins_at()
     invariant (alarm.last is none) == ((old alarm).last is none and fired.is_empty())
     invariant alarm.recurrence == (old alarm).recurrence
 
@@ -240,6 +262,34 @@ pub fn next_after(edit alarm: Alarm, calls: [Call]) -> (Firing?, ProofOnly<Momen
   }
 
   (alarm.next(), proof_only(asked_for))
+}
+
+// Makes the calls. Returns the firing that's next, and the pattern and the instant of the last
+// edit, which are worked out from the calls and the firings.
+pub fn next_after_edits(
+  edit alarm: Alarm,
+  calls: [Call],
+) -> (Firing?, ProofOnly<Pattern>, ProofOnly<Moment>) {
+  spec next = result.0
+  spec pattern = result.1
+  spec edited_at = result.2
+
+  claim alarm.schedule.pattern == pattern and alarm.begins_at() == edited_at
+
+  // Nobody is woken for an old time, or for one that had gone when they made the edit.
+  claim if next is some(firing) and not firing.is_snooze {
+    firing.at > edited_at and pattern.matches(firing.wall)
+  }
+
+  spec var asked_for = (alarm.schedule.pattern, alarm.edited_at else alarm.set_at)
+  for call in calls {
+    invariant (alarm.schedule.pattern, alarm.begins_at()) == asked_for
+
+    spec asked_for = call.leaves_pattern(alarm.last, asked_for)
+    _ = make(edit alarm, call)
+  }
+
+  (alarm.next(), proof_only(asked_for.0), proof_only(asked_for.1))
 }
 
 // Makes the calls, and returns the offset that the alarm then has for this instant.
@@ -305,7 +355,9 @@ pub fn one_local_time(
   spec is_silent = result.3
   spec is_both = alarm.schedule.repeat is :both
 
-  claim (alarm.schedule, alarm.set_at, alarm.recurrence) == (old schedule, now, recurrence)
+  // `next_after_edits` says what its pattern is, and when it begins.
+  claim (alarm.schedule.gap, alarm.schedule.repeat) == old (schedule.gap, schedule.repeat)
+  claim (alarm.set_at, alarm.recurrence) == (now, recurrence)
 
   // If it's silenced, it doesn't fire, whatever moves have been reported.
   claim every at: Moment { not (is_silent and alarm.awaits(wall, at)) }
@@ -327,16 +379,19 @@ pub fn one_local_time(
     }
   }
 
-  // It only fires if the journey has it due at some time since the alarm was set.
+  // It only fires if the journey has it due at some time since the alarm was set or last edited.
   claim every at: Moment {
-    if alarm.awaits(wall, at) { alarm.schedule.is_due_after(alarm.zone, wall, now) }
+    if alarm.awaits(wall, at) {
+      alarm.schedule.is_due_after(alarm.zone, wall, alarm.begins_at())
+    }
   }
 
-  // If the journey has it due at any time since the alarm was set, it has fired or it's going to,
-  // unless it's silenced, or a late move was reported when it was already past the limit.
+  // If the journey has it due at any time since the alarm was set or last edited, it has fired or
+  // it's going to, unless it's silenced, or a late move was reported when it was already past the
+  // limit.
   claim every due: Moment {
     if alarm.schedule.fires(alarm.zone, wall, due)
-        and due > now
+        and due > alarm.begins_at()
         and not alarm.is_schedule_over()
         and not is_silent {
       has_fired or is_past_limit or any at: Moment { alarm.awaits(wall, at) }

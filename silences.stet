@@ -25,6 +25,11 @@ pub spec fn Silences.covers(self, pattern: Pattern, wall: WallTime) -> Bool {
 // Returns a minute in this direction, such that all those from this time up to it are silent.
 pub fn Silences.exit(self, from: WallTime, direction: Direction) -> Int {
   proved require @has(from)
+  claim direction.precedes(from, result)
+  claim calendar.first_minute - 1 <= result <= calendar.last_minute + 1
+  claim every wall: WallTime {
+    if not direction.precedes(wall, from) and direction.precedes(wall, result) { @has(wall) }
+  }
 
   if @lasting.has(from) { @lasting.exit(from, direction) } else { @skipped.exit(from, direction) }
 }
@@ -34,6 +39,12 @@ pub fn Silences.pause(edit self, first: WallTime, last: WallTime) {
 }
 
 pub fn Silences.skip(edit self, pattern: Pattern, wall: WallTime) {
+  claim every other: WallTime {
+    if pattern.matches(wall) {
+      @covers(pattern, other) == (other == wall or (old self).covers(pattern, other))
+    }
+  }
+
   previous = pattern.seek(wall - 1, calendar.first_minute, :backward)
   @skipped.set((previous else (wall - 1)) + 1, wall, true)
 }
@@ -45,9 +56,21 @@ pub fn Silences.lift(edit self, first: WallTime, last: WallTime) {
 
 // Returns the same silences, with each skip of this pattern narrowed to its own minute.
 pub fn Silences.for_any_pattern(self, pattern: Pattern) -> Silences {
+  claim terminates
+  claim every wall: WallTime {
+    result.lasting.has(wall) == @covers(pattern, wall) and not result.skipped.has(wall)
+  }
+
   var lasting = @lasting, start = calendar.first_minute
   while @skipped.first_from(start) is some(from)
       and pattern.seek(from, calendar.last_minute, :forward) is some(wall) {
+    invariant every other: WallTime {
+      lasting.has(other)
+        == if other < start { @covers(pattern, other) } else { @lasting.has(other) }
+    }
+
+    decreases calendar.last_minute - start
+
     if @skipped.has(wall) { lasting.set(wall, wall, true) }
     start = wall + 1
   }
@@ -58,14 +81,20 @@ pub fn Silences.for_any_pattern(self, pattern: Pattern) -> Silences {
 // Earlier versions saved skips and pauses in one set, and may have dropped its times through
 // `forgotten`. Some such sets could have come from either, so this takes all that it can as paused.
 pub fn Silences.from_mixed(mixed: Spans, pattern: Pattern, forgotten: Int) -> Silences {
+  claim terminates
+  claim every wall: WallTime { result.has(wall) == mixed.has(wall) }
+
   var silences = Silences {}, start = calendar.first_minute
   while mixed.first_from(start) is some(first) {
+    invariant every wall: WallTime { silences.has(wall) == (wall < start and mixed.has(wall)) }
+    decreases calendar.last_minute - start
+
     start = mixed.exit(first, :forward)
     last = start - 1
 
     // A pause begins at midnight. A skip ends at one of the pattern's times, and a resume can end a
     // pause at any other.
-    paused_from = if first <= forgotten + 1 {
+    paused_from = if first - 1 <= forgotten {
       first
     } else {
       start_of_day(first + minutes_per_day - 1)

@@ -19,7 +19,7 @@ pub fn Alarm.skip(edit self) -> Firing? {
 
   claim every wall: WallTime {
     if result is not none {
-      @is_resilenced(old self, wall, (old @silenced).has(wall) or (old self).is_next_for(wall))
+      @is_resilenced(old self, wall, (old self).is_silent(wall) or (old self).is_next_for(wall))
     }
   }
 
@@ -31,9 +31,7 @@ pub fn Alarm.skip(edit self) -> Firing? {
 // Adds the local times that are due at this instant to those that are silenced.
 fn Alarm.silenced_with_firing(self, at: Moment) -> Silences {
   claim every wall: WallTime {
-    if @schedule.pattern.matches(wall) {
-      result.has(wall) == (@silenced.has(wall) or @awaits(wall, at))
-    }
+    result.covers(@schedule.pattern, wall) == (@is_silent(wall) or @awaits(wall, at))
   } by {
     @schedule.due_near_its_time(@zone, wall)
   }
@@ -42,9 +40,8 @@ fn Alarm.silenced_with_firing(self, at: Moment) -> Silences {
   near = local_times_near(@schedule, at)
   for i, wall in near {
     invariant every other: WallTime {
-      if @schedule.pattern.matches(other) {
-        silenced.has(other) == (@silenced.has(other) or near[..i].has(other) and @awaits(other, at))
-      }
+      silenced.covers(@schedule.pattern, other)
+        == (@is_silent(other) or near[..i].has(other) and @awaits(other, at))
     }
 
     if @is_waiting_for(wall, at) { silenced.skip(@schedule.pattern, wall) }
@@ -71,7 +68,7 @@ pub fn Alarm.pause(edit self, first: Date, last: Date? = none) fails DatesOutOfO
   claim @has_same_course(old self) and @remembers(old self)
   claim every wall: WallTime {
     if succeeds {
-      @is_resilenced(old self, wall, (old @silenced).has(wall) or is_on_dates(wall, first, last))
+      @is_resilenced(old self, wall, (old self).is_silent(wall) or is_on_dates(wall, first, last))
     }
   }
 
@@ -90,7 +87,7 @@ pub fn Alarm.resume(edit self, now: Moment, first: Date, last: Date? = none) fai
   claim every wall: WallTime {
     if succeeds {
       is_lifted = is_on_dates(wall, first, last) and not (old self).is_too_late_to_resume(wall, now)
-      @is_resilenced(old self, wall, (old @silenced).has(wall) and not is_lifted)
+      @is_resilenced(old self, wall, (old self).is_silent(wall) and not is_lifted)
     }
   }
 
@@ -109,8 +106,8 @@ pub fn Alarm.resume(edit self, now: Moment, first: Date, last: Date? = none) fai
 // by.
 fn Alarm.silenced_without(self, start: WallTime, end: WallTime, now: Moment) -> Silences {
   claim every wall: WallTime {
-    result.has(wall)
-      == (@silenced.has(wall)
+    result.covers(@schedule.pattern, wall)
+      == (@is_silent(wall)
         and (not (start <= wall <= end) or @schedule.is_gone_by(@zone, wall, now)))
   } by {
     @schedule.goes_near_its_time(@zone, wall, now)
@@ -122,8 +119,8 @@ fn Alarm.silenced_without(self, start: WallTime, end: WallTime, now: Moment) -> 
   var silenced = @silenced
   for wall in near..min(far, end + 1) {
     invariant every other: WallTime {
-      silenced.has(other)
-        == (@silenced.has(other)
+      silenced.covers(@schedule.pattern, other)
+        == (@is_silent(other)
           and (not (near <= other < wall) or @schedule.is_gone_by(@zone, other, now)))
     }
 
@@ -160,8 +157,10 @@ fn Alarm.set_silenced(edit self, take silenced: Silences) {
   }
 
   claim @has_same_course(old self) and @remembers(old self)
-  claim every wall: WallTime { @is_resilenced(old self, wall, (old silenced).has(wall)) } by {
-    @silencing_is_exact(old self, wall, (old silenced).has(wall))
+  claim every wall: WallTime {
+    @is_resilenced(old self, wall, (old silenced).covers(@schedule.pattern, wall))
+  } by {
+    @silencing_is_exact(old self, wall, (old silenced).covers(@schedule.pattern, wall))
   }
 
   // What has fired since the last plan depends on what was silenced then. So, as a move does, this
@@ -203,6 +202,11 @@ fn Alarm.recent_firings(self) -> Set<WallTime> {
   var fired = @fired_by_earlier_patterns()
   fired.extend(local_times_near(@schedule, @done_through()).filter(wall => @recalls(wall)))
   fired
+}
+
+// Whether this local time is skipped or paused, whether or not today's pattern allows it.
+internal spec fn Alarm.is_silent(self, wall: WallTime) -> Bool {
+  @silenced.covers(@schedule.pattern, wall)
 }
 
 internal spec fn is_on_dates(wall: WallTime, first: Date, last: Date?) -> Bool {
@@ -252,11 +256,9 @@ internal spec fn Alarm.is_resilenced(self, before: Alarm, wall: WallTime, is_sil
   (every at: Moment {
     @awaits(wall, at) == (not is_silent and before.would_await(wall, at))
   })
-    and if can_still_fire(@schedule, wall, @done_through()) {
-      @silenced.has(wall) == is_silent and @keeps_account(before, wall, none)
+    and if wall > reading_at(@done_through(), -max_offset) {
+      @is_silent(wall) == is_silent and @keeps_account(before, wall, none)
     } else {
-      is_silent
-        or not @schedule.pattern.matches(wall)
-        or not @silenced.has(wall) and @keeps_account(before, wall, none)
+      is_silent or not @is_silent(wall) and @keeps_account(before, wall, none)
     }
 }

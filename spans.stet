@@ -44,8 +44,24 @@ pub fn Spans.set(edit self, first: WallTime, last: WallTime, is_in: Bool) {
 
 // Returns the earliest time in the set that isn't before this minute.
 pub fn Spans.first_from(self, minute: Int) -> WallTime? {
+  claim if result is some(first) { first >= minute and @has(first) }
+  claim every wall: WallTime {
+    if wall >= minute and @has(wall) { result is some(first) and first <= wall }
+  }
+
   count = @edges_through(minute)
-  WallTime.of(if count % 2 == 1 { minute } else { try @edges.get(count) })
+  if count % 2 == 1 { return WallTime.of(minute) }
+
+  // A saved set may have empty spans.
+  for i in count..@edges.size {
+    invariant every wall: WallTime {
+      not (wall >= minute and @has(wall) and @edges_through(wall) <= i)
+    }
+
+    if WallTime.of(@edges[i]) is some(first) and @has(first) { return first }
+  }
+
+  none
 }
 
 // Returns the first minute in this direction that's outside the span that has this time.

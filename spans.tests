@@ -40,3 +40,8 @@ test "saved spans are refused if they're out of order, unfinished or outside the
   expect not is_read([1, 2, 5])
   expect not is_read([1, calendar.last_minute + 2])
 }
+
+test "a saved span that's empty is passed over" {
+  spans = bytes.try_decode<Spans>(bytes.encode(AnyEdges { edges: [1, 1, 5, 9] }))
+  expect spans?.first_from(0) == 5
+}

@@ -102,11 +102,11 @@ internal proof fn Alarm.owes_only_the_past(self, wall: WallTime) {
   }
 }
 
-// Only a snooze can name a local time that's too old to be remembered.
+// Only a snooze or an edit can leave the last firing's local time too old to be remembered.
 proof fn Alarm.last_has_fired(self) {
   claim if @last is some(firing) { firing.is_snooze or is_recent(firing.wall, firing.at) }
 
-  claim if @last is some(firing) and is_recent(firing.wall, firing.at) {
+  claim if @last is some(firing) and is_recent(firing.wall, @done_through()) {
     firing.wall <= reading_at(firing.at, max_offset) and @has_fired_for(firing.wall)
   }
 
@@ -127,7 +127,7 @@ proof fn Alarm.silencing_is_exact(self, before: Alarm, wall: WallTime, is_silent
       none
     }
 
-  require @silenced.has(wall) == is_silent or is_silent and wall <= reading_at(done, -max_offset)
+  require @is_silent(wall) == is_silent or is_silent and wall <= reading_at(done, -max_offset)
   require if @schedule.pattern.matches(wall)
       and before.silenced.has(wall)
       and has_passed(@schedule, @zone, wall, @begins_at(), done) {
