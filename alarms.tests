@@ -307,6 +307,21 @@ test "an alarm that was saved with its skips and pauses together keeps both" {
     == ["06 06:00", "06 08:00", "09 06:00", "09 08:00"].map(at => utc("2027-01-{at}"))
 }
 
+test "an alarm is saved just as the first version with edits saved it" {
+  hex = "8dd6025522fc26743dea65ee6833735988d39ff8bb99cbd7dfebfd81cbb1ea02e09fc901a089bbfb601e007c72"
+    + "456164061e007c724561640683d869b1711486c0b080c0c09085cb051b24da33ba5a5268811b8d1840811b8d1b"
+    + "feffffff811b8d19fe1f811b8d18fe811b8d1b000000401e000069675b6406c0a3a3c0e259611b8492c90183ad"
+    + "42338afbe31e00d8de6e6064061b8492c9010081cbb1ea028790c9012796c901827c7263ec0061621e00344b98"
+    + "5f64061c00c4308b071e005f7272606406"
+  var alarm = well_traveled()
+  alarm.snooze(utc("2027-01-06 06:00"), 1m)
+  alarm.pause(Date { year: 2027, month: 1, day: 9 })
+  alarm.edit(utc("2027-01-06 07:00"), Pattern([6], [30]))
+  expect alarm.skip() is not none
+  expect codec.hex(bytes.encode(alarm)) == hex
+  expect restored(codec.from_hex(hex) else panic("that isn't hex")) == alarm
+}
+
 test "a new alarm with a damaged byte is refused, or is one that could have been set" {
   saved = bytes.encode(in_london(daily(7, 0)))
   for at in 0..saved.size {
