@@ -82,6 +82,8 @@
   put it in the future.
 - A time that's been resumed is like any other. If a later report shows that it was due before the
   resume, it fires or is owed, since I asked to have it back.
+- In an alarm that was saved before edits existed, what a resume left silent at the start of a date is
+  read as skipped if it ends at one of the pattern's times, and otherwise as paused.
 - A saved alarm has no checksum. Damage that leaves another sensible alarm is for the storage to catch.
   So is damage that erases a once-only alarm's firing, marks a time as fired while it's waiting, or
   changes a snooze or a silence that's still to come.

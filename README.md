@@ -93,9 +93,9 @@ To ask for "the next time that the clock shows this", use a `:once` alarm with `
 
 A move takes effect at its date, however late it's reported. What has fired stays as it was, and only
 `:both` fires for that local time again. A local time is *owed* if it has never fired, and the corrected
-journey has it last due after the alarm was set but no later than its last firing. It fires at the move
-or a microsecond after the last firing, whichever is later. Several make one firing, which names the
-earliest.
+journey has it last due after the alarm was set or last edited, but no later than its last firing. It
+fires at the move or a microsecond after the last firing, whichever is later. Several make one firing,
+which names the earliest.
 
 **An alarm only looks back 26 hours.** A local time is only owed if its date and time is later than the
 last firing's UTC date and time less 26 hours. Older ones never fire. So after a firing at 09:00 UTC on
@@ -156,12 +156,46 @@ a time silent if it has been due, even once, or been dropped in a gap. It judges
 last firing, whichever is later, by the journey as then known. Silences leave a waiting snooze alone,
 and a pause costs the same however long it is.
 
+## Changing an alarm's time
+
+```stet
+import time { Date }
+import local/alarms { Alarm, Pattern, Schedule, Zone }
+
+fn main() {
+  midnight = Date { year: 2027, month: 1, day: 6 }.start_of_day()
+  seven = Schedule { pattern: Pattern(hours: [7], minutes: [0]), gap: :at_jump, repeat: :first }
+  var alarm = Alarm(seven, Zone(0h), midnight)
+
+  // It's 06:45, so today's 06:30 has gone.
+  alarm.edit(midnight + 6h + 45m, Pattern(hours: [6], minutes: [30]))
+  if alarm.next() is some(firing) { Console.print("Next at {firing.at}") }
+}
+```
+```text
+Next at 2027-01-07T06:30:00.000Z
+```
+
+`alarm.edit(now, pattern)` replaces the pattern after `now`, and `alarm.edited_at` says when that was
+last done. Nothing that's due at or before `now` gives a scheduled firing, by either pattern, even if
+it's owed, hasn't been taken, or is put there by a later report. So call `fire` first if you want those.
+
+The alarm keeps its other settings, its journey with any planned moves, its pauses and any waiting
+snooze. A skip stays with its own local date and time, and silences no other. What has fired stays
+fired, so an edit doesn't revive a once-only alarm, and only `:both` repeats a local time.
+
+`edit` fails with an `EditError`, and changes nothing, if `now` is before the alarm was set, was last
+edited or last fired.
+
 ## Saving
 
 To keep an alarm across restarts, save `bytes.encode(alarm)` whenever a call changes it, and read it
 with `bytes.try_decode<Alarm>`. That includes its zone's table, so `through` makes it much smaller.
 The reader returns none if the alarm's pattern, table or memory makes no sense. There's no checksum,
 so it can't notice damage that leaves another sensible alarm, such as one for a different minute.
+
+Alarms that earlier versions saved are still read. Those kept skips and pauses together, so a date that
+their skips passed right over is read as paused. That only shows after an edit, and `resume` lifts it.
 
 demo/main.stet shows every policy and a trip. By bench/main.stet, finding a daily alarm's next firing
 in a real zone takes about half a microsecond. NOTES.md has the finer rules.
@@ -193,8 +227,8 @@ rely on std's calendar and its binary format, and assume that memory doesn't run
   A tie never goes to a snooze.
 - A move joins the destination to the alarm's journey at its date, whatever has fired since.
   Traveling leaves a tied alarm just as it was.
-- Until an alarm has fired, a move leaves it just as if it had been set with the whole journey known,
-  and with the same times silenced.
+- Until an alarm has fired, a move leaves it just as if it had been set or last edited with the whole
+  journey known, and with the same times silenced.
 - After a move, whether it's announced, sudden or reported late, each unsilenced local time fires
   exactly when the whole journey has it due, with two exceptions. One that has fired stays silent,
   unless it's set for `:both`. One that's owed, within the 26 hours, fires at the move or a microsecond
@@ -205,27 +239,34 @@ rely on std's calendar and its binary format, and assume that memory doesn't run
   the others, the journey, the last firing and a waiting snooze as they were.
 - Any firing that a resume brings back is later than both `now` and the last firing. A move that's
   reported afterward treats that time like any other, and so can put it in the past.
+- `edit` is refused in just the cases above, and then changes nothing. Otherwise the alarm waits for
+  exactly what the new pattern has due after the edit, apart from what's silenced or would be a repeat,
+  unless it's a once-only alarm that has fired. Its other settings, its journey, its last firing and its
+  snooze stay as they were, and just the same local times are skipped or paused.
 - An alarm that's saved is read back equal to what it was.
 
 **An alarm's whole life,** which is any of its calls and any restarts, in any order (proved.stet)
 - Its journey is the one that was reported. Each instant has the offset of the latest report that's
   dated then or earlier.
+- Each scheduled firing is later than the last edit, and is for a time that that edit's pattern allows.
 - Its firing instants increase strictly, and after its first firing a once-only alarm gives only snoozes.
 - Unless it's set for `:both`, no local date and time is named by two scheduled firings.
 - A local time that's been skipped or paused gives no scheduled firing until a resume lifts it,
-  whatever moves are reported.
+  whatever moves are reported and edits are made.
 - A snooze rings once, at the instant that was asked for, unless it's replaced or dismissed or a
   scheduled firing comes no later. No other snooze rings.
-- No local time is lost. If the journey has one due since the alarm was set, it has fired or the alarm
-  is waiting for it, unless it's silenced, a once-only alarm has fired, or the time was already past the
-  26-hour limit when a move came that was dated at or before the last firing.
-- None is made up. An alarm only waits for a local time that the journey has due since it was set.
+- No local time is lost. If the journey has one due since the alarm was set or last edited, it has fired
+  or the alarm is waiting for it, unless it's silenced, a once-only alarm has fired, or the time was
+  already past the 26-hour limit when a move came that was dated at or before the last firing.
+- None is made up. An alarm only waits for a local time that the journey has due since it was set or last
+  edited.
 
 **Whatever bytes are read,** an alarm that comes of them keeps the rules above for each call, its
 instants increase strictly from its last firing, and if it's once-only it gives at most one scheduled
 firing. Its pattern and its table are valid, and its memory fits them. The reader checks that on every
 read. It isn't proved that some real history led to that alarm, since it keeps no record of earlier
-plans. So the reader believes that a local time has fired if any zone's clocks could have got to it.
+plans or patterns. So the reader believes that a local time has fired if any zone's clocks could have
+got to it, and after an edit, even if it's outside the pattern.
 
 No index or arithmetic in the package can fail.
 
@@ -234,7 +275,8 @@ No index or arithmetic in the package can fail.
 - Copying a real zone's table, which is compared with the `zone` library in ten awkward zones.
 - That a pattern which is accepted matches some time, since every date falls on each weekday.
 - That the reader's test of a pattern is as strict as `Pattern`'s own, which is tried on every bit.
-- That alarms which the first version saved are still read, which is tried on one.
+- That alarms which earlier versions saved are still read, which is tried on three, and that their
+  pauses are told from their skips.
 - That a long pause takes no more saved space than a short one, and that old silences don't pile up.
   bench/main.stet times both lengths.
 - Which error a refusal gives, and that an alarm is `:recurring` and `:tied` by default.
@@ -242,4 +284,4 @@ No index or arithmetic in the package can fail.
 The claims could share a mistake with the code, so tests/ also compares the code with plain models. One
 watches a wall clock tick in generated zones. Another takes every kind of alarm on generated journeys
 to the microsecond, with restarts, and with moves that are dated before, at and after the last firing.
-It does that again with snoozes, skips, pauses and resumes among them.
+It does that again with snoozes, skips, pauses and resumes among them, and again with edits too.
