@@ -139,7 +139,6 @@ proof fn Call.stays_tracked(
   }
 
   if self is :resume(now, _, _) {
-    before.schedule.goes_near_its_time(before.zone, wall, now)
     before.schedule.goes_near_its_time(before.zone, wall, before.done_through())
   }
 }

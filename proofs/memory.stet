@@ -137,7 +137,6 @@ proof fn Alarm.silencing_is_exact(self, before: Alarm, wall: WallTime, is_silent
   claim @is_resilenced(before, wall, is_silent)
 
   @schedule.due_near_its_time(@zone, wall)
-  prove @has_fired_for(wall) == @fired.has(wall)
   prove if before.has_fired_for(wall) { wall <= reading_at(done, max_offset) }
 
   prove every at: Moment {
