@@ -205,6 +205,10 @@ in a real zone takes about half a microsecond. NOTES.md has the finer rules.
 These hold for every pattern, table and instant, and every local time from the year 0 to 9999. They
 rely on std's calendar and its binary format, and assume that memory doesn't run out.
 
+It isn't proved that an earlier version's save is read as it was meant. If it's from before edits
+existed, its skips and pauses can be mistaken for each other. After an edit, one old skip of a monthly
+alarm can then silence every date up to the skipped one, until you `resume` them.
+
 **Patterns and zones**
 - A pattern matches just the dates and times that its lists allow, with each weekday on its real
   dates. `every_hour`, `every_minute` and the defaults leave nothing out.
@@ -222,32 +226,34 @@ rely on std's calendar and its binary format, and assume that memory doesn't run
   names the earliest local time that's due at its instant. These searches always end.
 
 **Each call of an alarm**
-- A new alarm waits for exactly its schedule's later firings. `fire` gives the earliest that it's
-  waiting for once that's due, and a recurring alarm goes on waiting for all the later scheduled ones.
-  A tie never goes to a snooze.
+- A new alarm waits for just the firings that its schedule has after it's set. `fire` gives the earliest
+  once that's due, and a recurring alarm goes on waiting for all the later scheduled ones. If a snooze
+  and a scheduled firing are due at the same instant, it gives the scheduled one.
 - A move joins the destination to the alarm's journey at its date, whatever has fired since.
   Traveling leaves a tied alarm just as it was.
 - Until an alarm has fired, a move leaves it just as if it had been set or last edited with the whole
   journey known, and with the same times silenced.
-- After a move, whether it's announced, sudden or reported late, each unsilenced local time fires
-  exactly when the whole journey has it due, with two exceptions. One that has fired stays silent,
-  unless it's set for `:both`. One that's owed, within the 26 hours, fires at the move or a microsecond
-  after the last firing, whichever is later, unless it was already going to fire sooner.
+- After a move, however late it's reported, each unsilenced local time that's still to come fires
+  exactly when the whole journey has it due. One that has fired doesn't again, unless it's set for `:both`.
+- A time that a move leaves owed fires at the move or a microsecond after the last firing, whichever is
+  later, unless it was already going to fire sooner. One that's past the 26-hour limit never fires.
 - `snooze`, `pause` and `resume` are refused in just the cases above, and then change nothing. `snooze`
   and `dismiss` change only the waiting snooze.
-- `skip`, `pause` and `resume` silence or lift just the local times that they should. They leave all
-  the others, the journey, the last firing and a waiting snooze as they were.
+- `skip` silences the local times of the next scheduled firing, `pause` silences those on its dates, and
+  `resume` lifts those on its dates that are still to come. They leave all other times, the journey, the
+  last firing and a waiting snooze as they were.
 - Any firing that a resume brings back is later than both `now` and the last firing. A move that's
   reported afterward treats that time like any other, and so can put it in the past.
-- `edit` is refused in just the cases above, and then changes nothing. Otherwise the alarm waits for
-  exactly what the new pattern has due after the edit, apart from what's silenced or would be a repeat,
-  unless it's a once-only alarm that has fired. Its other settings, its journey, its last firing and its
-  snooze stay as they were, and just the same local times are skipped or paused.
-- An alarm that's saved is read back equal to what it was.
+- `edit` is refused in just the cases above, and then changes nothing.
+- After an edit, the alarm waits for exactly what the new pattern has due from then on, apart from what's
+  silenced or would be a repeat. A once-only alarm that has fired isn't revived.
+- An edit keeps the other settings, the journey, the last firing and a waiting snooze. Just the same
+  local times are skipped or paused.
+- An alarm that this version saves is read back equal to what it was.
 
 **An alarm's whole life,** which is any of its calls and any restarts, in any order (proved.stet)
-- Its journey is the one that was reported. Each instant has the offset of the latest report that's
-  dated then or earlier.
+- Its journey is the one that was reported, in the order that the reports were made. Each one replaces
+  the journey from its date on, so it cancels any move that's already known for that date or later.
 - Each scheduled firing is later than the last edit, and is for a time that that edit's pattern allows.
 - Its firing instants increase strictly, and after its first firing a once-only alarm gives only snoozes.
 - Unless it's set for `:both`, no local date and time is named by two scheduled firings.
@@ -256,8 +262,9 @@ rely on std's calendar and its binary format, and assume that memory doesn't run
 - A snooze rings once, at the instant that was asked for, unless it's replaced or dismissed or a
   scheduled firing comes no later. No other snooze rings.
 - No local time is lost. If the journey has one due since the alarm was set or last edited, it has fired
-  or the alarm is waiting for it, unless it's silenced, a once-only alarm has fired, or the time was
-  already past the 26-hour limit when a move came that was dated at or before the last firing.
+  or the alarm is waiting for it, unless it's silenced or a once-only alarm has fired. The one other
+  exception is a move that's dated at or before the last firing, which can lose a time that's already
+  past the 26-hour limit.
 - None is made up. An alarm only waits for a local time that the journey has due since it was set or last
   edited.
 
@@ -265,8 +272,8 @@ rely on std's calendar and its binary format, and assume that memory doesn't run
 instants increase strictly from its last firing, and if it's once-only it gives at most one scheduled
 firing. Its pattern and its table are valid, and its memory fits them. The reader checks that on every
 read. It isn't proved that some real history led to that alarm, since it keeps no record of earlier
-plans or patterns. So the reader believes that a local time has fired if any zone's clocks could have
-got to it, and after an edit, even if it's outside the pattern.
+plans or patterns. So damaged bytes can mark a local time as fired when it hasn't, and the reader
+believes them if any zone's clocks could have got to that time.
 
 No index or arithmetic in the package can fail.
 
@@ -279,7 +286,8 @@ No index or arithmetic in the package can fail.
   pauses are told from their skips.
 - That a long pause takes no more saved space than a short one, and that old silences don't pile up.
   bench/main.stet times both lengths.
-- Which error a refusal gives, and that an alarm is `:recurring` and `:tied` by default.
+- Which error a refusal gives, what `is_finished` says, and that an alarm is `:recurring` and `:tied` by
+  default.
 
 The claims could share a mistake with the code, so tests/ also compares the code with plain models. One
 watches a wall clock tick in generated zones. Another takes every kind of alarm on generated journeys
