@@ -2,13 +2,9 @@
 
 ## Open questions about the spec
 
-- Should a skip follow an edit? The ticket doesn't name skips. Today a skip stays with its local time, by
-  rule 10. If I skip tomorrow's 07:00 and add Saturdays, it's still skipped. If I move the alarm to 06:30,
-  it rings tomorrow.
-- Is a whole silent date in an alarm that was saved before edits existed a pause? Those versions saved a
-  skip as all the minutes since the pattern's time before it, so a weekday alarm's skip of Monday has the
-  same bytes as that skip with the weekend paused. Today such dates are read as paused, since an edit
-  must lose no pause. So if that alarm gains Saturdays, that one Saturday is silent until it's resumed.
+- Should a date stay listed as paused if it's resumed when all of it has gone by? Today it does, since
+  the resume lifts none of it, and a late move west would still find it silent. So if I pause the 7th to
+  the 13th, and resume them all at noon on the 9th, the 7th and the 8th are still listed.
 
 ## Rules that must always hold
 
@@ -37,12 +33,18 @@
 14. After an edit, each scheduled firing is later than the edit, and is for a time that my new pattern
     allows.
 15. An edit loses none of my trips or pauses.
+16. My alarm's zone calls an offset a guess just when it's from past a table's cut, however I travel or
+    restart.
+17. A date that my alarm lists as paused gives no scheduled firing until I resume it, and no pause that's
+    still to come is left off the list.
+18. A pattern that I make from another's five lists equals it.
 
 ## Other rules
 
 - An alarm's local times run from the year 0 to 9999. Past those there's no next or previous firing.
 - A zone's offsets are within 26 hours of UTC. Its changes can come in any order, but two at the same
   instant are refused.
+- A table that's given `through` has been cut, even if its zone has no later changes.
 - A local time only counts as skipped if the zone's clocks never show it. One that's jumped over, and
   then shown once the clocks go back, fires when it's shown.
 - If the clocks jump over a local time more than once, the gap policy goes by the first jump.
@@ -71,6 +73,8 @@
 - If a snooze is refused for several reasons, it gives the first of: never fired, before the last
   firing, a bad length, no such instant.
 - Skip, pause, resume and edit are accepted by a finished alarm, and don't revive it.
+- A skip doesn't follow an edit. If I skip tomorrow's 07:00 and add Saturdays, it's still skipped. If I
+  move the alarm to 06:30, it rings tomorrow.
 - An edit to the same pattern is an edit like any other, and drops what's due.
 - A firing that an edit drops hasn't fired. It cancels no snooze, and if the new pattern allows its time
   and a later report puts that after the edit, it fires then.
@@ -82,6 +86,10 @@
   put it in the future.
 - A time that's been resumed is like any other. If a later report shows that it was due before the
   resume, it fires or is owed, since I asked to have it back.
+- A pause that ends on 31 December 9999 is listed as endless.
+- A date whose every minute has been skipped is listed as paused once the alarm is edited.
+- In an alarm that was saved before edits existed, a wholly silent date is read as paused, even if a skip
+  only passed over it.
 - In an alarm that was saved before edits existed, what a resume left silent at the start of a date is
   read as skipped if it ends at one of the pattern's times, and otherwise as paused.
 - A saved alarm has no checksum. Damage that leaves another sensible alarm is for the storage to catch.
