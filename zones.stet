@@ -146,6 +146,10 @@ pub fn Zone.offset_at(self, at: Moment) -> Duration {
   @offset_in(@period_at(at))
 }
 
+// Returns the first instant, from this one on, whose offset is a guess because it's from past a
+// table's cut.
+pub fn Zone.first_guess(self, _from: Moment) -> Moment? { none }
+
 // Returns the least and the greatest offset that are in force around this instant. It looks as far
 // each way as two offsets can differ.
 internal fn Zone.offsets_near(self, at: Moment) -> (Duration, Duration) {
