@@ -416,7 +416,8 @@ spec fn is_no_later(firing: Firing?, wall: WallTime, at: Moment) -> Bool {
     and (first.at < at or first.at == at and first.wall <= wall and not first.is_snooze)
 }
 
-// A move changes the alarm's offsets from then on, and none of its settings or its record.
+// A move changes the alarm's offsets and guesses from then on, and none of its settings or its
+// record.
 internal spec fn Alarm.has_moved(self, before: Alarm, destination: Zone, at: Moment) -> Bool {
   (@schedule, @recurrence, @anchor) == (before.schedule, before.recurrence, before.anchor)
     and (@set_at, @last, @snoozed_until) == (before.set_at, before.last, before.snoozed_until)
@@ -429,6 +430,10 @@ internal spec fn Alarm.has_moved(self, before: Alarm, destination: Zone, at: Mom
         } else {
           destination.offset_at(instant)
         }
+    }
+    and every instant: Moment {
+      @zone.is_guess(instant)
+        == if instant < at { before.zone.is_guess(instant) } else { destination.is_guess(instant) }
     }
 }
 

@@ -37,14 +37,14 @@ spec fn Call.move(self, anchor: Anchor) -> (Zone, Moment)? {
   }
 }
 
-// The journey as its owner reported it, with no regard to firings. An instant's offset comes from
-// the latest report that's dated then or earlier.
-spec fn reported_offset(home: Zone, anchor: Anchor, calls: [Call], instant: Moment) -> Duration {
-  latest = calls.last() else return home.offset_at(instant)
+// The journey as its owner reported it, with no regard to firings. An instant's zone comes from the
+// latest report that's dated then or earlier.
+spec fn reported_zone(home: Zone, anchor: Anchor, calls: [Call], instant: Moment) -> Zone {
+  latest = calls.last() else return home
   if latest.move(anchor) is some((destination, since)) and since <= instant {
-    destination.offset_at(instant)
+    destination
   } else {
-    reported_offset(home, anchor, calls[..calls.size - 1], instant)
+    reported_zone(home, anchor, calls[..calls.size - 1], instant)
   }
 }
 
@@ -291,20 +291,25 @@ pub fn next_after_edits(
   (alarm.next(), proof_only(asked_for.0), proof_only(asked_for.1))
 }
 
-// Makes the calls, and returns the offset that the alarm then has for this instant.
-pub fn offset_after(edit alarm: Alarm, calls: [Call], instant: Moment) -> Duration {
+// Makes the calls. Returns the offset that the alarm then has for this instant, and whether it
+// calls that a guess.
+pub fn offset_after(edit alarm: Alarm, calls: [Call], instant: Moment) -> (Duration, Bool) {
+  spec reported = reported_zone((old alarm).zone, (old alarm).anchor, calls, instant)
+
   // The alarm's journey is its owner's, however late each move was reported.
-  claim result == reported_offset((old alarm).zone, (old alarm).anchor, calls, instant)
+  claim result == (reported.offset_at(instant), reported.is_guess(instant))
 
   for i, call in calls {
     invariant alarm.anchor == (old alarm).anchor
     invariant alarm.zone.offset_at(instant)
-      == reported_offset((old alarm).zone, alarm.anchor, calls[..i], instant)
+      == reported_zone((old alarm).zone, alarm.anchor, calls[..i], instant).offset_at(instant)
+    invariant alarm.zone.is_guess(instant)
+      == reported_zone((old alarm).zone, alarm.anchor, calls[..i], instant).is_guess(instant)
 
     _ = make(edit alarm, call)
   }
 
-  alarm.zone.offset_at(instant)
+  (alarm.zone.offset_at(instant), alarm.zone.first_guess(instant) == instant)
 }
 
 // Sets an alarm and makes the calls. Returns the local times that its scheduled firings named.

@@ -70,6 +70,10 @@ pub fn Zone.new(first: Duration, changes: [Change] = []) -> Zone fails ZoneError
     result.first == first and is_permutation(result.changes.value, changes)
   }
 
+  claim every at: Moment {
+    if succeeds { not result.is_guess(at) }
+  }
+
   if not is_offset(first) { fail :offset_too_large(first) }
   in_order = changes.sorted_by(change => change.at)
   for i, change in in_order {
@@ -85,6 +89,11 @@ pub fn Zone.new(first: Duration, changes: [Change] = []) -> Zone fails ZoneError
 // time. If you give `through`, the offset at that instant lasts forever.
 pub fn Zone.from_tz(source: tz.Zone, through: Moment? = none) -> Zone fails ZoneError {
   claim terminates
+  claim every instant: Moment {
+    if succeeds {
+      result.is_guess(instant) == (through is some(cut) and instant > cut)
+    }
+  }
 
   start = instant_of(calendar.first_minute, max_offset)
   var changes = List<Change>(), at = start
@@ -104,6 +113,11 @@ pub fn Zone.then(self, destination: Zone, at: Moment) -> Zone {
   claim every instant: Moment {
     result.offset_at(instant)
       == if instant < at { @offset_at(instant) } else { destination.offset_at(instant) }
+  }
+
+  claim every instant: Moment {
+    result.is_guess(instant)
+      == if instant < at { @is_guess(instant) } else { destination.is_guess(instant) }
   }
 
   // The table only gains a change of its own where the clocks really do change.
@@ -148,7 +162,16 @@ pub fn Zone.offset_at(self, at: Moment) -> Duration {
 
 // Returns the first instant, from this one on, whose offset is a guess because it's from past a
 // table's cut.
-pub fn Zone.first_guess(self, _from: Moment) -> Moment? { none }
+pub fn Zone.first_guess(self, from: Moment) -> Moment? {
+  claim if result is some(first) { first >= from and @is_guess(first) }
+  claim every at: Moment {
+    if at >= from and @is_guess(at) { result is some(first) and first <= at }
+  }
+
+  none
+}
+
+internal spec fn Zone.is_guess(self, _at: Moment) -> Bool { false }
 
 // Returns the least and the greatest offset that are in force around this instant. It looks as far
 // each way as two offsets can differ.
