@@ -1,5 +1,6 @@
 import bytes
 import codec
+import zone as tz
 import ./helpers { berlin, change, utc, wall }
 
 fn daily(hour: Int, minute: Int, gap: Gap = :at_jump, repeat: Repeat = :first) -> Schedule {
@@ -307,7 +308,7 @@ test "an alarm that was saved with its skips and pauses together keeps both" {
     == ["06 06:00", "06 08:00", "09 06:00", "09 08:00"].map(at => utc("2027-01-{at}"))
 }
 
-test "an alarm is saved just as the first version with edits saved it" {
+test "an alarm that the first version with edits saved is still read" {
   hex = "8dd6025522fc26743dea65ee6833735988d39ff8bb99cbd7dfebfd81cbb1ea02e09fc901a089bbfb601e007c72"
     + "456164061e007c724561640683d869b1711486c0b080c0c09085cb051b24da33ba5a5268811b8d1840811b8d1b"
     + "feffffff811b8d19fe1f811b8d18fe811b8d1b000000401e000069675b6406c0a3a3c0e259611b8492c90183ad"
@@ -318,6 +319,21 @@ test "an alarm is saved just as the first version with edits saved it" {
   alarm.pause(Date { year: 2027, month: 1, day: 9 })
   alarm.edit(utc("2027-01-06 07:00"), Pattern([6], [30]))
   expect alarm.skip() is not none
+  expect restored(codec.from_hex(hex) else panic("that isn't hex")) == alarm
+}
+
+test "an alarm is saved just as the first version with guesses saved it" {
+  hex = "8dd6025522fc26743dea65ee6833735988d39ff8bb99cbd7dfebfd81cbb1ea02e09fc901a089bbfb601e007c72"
+    + "456164061e007c724561640683d869b1711486c0b080c0c09085cb051b24da33ba5a5268811b8d1840811b8d1b"
+    + "feffffff811b8d19fe1f811b8d18fe811b8d1b000000401e000069675b6406c0a3a3c0e259611b8492c90183ad"
+    + "42338afbe31e00d8de6e6064061b8492c9010081cbb1ea028790c9012796c901837c729fb363ec00eb0101e07c"
+    + "f30981060062621e00344b985f64061c00c4308b07621e00c0486f666606001e005f7272606406"
+  var alarm = well_traveled()
+  alarm.snooze(utc("2027-01-06 06:00"), 1m)
+  alarm.pause(Date { year: 2027, month: 1, day: 9 })
+  alarm.edit(utc("2027-01-06 07:00"), Pattern([6], [30]))
+  expect alarm.skip() is not none
+  alarm.travel(Zone.from_tz(tz.Zone.new_utc(), utc("2028-01-06 00:00")), utc("2027-02-01 00:00"))
   expect codec.hex(bytes.encode(alarm)) == hex
   expect restored(codec.from_hex(hex) else panic("that isn't hex")) == alarm
 }

@@ -2,6 +2,7 @@
 
 import zone as tz
 import ./calendar { WallTime, instant_of }
+import ./guesses { Guesses }
 
 // The most that a zone can be ahead of UTC or behind it. It covers all that RFC 8536 recommends for
 // real zones, and it limits how far from an instant a search has to look.
@@ -25,21 +26,28 @@ fn is_offset(offset: Duration) -> Bool { -max_offset <= offset <= max_offset }
 
 // The changes cut time into periods, which are numbered from 0 for the one before the first change.
 // They're frozen so that any number of alarms can share one table.
-pub type Zone { pub readonly first: Duration, pub readonly changes: Frozen<List<Change>> }
+pub type Zone {
+  pub readonly first: Duration,
+  pub readonly changes: Frozen<List<Change>>,
+  guesses: Guesses,
+}
   claim is_offset(@first) and @changes.all(change => is_offset(change.offset))
   claim every j in 0..@changes.size {
     every i in 0..j { @changes[i].at < @changes[j].at }
   }
 
+Zone is Equal
+
 // A saved table is read through `Zone.new`, since testing the claims above would compare every pair
 // of changes.
-pub data Table { first_micros: Int, changes: List<(Moment, Int)> }
+pub data Table { first_micros: Int, changes: List<(Moment, Int)>, guesses: List<Moment> = [] }
 
 pub Zone is StandIn {
   fn stand_in(self) -> Table {
     Table {
       first_micros: @first.micros(),
       changes: @changes.map(change => (change.at, change.offset.micros())),
+      guesses: @guesses.edges,
     }
   }
 
@@ -52,7 +60,8 @@ pub Zone is StandIn {
     }
 
     changes = table.changes.map(((at, micros)) => Change { at, offset: micros * 1us })
-    Zone(table.first_micros * 1us, changes) catch _ { return none }
+    zone = Zone(table.first_micros * 1us, changes) catch _ { return none }
+    Zone { ..zone, guesses: try Guesses.from_edges(table.guesses) }
   }
 }
 
@@ -81,12 +90,12 @@ pub fn Zone.new(first: Duration, changes: [Change] = []) -> Zone fails ZoneError
     if i > 0 and in_order[i - 1].at == change.at { fail :two_changes_at(change.at) }
   }
 
-  Zone { first, changes: Frozen.of(in_order) }
+  Zone { first, changes: Frozen.of(in_order), guesses: Guesses() }
 }
 
 // Makes a table from one of the library's zones, such as `tzdata.load("Europe/Berlin")` returns. By
 // default it has every change through the year 9999, which is about 16,000 for a zone with summer
-// time. If you give `through`, the offset at that instant lasts forever.
+// time. If you give `through`, the offset at that instant lasts forever, but only as a guess.
 pub fn Zone.from_tz(source: tz.Zone, through: Moment? = none) -> Zone fails ZoneError {
   claim terminates
   claim every instant: Moment {
@@ -104,7 +113,8 @@ pub fn Zone.from_tz(source: tz.Zone, through: Moment? = none) -> Zone fails Zone
     at = next
   }
 
-  Zone(Duration.from_seconds(source.offset_at(start).seconds), changes)
+  zone = Zone(Duration.from_seconds(source.offset_at(start).seconds), changes)
+  if through is some(cut) { Zone { ..zone, guesses: Guesses.after(cut) } } else { zone }
 }
 
 // Returns the time that's kept by someone who leaves this zone for another at this instant. Going
@@ -131,7 +141,11 @@ pub fn Zone.then(self, destination: Zone, at: Moment) -> Zone {
   offset = destination.offset_at(at)
   arrival: List<Change> = if offset == @offset_in(kept) { [] } else { [Change { at, offset }] }
   changes = @changes[..kept] + arrival + destination.changes[destination.period_at(at)..]
-  Zone { first: @first, changes: Frozen.of(changes) }
+  Zone {
+    first: @first,
+    changes: Frozen.of(changes),
+    guesses: @guesses.then(destination.guesses, at),
+  }
 }
 
 fn Zone.period_at(self, at: Moment) -> Size {
@@ -168,10 +182,10 @@ pub fn Zone.first_guess(self, from: Moment) -> Moment? {
     if at >= from and @is_guess(at) { result is some(first) and first <= at }
   }
 
-  none
+  @guesses.first_from(from)
 }
 
-internal spec fn Zone.is_guess(self, _at: Moment) -> Bool { false }
+internal spec fn Zone.is_guess(self, at: Moment) -> Bool { @guesses.has(at) }
 
 // Returns the least and the greatest offset that are in force around this instant. It looks as far
 // each way as two offsets can differ.

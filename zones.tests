@@ -65,6 +65,13 @@ test "a saved table is checked as it's read" {
   }) is none
 }
 
+test "a saved table is refused if its guesses are out of order" {
+  (first, second) = (utc("2028-01-06 00:00"), utc("2028-09-01 00:00"))
+  table = berlin().stand_in()
+  expect Zone.from_stand_in(Table { ..table, guesses: [first, second] }) is not none
+  expect Zone.from_stand_in(Table { ..table, guesses: [each(first, second), first] }) is none
+}
+
 test "errors say what's wrong" {
   expect "{ZoneError.offset_too_large(27h)}" == "an offset of 97200s is over 26 hours from UTC"
 }
