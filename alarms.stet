@@ -126,6 +126,9 @@ pub type Alarm {
     }
   }
 
+// Alarms are equal if their settings and their memories are, so equal ones behave alike.
+Alarm is Equal
+
 // Sets an alarm, which fires at the schedule's instants that are later than `now`.
 pub fn Alarm.new(
   take schedule: Schedule,

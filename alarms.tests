@@ -263,6 +263,43 @@ test "a saved alarm keeps its plans and its memory" {
   expect restored(saved[..saved.size - 1]) is none
 }
 
+type Call = fire | skip | travel | edit
+
+fn Alarm.make(edit self, call: Call, now: Moment) -> Firing? {
+  match call {
+    :fire => return @fire(now + 1us)
+    :skip => return @skip()
+    :travel => @travel(new_york(), now)
+    :edit => @edit(now + 1us, Pattern([2, 7], [0]))
+  }
+
+  none
+}
+
+test "equal alarms behave alike, whatever order their memories are in" {
+  hourly = Schedule { pattern: Pattern(every_hour, [0]), gap: :at_jump, repeat: each(Repeat.all) }
+  var alarm = in_london(hourly)
+  expect alarm.run_until("2027-01-06 03:00").size == 3
+  alarm.travel(tokyo(), utc("2027-01-06 02:30"))
+  expect alarm.fired.size > 1 and alarm.overdue.size > 1
+
+  var other = Alarm {
+    ..alarm,
+    fired: Set.of(alarm.fired.keys().reversed()),
+    overdue: Map.of_pairs(alarm.overdue.map((time, at) => (time, at)).reversed()),
+  }
+
+  expect other == alarm and bytes.encode(other) != bytes.encode(alarm)
+  now = utc("2027-01-06 03:00")
+  for _ in 0..2 {
+    call = each(Call.all)
+    expect alarm.make(call, now) == other.make(call, now)
+    expect other == alarm
+  }
+
+  expect alarm.run_until("2027-01-08 00:00") == other.run_until("2027-01-08 00:00")
+}
+
 test "an alarm that the first version saved is still read" {
   hex = "895522743dea65ee6833735988d39ff8bbd7df621ba490c9011e0020061c6264061e00d8de6e60640683d869b1"
     + "711486c0b080c0c09085cb051b24da33ba5a5268811b8d198080811b8d1bfeffffff811b8d19fe1f811b8d18fe"

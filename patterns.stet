@@ -105,6 +105,7 @@ fn has_a_date(days: Allowed, months: Allowed) -> Bool {
 }
 
 pub Pattern is Bytes
+Pattern is Equal
 
 // The lists can be in any order. A pattern that could never match, such as February 30, is refused.
 pub fn Pattern.new(

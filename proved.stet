@@ -150,6 +150,15 @@ pub fn restarted(alarm: Alarm) -> Alarm? {
   bytes.try_decode<Alarm>(bytes.encode(alarm))
 }
 
+// Equal alarms may hold their memories in different orders, but they have the same firing next.
+pub fn next_of_equals(alarm: Alarm, other: Alarm) -> (Firing?, Firing?) {
+  require alarm == other
+  claim result.0 == result.1
+
+  proof alarm.acts_like(other)
+  (alarm.next(), other.next())
+}
+
 // Makes one call, and returns the firing that it gave, if any.
 fn make(edit alarm: Alarm, call: Call) -> Firing? {
   claim every wall: WallTime {

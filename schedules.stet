@@ -24,6 +24,7 @@ pub data Schedule { pattern: Pattern, gap: Gap, repeat: Repeat }
 pub type Firing { pub at: Moment, internal wall: WallTime, pub is_snooze: Bool = false }
 
 pub Firing is Bytes
+Firing is Equal
 
 // Returns the local time that the alarm was set for, which the clocks may have skipped. If several
 // are due at one instant, they make one firing, and this is the earliest of them.

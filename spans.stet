@@ -11,6 +11,7 @@ pub type Spans { edges: List<Edge> }
   claim @edges.is_sorted() and @edges.size % 2 == 0
 
 pub Spans is Bytes
+Spans is Equal
 
 pub fn Spans.new() -> Spans { Spans { edges: [] } }
 

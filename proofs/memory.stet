@@ -166,6 +166,10 @@ proof fn Alarm.firing_keeps_account(self, before: Alarm, wall: WallTime, firing:
 internal proof fn Alarm.acts_like(self, other: Alarm) {
   require self == other
   claim @remembers(other)
+  claim every wall: WallTime {
+    every at: Moment { @awaits(wall, at) == other.awaits(wall, at) }
+  }
+
   claim every wall: WallTime { @keeps_account(other, wall, none) }
 
   // Without these, the search takes far longer.

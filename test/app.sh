@@ -15,7 +15,7 @@ import local/alarms { Alarm, Pattern, Schedule, Zone }
 fn main() {
   seven = Schedule { pattern: Pattern([7], [0]), gap: :at_jump, repeat: :first }
   before = Alarm(seven, Zone(0h), Moment.epoch())
-  var alarm = before
+  var alarm = copy before
   firing = alarm.fire(Moment.epoch() + 7h)
 
   same = [

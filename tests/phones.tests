@@ -73,12 +73,17 @@ pub fn Phone.travel(edit self, destination: Zone, since: Moment) {
   @after_call()
 }
 
+pub fn Phone.fire(edit self, now: Moment) -> Firing? {
+  firing = @alarm.fire(now)
+  @after_call()
+  firing
+}
+
 // Takes the next firing, however far off it is.
 pub fn Phone.ring(edit self) -> Rang? {
   announced = @alarm.next()
-  firing = @alarm.fire(Moment.epoch() + 200_000_000h)
+  firing = @fire(Moment.epoch() + 200_000_000h)
   expect firing == announced
-  @after_call()
   firing.map(rang)
 }
 
