@@ -1,6 +1,7 @@
 // The local times that an alarm is set for. Nothing here knows about zones.
 
 import bytes { Bytes }
+import lemmas
 import time
 import ./calendar { Direction, WallTime, Weekday, date_of, hour_of, minute_of, minutes_per_day }
 
@@ -28,6 +29,35 @@ pub PatternError is Shown {
 data Allowed { bits: u64 }
 
 fn Allowed.has(self, value: Int) -> Bool { 0 <= value < 64 and (@bits >> value) & 1 == 1 }
+
+fn Allowed.list(self) -> List<Int> {
+  claim every value: Int { result.has(value) == @has(value) }
+  claim is_rising(result)
+
+  var values = List<Int>()
+  for value in 0..64 {
+    invariant every other: Int { values.has(other) == (other < value and @has(other)) }
+    invariant is_rising(values)
+
+    if @has(value) { values.push(value) }
+  }
+
+  values
+}
+
+internal spec fn is_rising(values: [Int]) -> Bool {
+  every j in 0..values.size {
+    every i in 0..j { values[i] < values[j] }
+  }
+}
+
+proof fn Allowed.is_its_values(self, other: Allowed) {
+  claim if every value in 0..64 { @has(value) == other.has(value) } { self == other }
+
+  if every value in 0..64 { @has(value) == other.has(value) } {
+    lemmas.same_bits_are_equal(@bits, other.bits)
+  }
+}
 
 // Whether it allows some value, and none that's outside the field.
 fn Allowed.suits(self, field: Field) -> Bool {
@@ -134,6 +164,8 @@ pub fn Pattern.new(
     }
   }
 
+  claim if succeeds { result.has_lists(hours, minutes, weekdays, days, months) }
+
   (minute_set, hour_set) = (Allowed(:minute, minutes), Allowed(:hour, hours))
   (day_set, month_set) = (Allowed(:day, days), Allowed(:month, months))
   weekday_set = Allowed(:weekday, weekdays.map(weekday => Int(weekday) + 1))
@@ -153,6 +185,49 @@ pub fn Pattern.new(
     months: month_set,
     weekdays: weekday_set,
   }
+}
+
+// Each list is in rising order with no duplicates, and the weekdays begin with Monday.
+pub fn Pattern.hours(self) -> List<Int> { @hours.list() }
+pub fn Pattern.minutes(self) -> List<Int> { @minutes.list() }
+pub fn Pattern.days(self) -> List<Int> { @days.list() }
+pub fn Pattern.months(self) -> List<Int> { @months.list() }
+
+pub fn Pattern.weekdays(self) -> List<Weekday> {
+  claim every weekday: Weekday { result.has(weekday) == @weekdays.has(Int(weekday) + 1) }
+  claim is_rising(result.map(weekday => Int(weekday)))
+
+  @weekdays.list().map(number => Weekday.all[number - 1])
+}
+
+// Whether each field allows just the values in its list.
+internal spec fn Pattern.has_lists(
+  self,
+  hours: [Int],
+  minutes: [Int],
+  weekdays: [Weekday],
+  days: [Int],
+  months: [Int],
+) -> Bool {
+  (every weekday: Weekday { @weekdays.has(Int(weekday) + 1) == weekdays.has(weekday) })
+    and every value: Int {
+      @hours.has(value) == hours.has(value)
+        and @minutes.has(value) == minutes.has(value)
+        and @days.has(value) == days.has(value)
+        and @months.has(value) == months.has(value)
+    }
+}
+
+// There's nothing more to a pattern than its lists.
+internal proof fn Pattern.is_its_lists(self, other: Pattern) {
+  claim if other.has_lists(@hours(), @minutes(), @weekdays(), @days(), @months()) { self == other }
+
+  @hours.is_its_values(other.hours)
+  @minutes.is_its_values(other.minutes)
+  @days.is_its_values(other.days)
+  @months.is_its_values(other.months)
+  @weekdays.is_its_values(other.weekdays)
+  prove every value in 1..8 { Int(Weekday.all[value - 1]) + 1 == value }
 }
 
 internal fn Pattern.matches(self, wall: WallTime) -> Bool {

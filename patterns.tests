@@ -26,6 +26,14 @@ test "values may be repeated and in any order" {
   expect Pattern(hours: [9, 7, 9], minutes: [59, 0]) == Pattern([7, 9], [0, 59])
 }
 
+test "a pattern gives its lists in order, with Monday first and no duplicates" {
+  pattern = Pattern([19, 7, 7], [30], [:sunday, :monday])
+  expect pattern.hours() == [7, 19] and pattern.minutes() == [30]
+  expect pattern.weekdays() == [Weekday.monday, :sunday]
+  expect pattern.days() == List.filled_by(31, i => i + 1)
+  expect pattern.months() == List.filled_by(12, i => i + 1)
+}
+
 test "a value outside its field is refused" {
   expect Pattern([24], [0]) fails :out_of_range(:hour, 24)
   expect Pattern([0], [60]) fails :out_of_range(:minute, 60)

@@ -4,15 +4,54 @@
 import bytes
 import time { Date }
 import ./alarms {
-  Alarm, Anchor, Firing, Pattern, Recurrence, Schedule, Zone, every_hour, every_minute, is_on_dates,
+  Alarm, Anchor, Firing, Pattern, Recurrence, Schedule, Weekday, Zone, every_hour, every_minute,
+  is_on_dates,
 }
 import ./calendar { WallTime, instant_of }
+import ./patterns { is_rising }
 
 // The ready-made lists and the defaults leave nothing out.
 pub fn matches_any_time(wall: WallTime) -> Bool {
   claim succeeds and result
 
   Pattern(every_hour, every_minute).matches(wall)
+}
+
+// A pattern gives back just the values that it was given, in rising order.
+pub fn lists_of(
+  hours: [Int],
+  minutes: [Int],
+  weekdays: [Weekday],
+  days: [Int],
+  months: [Int],
+) -> ([List<Int>; 4], List<Weekday>) {
+  claim every i, given in [hours, minutes, days, months] {
+    if succeeds {
+      is_rising(result.0[i]) and every value: Int { result.0[i].has(value) == given.has(value) }
+    }
+  }
+
+  claim every weekday: Weekday {
+    if succeeds { result.1.has(weekday) == weekdays.has(weekday) }
+  }
+
+  pattern = Pattern(hours, minutes, weekdays, days, months)
+  ([pattern.hours(), pattern.minutes(), pattern.days(), pattern.months()], pattern.weekdays())
+}
+
+// A pattern that's made from another's lists equals it. So two with the same lists are equal.
+pub fn remade(pattern: Pattern) -> Pattern {
+  claim succeeds and result == pattern
+
+  again = Pattern(
+    pattern.hours(),
+    pattern.minutes(),
+    pattern.weekdays(),
+    pattern.days(),
+    pattern.months(),
+  )
+  proof pattern.is_its_lists(again)
+  again
 }
 
 // Every call that can change an alarm. The instants can be any at all, in any order.

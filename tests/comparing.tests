@@ -1,6 +1,6 @@
-// Telling whether a call changed an alarm, with and without a restart after every call.
+// Comparing alarms and patterns, with and without a restart after every call.
 
-import alarms { SnoozeError }
+import alarms { Pattern, SnoozeError }
 import ./phones { daily, january }
 
 test "an alarm equals its earlier copy until a call changes it" {
@@ -14,4 +14,14 @@ test "an alarm equals its earlier copy until a call changes it" {
   firing = phone.fire(january(6, "07:00"))
   expect phone.alarm != earlier
   expect firing is not none and firing == earlier.next()
+}
+
+test "an alarm's pattern equals the one that's made from its lists, until Saturday is added" {
+  var phone = daily([7])
+  phone.edit(january(6, "00:00"), Pattern([19, 7, 7], [30], [:sunday, :monday]))
+  pattern = phone.alarm.schedule.pattern
+  (hours, minutes, weekdays) = (pattern.hours(), pattern.minutes(), pattern.weekdays())
+  expect Pattern(hours, minutes, weekdays, pattern.days(), pattern.months()) == pattern
+  expect Pattern(hours, minutes, weekdays + [:saturday], pattern.days(), pattern.months())
+    != pattern
 }
