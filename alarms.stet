@@ -9,9 +9,10 @@ part snoozing, silencing, editing, saving, proofs/memory
 must only panic explicitly
 
 import bytes { Bytes }
-import time { Date }
+import time { Date, DayNumber }
 import ./calendar { WallTime, instant_of, reading_at }
 import ./patterns
+import ./pauses { are_apart, pauses_in }
 import ./schedules
 import ./silences { Silences }
 import ./spans { Spans }
@@ -32,6 +33,8 @@ pub type Schedule = schedules.Schedule
 pub type Gap = schedules.Gap
 pub type Repeat = schedules.Repeat
 pub type Firing = schedules.Firing
+
+pub type Pause = pauses.Pause
 
 pub type Recurrence = recurring | once
 

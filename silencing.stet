@@ -102,6 +102,18 @@ pub fn Alarm.resume(edit self, now: Moment, first: Date, last: Date? = none) fai
   @set_silenced(@silenced_without(start, end, max(now, @last?.at else now)))
 }
 
+// Lists the dates that are silent all day whatever the pattern, in order and joined where they
+// touch.
+pub fn Alarm.pauses(self) -> List<Pause> {
+  claim are_apart(result)
+  claim every day: DayNumber { result.any(pause => pause.has(day)) == @is_paused(day) }
+  claim every wall: WallTime {
+    if result.any(pause => is_on_dates(wall, pause.first, pause.last)) { @is_silent(wall) }
+  }
+
+  pauses_in(@silenced.lasting)
+}
+
 // Takes the local times from start through end out of those that are silenced, unless they've gone
 // by.
 fn Alarm.silenced_without(self, start: WallTime, end: WallTime, now: Moment) -> Silences {
@@ -208,6 +220,8 @@ fn Alarm.recent_firings(self) -> Set<WallTime> {
 internal spec fn Alarm.is_silent(self, wall: WallTime) -> Bool {
   @silenced.covers(@schedule.pattern, wall)
 }
+
+internal spec fn Alarm.is_paused(self, day: DayNumber) -> Bool { @silenced.lasting.has_day(day) }
 
 internal spec fn is_on_dates(wall: WallTime, first: Date, last: Date?) -> Bool {
   day = calendar.date_of(wall).day_number()

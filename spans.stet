@@ -1,7 +1,8 @@
 // A set of local times that's kept as unbroken spans, so that a century costs no more than a week.
 
 import bytes { Bytes }
-import ./calendar { Direction, WallTime }
+import time { DayNumber }
+import ./calendar { Direction, WallTime, minutes_per_day }
 
 // The start of a minute, or the end of the calendar.
 type Edge = Int where calendar.first_minute <= it <= calendar.last_minute + 1
@@ -76,4 +77,79 @@ pub fn Spans.exit(self, from: WallTime, direction: Direction) -> Int {
 
   end = @edges_through(from)
   if direction is :forward { @edges[end] } else { @edges[end - 1] - 1 }
+}
+
+// Returns the first minute after this time that's outside the set.
+fn Spans.end_after(self, from: WallTime) -> Edge {
+  proved require @has(from)
+  claim terminates
+  claim from < result and (WallTime.of(result) is not some(end) or not @has(end))
+  claim every wall: WallTime {
+    if from <= wall < result { @has(wall) }
+  }
+
+  // A saved set may have spans that touch.
+  var end = @exit(from, :forward)
+  while WallTime.of(end) is some(next) and @has(next) {
+    invariant every wall: WallTime {
+      if from <= wall < end { @has(wall) }
+    }
+
+    decreases calendar.last_minute - end
+
+    end = @exit(next, :forward)
+  }
+
+  end
+}
+
+// Whether the set has every minute of this day.
+pub spec fn Spans.has_day(self, day: DayNumber) -> Bool {
+  every wall: WallTime {
+    if wall.floor_div(minutes_per_day) == day { @has(wall) }
+  }
+}
+
+// Returns the first day that's wholly in the set and doesn't begin before this minute, and the last
+// of those that follow it without a break.
+pub fn Spans.days_from(self, minute: Int) -> (DayNumber, DayNumber)? {
+  claim terminates
+  claim if result is some((first, last)) { minute <= first * minutes_per_day and first <= last }
+  claim every day: DayNumber {
+    if minute <= day * minutes_per_day {
+      if result is some((first, last)) {
+        day > last + 1 or @has_day(day) == (first <= day <= last)
+      } else {
+        not @has_day(day)
+      }
+    }
+  }
+
+  var start = minute
+  while @first_from(start) is some(from) {
+    invariant start >= minute
+    invariant every day: DayNumber {
+      if minute <= day * minutes_per_day < start { not @has_day(day) }
+    }
+
+    decreases calendar.last_minute - start
+
+    prove every day: DayNumber {
+      if start <= day * minutes_per_day < from { not @has_day(day) }
+    } by {
+      prove not @has(day * minutes_per_day)
+    }
+
+    start = @end_after(from)
+    (first, last) = (from.ceil_div(minutes_per_day), start.floor_div(minutes_per_day) - 1)
+    if first <= last { return (first, last) }
+  }
+
+  prove every day: DayNumber {
+    if start <= day * minutes_per_day { not @has_day(day) }
+  } by {
+    prove not @has(day * minutes_per_day)
+  }
+
+  none
 }

@@ -45,3 +45,8 @@ test "a saved span that's empty is passed over" {
   spans = bytes.try_decode<Spans>(bytes.encode(AnyEdges { edges: [1, 1, 5, 9] }))
   expect spans?.first_from(0) == 5
 }
+
+test "a day is found even if it's saved as two spans that touch" {
+  spans = bytes.try_decode<Spans>(bytes.encode(AnyEdges { edges: [0, 700, 700, 2880, 2880, 4320] }))
+  expect spans?.days_from(0) == (0, 2)
+}

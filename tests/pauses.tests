@@ -1,0 +1,71 @@
+// Listing an alarm's paused dates, with and without a restart after every call.
+
+import alarms { Alarm, Pattern, Pause, every_hour, every_minute }
+import bytes
+import codec
+import time { Date }
+import ./phones { Phone, daily, january, scheduled }
+
+fn day(number: Int) -> Date { Date { year: 2027, month: 1, day: number } }
+fn days(first: Int, last: Int?) -> Pause { Pause { first: day(first), last: last.map(day) } }
+
+test "pauses are listed in order and joined where they touch, and skips aren't" {
+  var phone = daily([7])
+  expect phone.alarm.pauses().is_empty()
+  expect phone.skip() == scheduled(6, "07:00")
+  expect phone.alarm.pauses().is_empty()
+  phone.edit(january(6, "01:00"), Pattern([8], [0]))
+  expect phone.alarm.pauses().is_empty()
+
+  phone.pause(day(9), day(10))
+  phone.pause(day(11), day(12))
+  phone.pause(day(20), none)
+  expect phone.alarm.pauses() == [days(9, 12), days(20, none)]
+  phone.resume(january(6, "02:00"), day(10), day(10))
+  expect phone.alarm.pauses() == [days(9, 9), days(11, 12), days(20, none)]
+}
+
+test "the dates that a skip passes over aren't listed" {
+  var phone = daily([7])
+  phone.edit(january(6, "01:00"), Pattern([7], [0], days: [31]))
+  expect phone.skip() == scheduled(31, "07:00")
+  expect phone.alarm.pauses().is_empty()
+}
+
+test "the dates that an old save has read as paused are listed, and can be resumed" {
+  // The version before edits saved this alarm for 07:00 on the 1st of each month, after one skip.
+  hex = "8bd6025522743dea65ee6833735988d39ff8bbd7dfebfd81cbb1ea02e988c901e522ca01601e000069675b6406"
+    + "83d869b1711486c0b080c0c09085cb051b24da33ba5a5268811b8d1880811b8d02811b8d19fe1f811b8d18fe81"
+    + "1b8d011e000069675b6406c0a3a3c0e25960e0827c7263ec0060e0"
+  saved = codec.from_hex(hex) else panic("that isn't hex")
+  var phone = Phone(bytes.try_decode<Alarm>(saved) else panic("it was really saved"))
+  phone.edit(january(6, "12:00"), Pattern([7], [0]))
+  expect phone.alarm.pauses() == [days(5, 31)]
+  expect phone.alarm.next()?.at == january(31, "07:00") + 48h
+
+  phone.resume(january(6, "12:00"), day(5), day(31))
+  expect phone.ring() == scheduled(7, "07:00")
+}
+
+test "a resume takes a date off the list, unless all of it has gone by" {
+  var phone = daily([7])
+  phone.pause(day(7), day(13))
+  phone.resume(january(9, "12:00"), day(7), day(13))
+  expect phone.alarm.pauses() == [days(7, 8)]
+}
+
+test "a date whose every minute was skipped is listed after an edit" {
+  var alarm = daily(every_hour, every_minute, set_at: "23:59").alarm
+  for _ in 0..24 * 60 { expect alarm.skip() is not none }
+  expect alarm.pauses().is_empty()
+  alarm.edit(january(6, "23:59"), Pattern([7], [0]))
+  expect alarm.pauses() == [days(7, 7)]
+}
+
+test "a pause to the end of the calendar is listed as endless" {
+  var phone = daily([7])
+  phone.pause(day(9), Date { year: 9999, month: 12, day: 30 })
+  expect phone.alarm.pauses()[0].last == Date { year: 9999, month: 12, day: 30 }
+  phone.pause(day(9), Date { year: 9999, month: 12, day: 31 })
+  expect phone.alarm.pauses() == [days(9, none)]
+}
