@@ -4,7 +4,8 @@ import alarms { Alarm, Pattern, Pause, every_hour, every_minute }
 import bytes
 import codec
 import time { Date }
-import ./phones { Phone, daily, january, scheduled }
+import ../helpers { utc }
+import ./phones { Phone, daily, january, new_york, scheduled }
 
 fn day(number: Int) -> Date { Date { year: 2027, month: 1, day: number } }
 fn days(first: Int, last: Int?) -> Pause { Pause { first: day(first), last: last.map(day) } }
@@ -68,4 +69,43 @@ test "a pause to the end of the calendar is listed as endless" {
   expect phone.alarm.pauses()[0].last == Date { year: 9999, month: 12, day: 30 }
   phone.pause(day(9), Date { year: 9999, month: 12, day: 31 })
   expect phone.alarm.pauses() == [days(9, none)]
+}
+
+// Each of these makes an alarm forget its old silences.
+fn tidy(edit phone: Phone) {
+  match each(0..3) {
+    0 => expect phone.skip() is not none
+    1 => phone.pause(day(20), day(20))
+    else => phone.resume(january(6, "01:00"), day(20), day(20))
+  }
+}
+
+test "a date is still listed while some of it is to come" {
+  var phone = daily([22], home: new_york())
+  expect phone.ring() == scheduled(6, "03:00").naming(5, "22:00")
+  expect phone.ring() == scheduled(7, "03:00").naming(6, "22:00")
+
+  // It's 22:00 on the 6th in New York.
+  phone.pause(day(6), day(6))
+  tidy(edit phone)
+  expect phone.alarm.pauses().first() == days(6, 6)
+}
+
+test "an edit by a clock that's years ahead doesn't let a pause be forgotten" {
+  var phone = daily([7])
+  if each(false, true) { expect phone.ring() == scheduled(6, "07:00") }
+  phone.pause(day(9), day(10))
+  phone.edit(utc("2037-01-06 00:00"), Pattern([8], [0]))
+  tidy(edit phone)
+  expect phone.alarm.pauses().first() == days(9, 10)
+}
+
+test "a date is forgotten once all of it is past the 26-hour limit" {
+  (hour, minute, first) = each((1, 58, 7), (1, 59, 8))
+  var phone = daily([hour], [minute], set_at: "12:00")
+  phone.pause(day(7), day(8))
+  expect phone.ring()?.at == january(9, "00:00") + 1h * hour + 1m * minute
+  expect phone.alarm.pauses() == [days(7, 8)]
+  tidy(edit phone)
+  expect phone.alarm.pauses().first() == days(first, 8)
 }
