@@ -46,6 +46,10 @@ pub fn Alarm.edit(edit self, now: Moment, pattern: Pattern) fails EditError {
     old (@zone, @recurrence, @anchor, @set_at, @last, @snoozed_until),
   )
   claim every wall: WallTime { @is_silent(wall) == (old self).is_silent(wall) }
+  claim every day: DayNumber {
+    if (old self).is_paused(day) { @is_paused(day) }
+  }
+
   claim @remembers(old self)
   claim every wall: WallTime { @keeps_account(old self, wall, none) } by {
     (old @schedule).due_near_its_time(@zone, wall)

@@ -2,10 +2,10 @@
 // and can't be imported by the package's users.
 
 import bytes
-import time { Date }
+import time { Date, DayNumber }
 import ./alarms {
-  Alarm, Anchor, Firing, Pattern, Recurrence, Schedule, Weekday, Zone, every_hour, every_minute,
-  is_on_dates,
+  Alarm, Anchor, Firing, Pattern, Pause, Recurrence, Schedule, Weekday, Zone, every_hour,
+  every_minute, is_on_dates,
 }
 import ./calendar { WallTime, instant_of }
 import ./patterns { is_rising }
@@ -107,6 +107,15 @@ spec fn Call.leaves_silent(self, alarm: Alarm, wall: WallTime, was_silent: Bool)
   }
 }
 
+// Whether its owner has paused this day, and not resumed it since.
+spec fn Call.leaves_paused(self, day: DayNumber, was_paused: Bool) -> Bool {
+  match self {
+    :pause(first, last) => was_paused or Pause { first, last }.has(day)
+    :resume(_, first, last) => was_paused and not Pause { first, last }.has(day)
+    else => was_paused
+  }
+}
+
 // When its owner expects a snooze after this call, if it gives no firing.
 spec fn Call.leaves_snooze(self, last: Firing?, asked_for: Moment?) -> Moment? {
   match self {
@@ -202,6 +211,12 @@ pub fn next_of_equals(alarm: Alarm, other: Alarm) -> (Firing?, Firing?) {
 fn make(edit alarm: Alarm, call: Call) -> Firing? {
   claim every wall: WallTime {
     call.keeps_track(old alarm, alarm, wall, result) or call.comes_too_late(old alarm, wall)
+  }
+
+  claim every day: DayNumber {
+    if call.leaves_paused(day, (old alarm).is_paused(day)) {
+      alarm.is_paused(day) or alarm.is_past_limit(day)
+    }
   }
 
   claim alarm.snoozed_until
@@ -337,6 +352,41 @@ pub fn next_after_edits(
   }
 
   (alarm.next(), proof_only(asked_for.0), proof_only(asked_for.1))
+}
+
+// Makes the calls. Returns the list of pauses, and whether this day has been listed at the start or
+// paused by a call, and not resumed since.
+pub fn pauses_after(
+  edit alarm: Alarm,
+  calls: [Call],
+  day: DayNumber,
+) -> (List<Pause>, ProofOnly<Bool>) {
+  spec is_paused = result.1
+
+  // No pause is left off the list until all of it is past the limit.
+  claim if is_paused {
+    result.0.any(pause => pause.has(day)) or alarm.is_past_limit(day)
+  }
+
+  // Nobody is woken for that day.
+  claim every wall: WallTime {
+    every at: Moment {
+      if is_paused and calendar.date_of(wall).day_number() == day { not alarm.awaits(wall, at) }
+    }
+  } by {
+    alarm.owes_only_the_past(wall)
+    alarm.schedule.due_near_its_time(alarm.zone, wall)
+  }
+
+  spec var was_paused = alarm.pauses().any(pause => pause.has(day))
+  for call in calls {
+    invariant if was_paused { alarm.is_paused(day) or alarm.is_past_limit(day) }
+
+    _ = make(edit alarm, call)
+    spec was_paused = call.leaves_paused(day, was_paused)
+  }
+
+  (alarm.pauses(), proof_only(was_paused))
 }
 
 // Makes the calls. Returns the offset that the alarm then has for this instant, and whether it

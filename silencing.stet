@@ -13,6 +13,10 @@ pub fn Alarm.skip(edit self) -> Firing? {
   claim result == (old self).next_scheduled()
   claim @has_same_course(old self) and @remembers(old self)
   claim if result is none { identical(self, old self) }
+  claim every day: DayNumber {
+    if (old self).is_paused(day) { @is_paused(day) or @is_past_limit(day) }
+  }
+
   claim every wall: WallTime {
     (old self).is_next_for(wall) == (result is some(firing) and (old self).awaits(wall, firing.at))
   }
@@ -72,6 +76,12 @@ pub fn Alarm.pause(edit self, first: Date, last: Date? = none) fails DatesOutOfO
     }
   }
 
+  claim every day: DayNumber {
+    if (old self).is_paused(day) or succeeds and Pause { first, last }.has(day) {
+      @is_paused(day) or @is_past_limit(day)
+    }
+  }
+
   (start, end) = local_times_on(first, last)
   var silenced = @silenced
   silenced.pause(start, end)
@@ -88,6 +98,12 @@ pub fn Alarm.resume(edit self, now: Moment, first: Date, last: Date? = none) fai
     if succeeds {
       is_lifted = is_on_dates(wall, first, last) and not (old self).is_too_late_to_resume(wall, now)
       @is_resilenced(old self, wall, (old self).is_silent(wall) and not is_lifted)
+    }
+  }
+
+  claim every day: DayNumber {
+    if (old self).is_paused(day) and not Pause { first, last }.has(day) {
+      @is_paused(day) or @is_past_limit(day)
     }
   }
 
@@ -175,6 +191,10 @@ fn Alarm.set_silenced(edit self, take silenced: Silences) {
     @silencing_is_exact(old self, wall, (old silenced).covers(@schedule.pattern, wall))
   }
 
+  claim every day: DayNumber {
+    if (old silenced).lasting.has_day(day) { @is_paused(day) or @is_past_limit(day) }
+  }
+
   // What has fired since the last plan depends on what was silenced then. So, as a move does, this
   // writes that down, and starts a new plan.
   done = @done_through()
@@ -222,6 +242,11 @@ internal spec fn Alarm.is_silent(self, wall: WallTime) -> Bool {
 }
 
 internal spec fn Alarm.is_paused(self, day: DayNumber) -> Bool { @silenced.lasting.has_day(day) }
+
+// Whether even the last minute of this day is 26 hours or more before the last firing.
+internal spec fn Alarm.is_past_limit(self, day: DayNumber) -> Bool {
+  @last is some(firing) and instant_of(day * 1440 + 1439, 0h) + 26h <= firing.at
+}
 
 internal spec fn is_on_dates(wall: WallTime, first: Date, last: Date?) -> Bool {
   day = calendar.date_of(wall).day_number()
