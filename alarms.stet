@@ -10,7 +10,7 @@ must only panic explicitly
 
 import bytes { Bytes }
 import time { Date, DayNumber }
-import ./calendar { WallTime, instant_of, reading_at }
+import ./calendar { WallTime, instant_of, minutes_per_day, reading_at }
 import ./patterns
 import ./pauses { are_apart, pauses_in }
 import ./schedules

@@ -28,6 +28,10 @@ pub fn Alarm.skip(edit self) -> Firing? {
   }
 
   firing = try @next_scheduled()
+
+  // Without this, the search takes far longer.
+  prove every wall: WallTime { @is_next_for(wall) == @awaits(wall, firing.at) }
+
   @set_silenced(@silenced_with_firing(firing.at))
   firing
 }
@@ -141,6 +145,10 @@ fn Alarm.silenced_without(self, start: WallTime, end: WallTime, now: Moment) -> 
     @schedule.goes_near_its_time(@zone, wall, now)
   }
 
+  claim every wall: WallTime {
+    if not (start <= wall <= end) { result.lasting.has(wall) == @silenced.lasting.has(wall) }
+  }
+
   // In any zone, the times before `near` have gone by, and those from `far` on are still to come.
   near = max(start, reading_at(now, -max_offset) + 1)
   far = max(start, reading_at(now, max_offset) + 1)
@@ -150,6 +158,10 @@ fn Alarm.silenced_without(self, start: WallTime, end: WallTime, now: Moment) -> 
       silenced.covers(@schedule.pattern, other)
         == (@is_silent(other)
           and (not (near <= other < wall) or @schedule.is_gone_by(@zone, other, now)))
+    }
+
+    invariant every other: WallTime {
+      if not (start <= other <= end) { silenced.lasting.has(other) == @silenced.lasting.has(other) }
     }
 
     if silenced.has(wall) and @schedule.goes_by_at(@zone, wall) > now { silenced.lift(wall, wall) }
@@ -168,10 +180,10 @@ fn local_times_on(first: Date, last: Date?) -> (WallTime, WallTime) fails DatesO
     }
   }
 
-  start = first.day_number() * calendar.minutes_per_day
+  start = first.day_number() * minutes_per_day
   date = last else return (start, calendar.last_minute)
   if date < first { fail DatesOutOfOrder { first, last: date } }
-  (start, (date.day_number() + 1) * calendar.minutes_per_day - 1)
+  (start, (date.day_number() + 1) * minutes_per_day - 1)
 }
 
 fn Alarm.set_silenced(edit self, take silenced: Silences) {
@@ -202,8 +214,7 @@ fn Alarm.set_silenced(edit self, take silenced: Silences) {
   var overdue = @overdue
   overdue.retain((wall, at) => at > done and not silenced.has(wall))
 
-  // No move can bring back a time that's this old, so its silence needn't take up space.
-  if WallTime.of(reading_at(done, -max_offset)) is some(too_old) {
+  if WallTime.of(@last_to_forget(silenced)) is some(too_old) {
     silenced.lift(calendar.first_minute, too_old)
   }
 
@@ -221,6 +232,22 @@ fn Alarm.set_silenced(edit self, take silenced: Silences) {
   @fired = fired
   @overdue = overdue
   @silenced = silenced
+}
+
+// No move can bring back a time that's this old, so its silence needn't take up space. It stops
+// short of any paused date that has yet to pass the 26-hour limit, since that has to be listed.
+fn Alarm.last_to_forget(self, silenced: Silences) -> Int {
+  claim result <= reading_at(@done_through(), -max_offset)
+  claim every day: DayNumber {
+    if silenced.lasting.has_day(day) and not @is_past_limit(day) { result < day * minutes_per_day }
+  }
+
+  too_old = reading_at(@done_through(), -max_offset)
+  within_limit =
+    @last.map(firing => reading_at(firing.at, -max_offset) + 1) else calendar.first_minute
+  midnight = within_limit.floor_div(minutes_per_day) * minutes_per_day
+  (first, _) = silenced.lasting.days_from(midnight, too_old) else return too_old
+  min(too_old, first * minutes_per_day - 1)
 }
 
 fn Alarm.recent_firings(self) -> Set<WallTime> {

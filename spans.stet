@@ -111,8 +111,12 @@ pub spec fn Spans.has_day(self, day: DayNumber) -> Bool {
 }
 
 // Returns the first day that's wholly in the set and doesn't begin before this minute, and the last
-// of those that follow it without a break.
-pub fn Spans.days_from(self, minute: Int) -> (DayNumber, DayNumber)? {
+// of those that follow it without a break. It needn't look for one that begins after `limit`.
+pub fn Spans.days_from(
+  self,
+  minute: Int,
+  limit: Int = calendar.last_minute,
+) -> (DayNumber, DayNumber)? {
   claim terminates
   claim if result is some((first, last)) { minute <= first * minutes_per_day and first <= last }
   claim every day: DayNumber {
@@ -120,13 +124,13 @@ pub fn Spans.days_from(self, minute: Int) -> (DayNumber, DayNumber)? {
       if result is some((first, last)) {
         day > last + 1 or @has_day(day) == (first <= day <= last)
       } else {
-        not @has_day(day)
+        day * minutes_per_day > limit or not @has_day(day)
       }
     }
   }
 
   var start = minute
-  while @first_from(start) is some(from) {
+  while @first_from(start) is some(from) and from <= limit {
     invariant start >= minute
     invariant every day: DayNumber {
       if minute <= day * minutes_per_day < start { not @has_day(day) }
@@ -146,7 +150,7 @@ pub fn Spans.days_from(self, minute: Int) -> (DayNumber, DayNumber)? {
   }
 
   prove every day: DayNumber {
-    if start <= day * minutes_per_day { not @has_day(day) }
+    if start <= day * minutes_per_day <= limit { not @has_day(day) }
   } by {
     prove not @has(day * minutes_per_day)
   }

@@ -124,6 +124,7 @@ type Pair {
   model: Memory,
   journey: List<Period>,
   now: Int,
+  paused: Set<Day> = Set(),
 }
 
 const end = micros(last_tick, :exact)
@@ -176,6 +177,21 @@ fn Pair.step(edit self, step: Step) {
   }
 
   expect @alarm.is_finished() == @model.is_finished()
+  @check_pauses()
+}
+
+// A paused day is listed while any of it is within the limit, and a listed day is silent
+// throughout.
+fn Pair.check_pauses(self) {
+  pauses = @alarm.pauses()
+  for day in -2..=2 {
+    date = date_of(day)
+    if pauses.any(pause => pause.first <= date <= (pause.last else date)) {
+      expect @model.silent.has_all(Set.of(@readings_on(Days { first: day, last: day })))
+    } else if @paused.has(day) {
+      expect @model.last is some(last) and (24h * (day + 1) - 1m + 26h).micros() <= last.at
+    }
+  }
 }
 
 test "an alarm agrees with the model to the microsecond, however late a move is reported" (
@@ -209,6 +225,12 @@ fn date_of(day: Day) -> time.Date { time.date(instant(0) + 24h * day) }
 
 fn Days.are_in_order(self) -> Bool { @first <= (@last else @first) }
 
+fn Days.all(self) -> Set<Day> {
+  var days = Set<Day>()
+  for day in @first..=(@last else 2) { days.add(day) }
+  days
+}
+
 // This has all that any pattern could allow, since an edit may bring them into use.
 fn Pair.readings_on(self, days: Days) -> List<Int> {
   readings(Setting { ..@setting, quarters: 0, hours: 0, days: :daily }, @past).filter(reading => {
@@ -236,6 +258,7 @@ fn Pair.put_off(edit self, call: PutOff) {
       @alarm.pause(date_of(days.first), days.last.map(date_of)) catch _ { is_accepted = false }
       expect is_accepted == days.are_in_order()
       @model.silence(@readings_on(days))
+      @paused.add_all(days.all())
     }
     :resume(dated, days) => @resume(@date(dated), days)
   }
@@ -254,6 +277,7 @@ fn Pair.resume(edit self, now: Int, days: Days) {
   cutoff = max(now, @model.last?.at else now)
   to_come =
     @readings_on(days).filter(reading => instants(judge, @journey, reading).all(at => at > cutoff))
+  @paused = @paused.difference(days.all())
   @model.lift(all_due(@setting, @past, @journey), to_come)
 }
 

@@ -19,7 +19,7 @@ pub type Memory {
   fired: Set<Int> = Set(),
   pub readonly last: Due? = none,
   snoozed: Due? = none,
-  silent: Set<Int> = Set(),
+  pub readonly silent: Set<Int> = Set(),
 }
 
 pub fn Memory.new(repeat: Repeat, recurrence: Recurrence, now: Int, all: [Due]) -> Memory {
