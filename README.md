@@ -41,8 +41,10 @@ fn main() {
 | Call | What it does |
 |-|-|
 | `Pattern(hours, minutes, weekdays, days, months)` | Lists what each field allows. A time has to match all five, and the last three allow anything by default. `every_hour` and `every_minute` are ready-made lists. |
+| `pattern.hours()`, `.minutes()`, `.weekdays()`, `.days()`, `.months()` | Give those lists back, in rising order with no duplicates, and with Monday first. |
 | `Zone(first, changes)` | Makes a zone from your own table. |
-| `Zone.from_tz(zone, through)` | Makes one from `tzdata.load` or `zone.local`. The table runs to the year 9999, unless you end it sooner with `through`. |
+| `Zone.from_tz(zone, through)` | Makes one from `tzdata.load` or `zone.local`. The table runs to the year 9999, unless you cut it with `through`. **Past the cut, an alarm can ring at the wrong hour,** so [renew the table](#tables-that-are-cut-short) before then. |
+| `zone.first_guess(from)` | Finds the first instant from then on whose offset is a guess, because it's past a cut. |
 | `zone.then(destination, at)` | Joins two zones into a journey, which is itself a zone. |
 | `schedule.next(zone, after)` | Finds the first firing that's later than an instant. |
 | `schedule.previous(zone, before)` | Finds the last firing that's earlier than an instant. |
@@ -84,6 +86,36 @@ Next at 2027-01-07T12:00:00.000Z
 | `alarm.travel(destination, at)` | Moves a traveling alarm, as of any instant, past or future. A tied alarm ignores it. |
 | `alarm.change_zone(destination, at)` | Moves any alarm, as when its zone's table is revised. |
 | `alarm.last`, `alarm.is_finished()` | Give its latest firing, and whether it's a once-only alarm that has fired and has no snooze waiting. |
+
+**Either call cancels the moves that are planned for its instant or later,** since nothing tells a revised
+table from a trip that's called off. To keep a trip, join the revised table to the alarm's own journey at
+the instant that you leave.
+
+```stet
+import time { Date }
+import local/alarms { Alarm, Pattern, Schedule, Zone }
+
+fn main() {
+  midnight = Date { year: 2027, month: 1, day: 6 }.start_of_day()
+  seven = Schedule { pattern: Pattern(hours: [7], minutes: [0]), gap: :at_jump, repeat: :first }
+  var alarm = Alarm(seven, Zone(0h), midnight, :recurring, :traveling)
+  departure = midnight + 48h
+  alarm.travel(Zone(-5h), departure)
+
+  // Home is revised to UTC+1. On its own, that table would call off the trip.
+  revised = Zone(1h)
+  alarm.change_zone(revised.then(alarm.zone, departure), midnight + 1h)
+  while alarm.fire(midnight + 72h) is some(firing) { Console.print("Fired at {firing.at}") }
+}
+```
+```text
+Fired at 2027-01-06T06:00:00.000Z
+Fired at 2027-01-07T06:00:00.000Z
+Fired at 2027-01-08T12:00:00.000Z
+```
+
+Your app has to remember the departure, since a journey only has offsets. Everything from then on stays
+as it was, so if a trip home is planned too, report it again with the revised table.
 
 Going east makes a gap and going west makes a repeat, and the alarm's policies apply to those too.
 For `:second` to wait for the destination's occurrence, announce the move before the first one fires.
@@ -143,6 +175,7 @@ Next at 2027-01-14T07:00:00.000Z
 | `alarm.skip()` | Silences every local time that the next scheduled firing stands for, and returns that firing, if there is one. |
 | `alarm.pause(first, last)` | Silences every local time on those dates, both included. Without `last`, it has no end. Pauses add up. |
 | `alarm.resume(now, first, last)` | Lifts the skips and pauses on those dates, for the times that are still to come. |
+| `alarm.pauses()` | Lists the paused dates in order, joined where they touch. Each `Pause` has a `first` and a `last`, which is none if it has no end. |
 
 A snooze comes from `next` and `fire` like any firing. It has `is_snooze` set, and names the local time
 of the firing before it. A scheduled firing that comes no later cancels it. `snooze` fails with a
@@ -155,6 +188,10 @@ owed. A pause goes by the local time's own date, and not the date on which it wo
 a time silent if it has been due, even once, or been dropped in a gap. It judges that at `now` or the
 last firing, whichever is later, by the journey as then known. Silences leave a waiting snooze alone,
 and a pause costs the same however long it is.
+
+A date is only listed if all of it is silent whatever the pattern, so a skip isn't, and nor is a date
+that's partly resumed. A paused date stays listed until a resume lifts some of it, which can't happen once
+all of it has gone by. When all of it is past the 26-hour limit, any skip, pause or resume may drop it.
 
 ## Changing an alarm's time
 
@@ -187,15 +224,110 @@ fired, so an edit doesn't revive a once-only alarm, and only `:both` repeats a l
 `edit` fails with an `EditError`, and changes nothing, if `now` is before the alarm was set, was last
 edited or last fired.
 
+## If the clock was years ahead
+
+An alarm's instants only increase. So **after an edit or a firing that's dated 2037, it's silent until
+2037,** and an edit at the true time is refused. No call undoes that. You can tell by an `edited_at` or a
+`last` that's later than the true time, and the way out is a new alarm.
+
+```stet
+import time { Date }
+import local/alarms { Alarm, Pattern, Schedule, Zone }
+
+fn january(day: Int) -> Date { Date { year: 2027, month: 1, day } }
+
+fn set_again(stuck: Alarm, now: Moment) -> Alarm {
+  var alarm = Alarm(stuck.schedule, stuck.zone, now, stuck.recurrence, stuck.anchor)
+  for pause in stuck.pauses() { alarm.pause(pause.first, pause.last) }
+  alarm
+}
+
+fn main() {
+  midnight = january(6).start_of_day()
+  seven = Schedule { pattern: Pattern(hours: [7], minutes: [0]), gap: :at_jump, repeat: :first }
+  var alarm = Alarm(seven, Zone(0h), midnight, :recurring, :traveling)
+  alarm.travel(Zone(-5h), january(8).start_of_day())
+  alarm.pause(january(9), january(10))
+  alarm.edit(Date { year: 2037, month: 1, day: 6 }.start_of_day(), Pattern(hours: [8], minutes: [0]))
+
+  alarm = set_again(alarm, midnight + 1h)
+  while alarm.fire(midnight + 24h * 6) is some(firing) { Console.print("Fired at {firing.at}") }
+}
+```
+```text
+Fired at 2027-01-06T08:00:00.000Z
+Fired at 2027-01-07T08:00:00.000Z
+Fired at 2027-01-08T13:00:00.000Z
+Fired at 2027-01-11T13:00:00.000Z
+```
+
+The new alarm has the old one's schedule, journey, settings and paused dates. It loses:
+- **Its memory of what has fired.** A once-only alarm that has fired will fire again, and so may a local
+  time that a move west repeats. There's no last firing to snooze.
+- **Its skips,** and what a resume left silent of a date.
+- **Any waiting snooze,** and any firing that was owed, or due by `now` and not taken.
+- **Any pauses that have been dropped.** A firing in 2037 puts the earlier ones past the 26-hour limit,
+  so copy them before any skip, pause or resume.
+
 ## Saving
 
 To keep an alarm across restarts, save `bytes.encode(alarm)` whenever a call changes it, and read it
-with `bytes.try_decode<Alarm>`. That includes its zone's table, so `through` makes it much smaller.
+with `bytes.try_decode<Alarm>`. To tell whether one did, keep a copy from before, and save if
+`alarm != before`. Equal alarms behave alike, though two that behave alike needn't be equal. Patterns,
+schedules, zones and firings can be compared too.
+
 The reader returns none if the alarm's pattern, table or memory makes no sense. There's no checksum,
 so it can't notice damage that leaves another sensible alarm, such as one for a different minute.
 
 Alarms that earlier versions saved are still read. Those kept skips and pauses together, so a date that
-their skips passed right over is read as paused. That only shows after an edit, and `resume` lifts it.
+their skips passed right over is read as paused. `pauses` lists it, and `resume` lifts it. It only
+silences a firing after an edit. Earlier versions can't read what this one saves.
+
+## Tables that are cut short
+
+A saved alarm includes its zone's table, which is about 245 KB for all of Berlin. Cutting it with
+`through` makes that much smaller, but **the offset at the cut then lasts forever.** With Berlin cut in
+January, 07:00 rings at 08:00 local time in July.
+
+Each offset after the cut is a *guess*, which `first_guess` tells you of. So ask whenever your app wakes,
+and renew the table before the guesses begin, with `change_zone` and a later cut. That cancels planned
+moves unless you [keep them](#alarms-that-remember-and-travel).
+
+```stet
+import time { Date }
+import tzdata
+import local/alarms { Alarm, Pattern, Schedule, Zone }
+
+fn berlin_for_a_year(now: Moment) -> Zone {
+  source = tzdata.load("Europe/Berlin") else panic("there's no such zone")
+  Zone.from_tz(source, through: now + 24h * 365)
+}
+
+fn main() {
+  midnight = Date { year: 2027, month: 1, day: 6 }.start_of_day()
+  seven = Schedule { pattern: Pattern(hours: [7], minutes: [0]), gap: :at_jump, repeat: :first }
+  var alarm = Alarm(seven, berlin_for_a_year(midnight), midnight)
+
+  now = Date { year: 2027, month: 12, day: 20 }.start_of_day()
+  if alarm.zone.first_guess(now) is some(guess) and guess < now + 24h * 30 {
+    Console.print("Guessing from {guess}")
+    alarm.change_zone(berlin_for_a_year(now), now)
+  }
+
+  if alarm.zone.first_guess(now) is some(guess) { Console.print("Renewed until {guess}") }
+}
+```
+```text
+Guessing from 2028-01-06T00:00:00.000001Z
+Renewed until 2028-12-19T00:00:00.000001Z
+```
+
+If your app sleeps until the next firing, wake it before the first guess too, since that firing may rest
+on one. A journey has the first zone's guesses before the move, and the destination's from then on, and
+saving keeps them. A table that wasn't cut has none. Nor has one that an earlier version saved, even if
+it was cut, so renew those once.
+
+## More
 
 demo/main.stet shows every policy and a trip. By bench/main.stet, finding a daily alarm's next firing
 in a real zone takes about half a microsecond. NOTES.md has the finer rules.
@@ -214,8 +346,12 @@ alarm can then silence every date up to the skipped one, until you `resume` them
   dates. `every_hour`, `every_minute` and the defaults leave nothing out.
 - A pattern is refused only if a list is empty, a value is out of range or there's no such date, and
   a table only if an offset is over 26 hours or two changes share an instant. Those always are.
-- A journey has the first zone's offsets until the move, and the destination's from then on. The
-  move itself only adds to the table if it changes the offset.
+- A pattern gives back just the values that it was given, in rising order with no duplicates. One that's
+  made from those five lists equals it, so patterns are equal just when their lists are.
+- A journey has the first zone's offsets and guesses until the move, and the destination's from then
+  on. The move itself only adds a change to the table if it changes the offset.
+- A new table's guesses are just the instants after its cut, and it has none if it wasn't cut.
+  `first_guess` returns the earliest from the instant that it's given, and none only if there isn't one.
 
 **Schedules**
 - A local time that occurs more than once is due at the first, the last or all of its occurrences, as
@@ -249,16 +385,22 @@ alarm can then silence every date up to the skipped one, until you `resume` them
   silenced or would be a repeat. A once-only alarm that has fired isn't revived.
 - An edit keeps the other settings, the journey, the last firing and a waiting snooze. Just the same
   local times are skipped or paused.
-- An alarm that this version saves is read back equal to what it was.
+- `pauses` lists its ranges in order, with a date between each one and the next. Every local time on a
+  listed date is silenced, whether or not the pattern allows it.
+- An alarm that this version saves is read back equal to what it was. Equal alarms have the same next
+  firing.
 
 **An alarm's whole life,** which is any of its calls and any restarts, in any order (proved.stet)
 - Its journey is the one that was reported, in the order that the reports were made. Each one replaces
   the journey from its date on, so it cancels any move that's already known for that date or later.
+  Its offset at an instant is a guess just when the zone that was reported for that instant says so.
 - Each scheduled firing is later than the last edit, and is for a time that that edit's pattern allows.
 - Its firing instants increase strictly, and after its first firing a once-only alarm gives only snoozes.
 - Unless it's set for `:both`, no local date and time is named by two scheduled firings.
 - A local time that's been skipped or paused gives no scheduled firing until a resume lifts it,
   whatever moves are reported and edits are made.
+- A date that's been paused or listed gives no scheduled firing until it's resumed. It's listed until
+  then too, unless all of it is past the 26-hour limit.
 - A snooze rings once, at the instant that was asked for, unless it's replaced or dismissed or a
   scheduled firing comes no later. No other snooze rings.
 - No local time is lost. If the journey has one due since the alarm was set or last edited, it has fired
@@ -282,8 +424,11 @@ No index or arithmetic in the package can fail.
 - Copying a real zone's table, which is compared with the `zone` library in ten awkward zones.
 - That a pattern which is accepted matches some time, since every date falls on each weekday.
 - That the reader's test of a pattern is as strict as `Pattern`'s own, which is tried on every bit.
-- That alarms which earlier versions saved are still read, which is tried on three, and that their
-  pauses are told from their skips.
+- That alarms which earlier versions saved are still read, which is tried on five, that they have no
+  guesses, and that their pauses are told from their skips.
+- That equal alarms stay equal after the same call, and that another package can compare them.
+- That the weekdays are listed from Monday, that an endless pause is listed with no last date, and that
+  a skip or a resumed date isn't listed.
 - That a long pause takes no more saved space than a short one, and that old silences don't pile up.
   bench/main.stet times both lengths.
 - Which error a refusal gives, what `is_finished` says, and that an alarm is `:recurring` and `:tied` by

@@ -95,7 +95,9 @@ pub fn Zone.new(first: Duration, changes: [Change] = []) -> Zone fails ZoneError
 
 // Makes a table from one of the library's zones, such as `tzdata.load("Europe/Berlin")` returns. By
 // default it has every change through the year 9999, which is about 16,000 for a zone with summer
-// time. If you give `through`, the offset at that instant lasts forever, but only as a guess.
+// time. If you give `through`, the offset at that instant lasts forever, but only as a guess, so an
+// alarm can ring at the wrong hour. Ask `first_guess` when that begins, and renew the table before
+// then with `Alarm.change_zone`.
 pub fn Zone.from_tz(source: tz.Zone, through: Moment? = none) -> Zone fails ZoneError {
   claim terminates
   claim every instant: Moment {
