@@ -1,7 +1,6 @@
 // The local times that an alarm is set for. Nothing here knows about zones.
 
 import bytes { Bytes }
-import lemmas
 import time
 import ./calendar { Direction, WallTime, Weekday, date_of, hour_of, minute_of, minutes_per_day }
 
@@ -37,7 +36,6 @@ fn Allowed.list(self) -> List<Int> {
   var values = List<Int>()
   for value in 0..64 {
     invariant every other: Int { values.has(other) == (other < value and @has(other)) }
-    invariant is_rising(values)
 
     if @has(value) { values.push(value) }
   }
@@ -53,10 +51,6 @@ internal spec fn is_rising(values: [Int]) -> Bool {
 
 proof fn Allowed.is_its_values(self, other: Allowed) {
   claim if every value in 0..64 { @has(value) == other.has(value) } { self == other }
-
-  if every value in 0..64 { @has(value) == other.has(value) } {
-    lemmas.same_bits_are_equal(@bits, other.bits)
-  }
 }
 
 // Whether it allows some value, and none that's outside the field.
@@ -227,7 +221,6 @@ internal proof fn Pattern.is_its_lists(self, other: Pattern) {
   @days.is_its_values(other.days)
   @months.is_its_values(other.months)
   @weekdays.is_its_values(other.weekdays)
-  prove every value in 1..8 { Int(Weekday.all[value - 1]) + 1 == value }
 }
 
 internal fn Pattern.matches(self, wall: WallTime) -> Bool {

@@ -29,7 +29,6 @@ internal fn pauses_in(times: Spans) -> List<Pause> {
 
   var pauses = List<Pause>(), start = calendar.first_minute
   while times.days_from(start) is some((first, last)) {
-    invariant are_apart(pauses)
     invariant every pause in pauses {
       start > calendar.last_minute
         or pause.last is some(date) and (date.day_number() + 1) * minutes_per_day < start

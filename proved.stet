@@ -380,6 +380,7 @@ pub fn pauses_after(
 
   spec var was_paused = alarm.pauses().any(pause => pause.has(day))
   for call in calls {
+    // A day is either still silent all through, or too old to fire in any zone.
     invariant if was_paused { alarm.is_paused(day) or alarm.is_past_limit(day) }
 
     _ = make(edit alarm, call)

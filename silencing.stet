@@ -160,10 +160,6 @@ fn Alarm.silenced_without(self, start: WallTime, end: WallTime, now: Moment) -> 
           and (not (near <= other < wall) or @schedule.is_gone_by(@zone, other, now)))
     }
 
-    invariant every other: WallTime {
-      if not (start <= other <= end) { silenced.lasting.has(other) == @silenced.lasting.has(other) }
-    }
-
     if silenced.has(wall) and @schedule.goes_by_at(@zone, wall) > now { silenced.lift(wall, wall) }
   }
 

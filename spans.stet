@@ -91,10 +91,6 @@ fn Spans.end_after(self, from: WallTime) -> Edge {
   // A saved set may have spans that touch.
   var end = @exit(from, :forward)
   while WallTime.of(end) is some(next) and @has(next) {
-    invariant every wall: WallTime {
-      if from <= wall < end { @has(wall) }
-    }
-
     decreases calendar.last_minute - end
 
     end = @exit(next, :forward)
