@@ -426,7 +426,9 @@ No index or arithmetic in the package can fail.
 - That the reader's test of a pattern is as strict as `Pattern`'s own, which is tried on every bit.
 - That alarms which earlier versions saved are still read, which is tried on five, that they have no
   guesses, and that their pauses are told from their skips.
-- That equal alarms stay equal after the same call, and that another package can compare them.
+- That equal alarms stay equal after the same call.
+- That another package can compare them, and that the examples above print what they show. Run
+  slow/app.sh and slow/readme.sh from this folder for those, since the gate doesn't.
 - That the weekdays are listed from Monday, that an endless pause is listed with no last date, and that
   a skip or a resumed date isn't listed.
 - That a long pause takes no more saved space than a short one, and that old silences don't pile up.
