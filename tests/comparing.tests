@@ -1,7 +1,7 @@
 // Comparing alarms and patterns, with and without a restart after every call.
 
-import alarms { Pattern, SnoozeError }
-import ./phones { daily, january }
+import alarms { Alarm, Pattern, Schedule, SnoozeError, Weekday }
+import ./phones { Phone, daily, january, london }
 
 test "an alarm equals its earlier copy until a call changes it" {
   var phone = daily([7])
@@ -24,4 +24,15 @@ test "an alarm's pattern equals the one that's made from its lists, until Saturd
   expect Pattern(hours, minutes, weekdays, pattern.days(), pattern.months()) == pattern
   expect Pattern(hours, minutes, weekdays + [:saturday], pattern.days(), pattern.months())
     != pattern
+}
+
+test "an alarm's pattern gives back its days and months in order, and equals what they make" {
+  given = Pattern([7], [0], days: [31, 1, 1], months: [12, 3])
+  schedule = Schedule { pattern: given, gap: :at_jump, repeat: :first }
+  pattern = Phone(Alarm(schedule, london(), january(6, "00:00"))).alarm.schedule.pattern
+  expect pattern.days() == [1, 31] and pattern.months() == [3, 12]
+  expect pattern.weekdays()
+    == [Weekday.monday, :tuesday, :wednesday, :thursday, :friday, :saturday, :sunday]
+  (hours, minutes, weekdays) = (pattern.hours(), pattern.minutes(), pattern.weekdays())
+  expect Pattern(hours, minutes, weekdays, pattern.days(), pattern.months()) == given
 }

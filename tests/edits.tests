@@ -107,6 +107,15 @@ test "a firing of the new pattern cancels a snooze" {
   expect phone.ring() == scheduled(7, "07:20")
 }
 
+test "a firing that's dropped by an edit to the same pattern cancels no snooze" {
+  var phone = daily([7], [0, 30])
+  expect phone.ring() == scheduled(6, "07:00")
+  phone.snooze(january(6, "07:00"), 45m)
+  phone.edit(january(6, "07:35"), Pattern([7], [0, 30]))
+  expect phone.ring() == snoozed(6, "07:45").naming(6, "07:00")
+  expect phone.ring() == scheduled(7, "07:00")
+}
+
 test "a snooze that was due before an edit still rings, and lets nothing else from then in" {
   date = each(6, 20)
   var phone = dozing()

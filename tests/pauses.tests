@@ -55,6 +55,16 @@ test "a resume takes a date off the list, unless all of it has gone by" {
   expect phone.alarm.pauses() == [days(7, 8)]
 }
 
+test "a finished alarm can be paused and resumed, and stays finished" {
+  var phone = daily([7], recurrence: :once)
+  expect phone.ring() == scheduled(6, "07:00")
+  phone.pause(day(7), none)
+  expect phone.alarm.pauses() == [days(7, none)]
+  phone.resume(january(6, "08:00"), day(7), none)
+  expect phone.alarm.pauses().is_empty()
+  expect phone.alarm.is_finished() and phone.alarm.next() is none
+}
+
 test "a date whose every minute was skipped is listed after an edit" {
   var alarm = daily(every_hour, every_minute, set_at: "23:59").alarm
   for _ in 0..24 * 60 { expect alarm.skip() is not none }

@@ -159,6 +159,25 @@ test "a resume lifts its own dates alone, and only what's still to come" {
   expect phone.ring() == scheduled(13, "07:00")
 }
 
+test "a second resume lifts a time that a move has since put in the future" {
+  var phone = daily([7])
+  phone.pause(day(6), day(6))
+  phone.resume(january(6, "08:00"), day(6), day(6))
+  phone.report(new_york(), january(6, "06:00"))
+  expect phone.alarm.next()?.at == january(7, "12:00")
+  phone.resume(january(6, "08:00"), day(6), day(6))
+  expect phone.ring() == scheduled(6, "12:00").naming(6, "07:00")
+}
+
+test "a time that's been resumed fires even if a later report puts it before the resume" {
+  var phone = daily([7], home: new_york())
+  phone.pause(day(6), day(6))
+  phone.resume(january(6, "08:00"), day(6), day(6))
+  expect phone.alarm.next()?.at == january(6, "12:00")
+  phone.report(london(), january(6, "06:00"))
+  expect phone.ring() == scheduled(6, "07:00")
+}
+
 test "a pause without end is resumed a century later" {
   var phone = daily(every_hour, every_minute)
   phone.pause(day(6), none)

@@ -57,6 +57,14 @@ test "a snooze that's refused says why, and changes nothing" {
     == "a snooze must be over zero and at most 24 hours, not -300s"
 }
 
+test "a snooze that's refused for several reasons gives the first" {
+  var phone = daily([7])
+  expect phone.snooze(january(6, "06:00"), 0h) fails :never_fired
+  expect phone.ring() == scheduled(6, "07:00")
+  expect phone.snooze(january(6, "06:00"), 0h) fails :before_last_firing(_)
+  expect phone.snooze(january(6, "07:00"), 0h) fails :bad_length(_)
+}
+
 test "a snooze can last a microsecond or 24 hours, and end at the last instant of all" {
   (length, end) = (each(1us, 24h), Moment.epoch() + 200_000_000h)
   var phone = daily([7], recurrence: :once)
@@ -80,6 +88,14 @@ test "a scheduled firing cancels a snooze, even in a tie" {
   var phone = daily([7], [0, 30])
   expect phone.ring() == scheduled(6, "07:00")
   phone.snooze(january(6, "07:00"), each(30m, 45m))
+  expect phone.ring() == scheduled(6, "07:30")
+  expect phone.ring() == scheduled(7, "07:00")
+}
+
+test "a scheduled firing that's due but not yet taken cancels a new snooze" {
+  var phone = daily([7], [0, 30])
+  expect phone.ring() == scheduled(6, "07:00")
+  phone.snooze(january(6, "07:40"), 10m)
   expect phone.ring() == scheduled(6, "07:30")
   expect phone.ring() == scheduled(7, "07:00")
 }
