@@ -1,9 +1,9 @@
 import bytes
 import codec
 import zone as tz
-import ./helpers { berlin, change, utc, wall }
+import ./helpers { berlin, change, day, new_york, tokyo, utc, wall }
 
-fn daily(hour: Int, minute: Int, gap: Gap = :at_jump, repeat: Repeat = :first) -> Schedule {
+fn schedule_at(hour: Int, minute: Int, gap: Gap = :at_jump, repeat: Repeat = :first) -> Schedule {
   Schedule { pattern: Pattern([hour], [minute]), gap, repeat }
 }
 
@@ -15,7 +15,7 @@ fn Alarm.run_until(edit self, now: Str) -> List<Moment> {
 }
 
 test "an alarm fires when it's due, and not before or again" {
-  var alarm = Alarm(daily(7, 0), berlin(), utc("2027-01-06 00:00"))
+  var alarm = Alarm(schedule_at(7, 0), berlin(), utc("2027-01-06 00:00"))
   due = utc("2027-01-06 06:00")
   expect alarm.next()?.at == due
   expect alarm.fire(due - 1us) is none
@@ -25,24 +25,25 @@ test "an alarm fires when it's due, and not before or again" {
 }
 
 test "an alarm doesn't fire at the instant that it's set" {
-  expect Alarm(daily(7, 0), berlin(), utc("2027-01-06 06:00")).next()?.at == utc("2027-01-07 06:00")
+  expect Alarm(schedule_at(7, 0), berlin(), utc("2027-01-06 06:00")).next()?.at
+    == utc("2027-01-07 06:00")
 }
 
 test "a caller that has fallen behind gets each firing in turn" {
-  var alarm = Alarm(daily(2, 30), berlin(), utc("2027-03-27 00:00"))
+  var alarm = Alarm(schedule_at(2, 30), berlin(), utc("2027-03-27 00:00"))
   expect alarm.run_until("2027-03-29 12:00")
     == [utc("2027-03-27 01:30"), utc("2027-03-28 01:00"), utc("2027-03-29 00:30")]
 }
 
 test "setting the caller's clock back repeats nothing" {
-  var alarm = Alarm(daily(7, 0), berlin(), utc("2027-01-06 00:00"))
+  var alarm = Alarm(schedule_at(7, 0), berlin(), utc("2027-01-06 00:00"))
   expect alarm.run_until("2027-01-06 06:01").size == 1
   expect alarm.run_until("2027-01-06 05:59").is_empty()
   expect alarm.run_until("2027-01-06 06:01").is_empty()
 }
 
 test "a once-only alarm fires once, even if it's set for both occurrences" {
-  var alarm = Alarm(daily(2, 30, repeat: :both), berlin(), utc("2027-10-30 12:00"), :once)
+  var alarm = Alarm(schedule_at(2, 30, repeat: :both), berlin(), utc("2027-10-30 12:00"), :once)
   expect not alarm.is_finished()
   expect alarm.run_until("2028-01-01 00:00") == [utc("2027-10-31 00:30")]
   expect alarm.is_finished() and alarm.next() is none
@@ -51,7 +52,7 @@ test "a once-only alarm fires once, even if it's set for both occurrences" {
 test "a once-only alarm for both occurrences fires the next time that the clock shows its time" {
   // It's set between the two, and the one that has gone still counts as the first.
   (repeat, due) = each((Repeat.both, "2027-10-31 01:30"), (Repeat.first, "2027-11-01 01:30"))
-  var alarm = Alarm(daily(2, 30, repeat: repeat), berlin(), utc("2027-10-31 00:45"), :once)
+  var alarm = Alarm(schedule_at(2, 30, repeat: repeat), berlin(), utc("2027-10-31 00:45"), :once)
   expect alarm.run_until("2028-01-01 00:00") == [utc(due)]
 }
 
@@ -64,11 +65,8 @@ fn in_london(
   Alarm(schedule, Zone(0h), utc("2027-01-06 00:00"), recurrence, anchor)
 }
 
-fn new_york() -> Zone { Zone(-5h) }
-fn tokyo() -> Zone { Zone(9h) }
-
 test "a tied alarm stays behind, and a traveling one comes along" {
-  var tied = in_london(daily(20, 0), anchor: :tied), traveling = in_london(daily(20, 0))
+  var tied = in_london(schedule_at(20, 0), anchor: :tied), traveling = in_london(schedule_at(20, 0))
   tied.travel(new_york(), utc("2027-01-06 10:00"))
   traveling.travel(new_york(), utc("2027-01-06 10:00"))
   expect tied.next()?.at == utc("2027-01-06 20:00")
@@ -76,7 +74,7 @@ test "a tied alarm stays behind, and a traveling one comes along" {
 }
 
 test "a tied alarm can be given a revised table" {
-  var alarm = in_london(daily(20, 0), anchor: :tied)
+  var alarm = in_london(schedule_at(20, 0), anchor: :tied)
   alarm.change_zone(Zone(1h), utc("2027-01-06 10:00"))
   expect alarm.next()?.at == utc("2027-01-06 19:00")
 }
@@ -87,14 +85,14 @@ test "going east over the alarm's time is a gap" {
     (Gap.at_jump, "2027-01-06 05:00"),
     (Gap.shifted, "2027-01-06 07:00"),
   )
-  var alarm = in_london(daily(7, 0, gap))
+  var alarm = in_london(schedule_at(7, 0, gap))
   alarm.travel(tokyo(), utc("2027-01-06 05:00"))
   expect alarm.next()?.at == utc(due)
 }
 
 test "a planned trip west over the alarm's time is a repeat" {
   repeat = each(Repeat.all)
-  var alarm = in_london(daily(7, 0, repeat: repeat))
+  var alarm = in_london(schedule_at(7, 0, repeat: repeat))
   alarm.travel(new_york(), utc("2027-01-06 09:00"))
   (here, there) = (utc("2027-01-06 07:00"), utc("2027-01-06 12:00"))
   expected: List<Moment> = match repeat {
@@ -107,7 +105,7 @@ test "a planned trip west over the alarm's time is a repeat" {
 }
 
 test "a once-only alarm that has fired doesn't fire again in another zone" {
-  var alarm = in_london(daily(7, 0, repeat: each(Repeat.all)), :once)
+  var alarm = in_london(schedule_at(7, 0, repeat: each(Repeat.all)), :once)
   expect alarm.run_until("2027-01-06 08:00") == [utc("2027-01-06 07:00")]
   alarm.travel(new_york(), utc(each("2027-01-06 09:00", "2027-01-05 00:00")))
   expect alarm.run_until("2028-01-01 00:00").is_empty()
@@ -122,20 +120,20 @@ test "a move that's reported late doesn't make an alarm fire out of order" {
 
 test "an alarm that was set after a flight west goes by the clocks there, once it's told" {
   // It's 03:00 in New York, so this morning's 07:00 is still to come.
-  var alarm = Alarm(daily(7, 0), Zone(0h), utc("2027-01-06 08:00"), :once, :traveling)
+  var alarm = Alarm(schedule_at(7, 0), Zone(0h), utc("2027-01-06 08:00"), :once, :traveling)
   alarm.travel(new_york(), utc("2027-01-06 06:00"))
   expect alarm.run_until("2027-01-08 00:00") == [utc("2027-01-06 12:00")]
 }
 
 test "an alarm that was set after a flight east doesn't ring for that flight's gap" {
   // It's 09:00 in Tokyo, so this morning's 07:00 had gone when the alarm was set.
-  var alarm = in_london(daily(7, 0, each(Gap.all)), :once)
+  var alarm = in_london(schedule_at(7, 0, each(Gap.all)), :once)
   alarm.travel(tokyo(), utc("2027-01-01 00:00"))
   expect alarm.run_until("2027-01-08 00:00") == [utc("2027-01-06 22:00")]
 }
 
 test "a move replaces those that were planned after it" {
-  var alarm = in_london(daily(20, 0))
+  var alarm = in_london(schedule_at(20, 0))
   alarm.travel(new_york(), utc("2027-01-06 10:00"))
   alarm.travel(Zone(0h), utc("2027-01-06 09:00"))
   expect alarm.next()?.at == utc("2027-01-06 20:00")
@@ -143,7 +141,7 @@ test "a move replaces those that were planned after it" {
 
 test "an unplanned trip west only repeats an alarm that's set for both occurrences" {
   repeat = each(Repeat.all)
-  var alarm = in_london(daily(7, 0, repeat: repeat))
+  var alarm = in_london(schedule_at(7, 0, repeat: repeat))
   expect alarm.run_until("2027-01-06 09:00") == [utc("2027-01-06 07:00")]
   alarm.travel(new_york(), utc("2027-01-06 09:00"))
   expect alarm.next()?.at
@@ -165,17 +163,21 @@ test "times that fired at a jump east don't fire again on the way back" {
 }
 
 test "a firing is remembered across the widest possible move" {
-  var alarm =
-    Alarm(daily(7, 0, repeat: :second), Zone(26h), utc("2027-01-05 00:00"), anchor: :traveling)
+  var alarm = Alarm(
+    schedule_at(7, 0, repeat: :second),
+    Zone(26h),
+    utc("2027-01-05 00:00"),
+    anchor: :traveling,
+  )
   expect alarm.run_until("2027-01-07 06:00").size == 3
   alarm.travel(Zone(-26h), utc("2027-01-07 06:00"))
   expect "{alarm.next()?.local() else panic("it recurs")}" == "2027-01-09T07:00:00"
 }
 
 test "an alarm forgets the firings that no move could bring back" {
-  var alarm = in_london(daily(7, 0))
-  for day in 0..100 {
-    now = utc("2027-01-06 12:00") + 24h * day
+  var alarm = in_london(schedule_at(7, 0))
+  for days in 0..100 {
+    now = utc("2027-01-06 12:00") + 24h * days
     expect alarm.fire(now) is not none
     alarm.travel(Zone(0h), now)
     expect alarm.fired.size <= 2
@@ -183,7 +185,7 @@ test "an alarm forgets the firings that no move could bring back" {
 }
 
 test "an alarm forgets the silences that no move could get around" {
-  var alarm = in_london(daily(7, 0))
+  var alarm = in_london(schedule_at(7, 0))
   for _ in 0..100 {
     expect alarm.skip() is not none
     expect alarm.fire(utc("2028-01-01 00:00")) is not none
@@ -192,9 +194,9 @@ test "an alarm forgets the silences that no move could get around" {
 }
 
 test "an alarm doesn't grow when it's told again and again where its owner still is" {
-  var alarm = Alarm(daily(7, 0), berlin(), utc("2027-01-06 00:00"), anchor: :traveling)
-  for day in 0..365 {
-    now = utc("2027-01-06 12:00") + 24h * day
+  var alarm = Alarm(schedule_at(7, 0), berlin(), utc("2027-01-06 00:00"), anchor: :traveling)
+  for days in 0..365 {
+    now = utc("2027-01-06 12:00") + 24h * days
     expect alarm.fire(now) is not none
     alarm.travel(berlin(), now)
   }
@@ -203,7 +205,7 @@ test "an alarm doesn't grow when it's told again and again where its owner still
 }
 
 test "a time that waited for a trip west still fires if the trip is called off" {
-  var alarm = in_london(daily(7, 0, :skip, :second))
+  var alarm = in_london(schedule_at(7, 0, :skip, :second))
   alarm.travel(new_york(), utc("2027-01-06 09:00"))
   expect alarm.run_until("2027-01-06 08:00").is_empty()
   alarm.travel(Zone(0h), utc("2027-01-06 08:00"))
@@ -211,7 +213,7 @@ test "a time that waited for a trip west still fires if the trip is called off" 
 }
 
 test "calling a trip off doesn't bring back a time from before the alarm was set" {
-  seven = daily(7, 0, repeat: each(Repeat.second, :both))
+  seven = schedule_at(7, 0, repeat: each(Repeat.second, :both))
   var alarm = Alarm(seven, Zone(0h), utc("2027-01-06 08:00"), :once, :traveling)
   alarm.travel(new_york(), utc("2027-01-06 09:00"))
   expect alarm.next()?.at == utc("2027-01-06 12:00")
@@ -237,7 +239,7 @@ test "a time that waited for a trip back fires at the move, if a later one has o
 fn restored(saved: [u8]) -> Alarm? { bytes.try_decode<Alarm>(saved) }
 
 test "a once-only alarm stays finished after a restart and a move" {
-  var alarm = in_london(daily(7, 0, repeat: :both), :once)
+  var alarm = in_london(schedule_at(7, 0, repeat: :both), :once)
   expect alarm.run_until("2027-01-06 08:00").size == 1
 
   var again = restored(bytes.encode(alarm)) else panic("it was just saved")
@@ -323,7 +325,7 @@ test "an alarm that the first version with snoozes and silences saved is still r
   alarm.snooze(utc("2027-01-06 06:00"), 1m)
   expect alarm.run_until("2027-01-06 06:01").size == 1
   alarm.snooze(utc("2027-01-06 06:01"), 1m)
-  alarm.pause(Date { year: 2027, month: 1, day: 9 })
+  alarm.pause(day(9))
   expect restored(codec.from_hex(hex) else panic("that isn't hex")) == alarm
 }
 
@@ -353,7 +355,7 @@ test "an alarm that the first version with edits saved is still read" {
     + "5f64061c00c4308b071e005f7272606406"
   var alarm = well_traveled()
   alarm.snooze(utc("2027-01-06 06:00"), 1m)
-  alarm.pause(Date { year: 2027, month: 1, day: 9 })
+  alarm.pause(day(9))
   alarm.edit(utc("2027-01-06 07:00"), Pattern([6], [30]))
   expect alarm.skip() is not none
   expect restored(codec.from_hex(hex) else panic("that isn't hex")) == alarm
@@ -367,7 +369,7 @@ test "an alarm is saved just as the first version with guesses saved it" {
     + "f30981060062621e00344b985f64061c00c4308b07621e00c0486f666606001e005f7272606406"
   var alarm = well_traveled()
   alarm.snooze(utc("2027-01-06 06:00"), 1m)
-  alarm.pause(Date { year: 2027, month: 1, day: 9 })
+  alarm.pause(day(9))
   alarm.edit(utc("2027-01-06 07:00"), Pattern([6], [30]))
   expect alarm.skip() is not none
   alarm.travel(Zone.from_tz(tz.Zone.new_utc(), utc("2028-01-06 00:00")), utc("2027-02-01 00:00"))
@@ -376,7 +378,7 @@ test "an alarm is saved just as the first version with guesses saved it" {
 }
 
 test "a new alarm with a damaged byte is refused, or is one that could have been set" {
-  saved = bytes.encode(in_london(daily(7, 0)))
+  saved = bytes.encode(in_london(schedule_at(7, 0)))
   for at in 0..saved.size {
     for byte in 0..256 {
       var damaged = copy saved
@@ -396,7 +398,7 @@ fn is_refused(alarm: Alarm, damage: fn(edit SavedAlarm)) -> Bool {
 }
 
 test "a saved alarm is refused if its last firing couldn't have happened" {
-  var alarm = in_london(daily(7, 0))
+  var alarm = in_london(schedule_at(7, 0))
   expect alarm.run_until("2027-01-06 08:00").size == 1
   last = alarm.last else panic("it has fired")
   expect not is_refused(alarm, _ => {})
@@ -480,7 +482,7 @@ test "a saved alarm is refused if it has forgotten a local time" {
 }
 
 test "a saved alarm is refused if its snooze follows no firing" {
-  var alarm = in_london(daily(7, 0))
+  var alarm = in_london(schedule_at(7, 0))
   seven = utc("2027-01-06 07:00")
   expect is_refused(alarm, saved => { saved.snoozed_until = seven })
   expect alarm.fire(seven) is not none
@@ -500,7 +502,7 @@ test "a saved alarm is refused if its silences don't fit its memory" {
   (today, tomorrow) = (wall("2027-01-06 07:00"), wall("2027-01-07 07:00"))
   expect is_refused(well_traveled(), saved => saved.silenced.set(today, today, true))
 
-  var alarm = in_london(daily(7, 0))
+  var alarm = in_london(schedule_at(7, 0))
   alarm.pause(calendar.date_of(today), calendar.date_of(today))
   expect alarm.run_until("2027-01-07 08:00").size == 1
   expect is_refused(alarm, saved => saved.silenced.set(tomorrow, tomorrow, true))
@@ -515,7 +517,7 @@ test "a saved alarm is refused if its silences don't fit its memory" {
 }
 
 test "a saved alarm is refused if its edit doesn't fit its memory" {
-  var alarm = in_london(daily(7, 0))
+  var alarm = in_london(schedule_at(7, 0))
   expect alarm.run_until("2027-01-06 08:00").size == 1
   alarm.edit(utc("2027-01-06 12:00"), Pattern([10], [0]))
   expect not is_refused(alarm, _ => {})
@@ -529,7 +531,7 @@ test "a saved alarm is refused if its edit doesn't fit its memory" {
 
   expect is_refused(alarm, saved => { saved.fired = Set() })
   expect is_refused(alarm, saved => { saved.fired.add(wall("2027-01-07 10:00")) })
-  expect is_refused(in_london(daily(7, 0)), saved => { saved.edited_at = saved.set_at - 1us })
+  expect is_refused(in_london(schedule_at(7, 0)), saved => { saved.edited_at = saved.set_at - 1us })
 
   // Only an edit can explain a firing that the pattern doesn't allow.
   expect is_refused(well_traveled(), saved => { saved.fired.add(wall("2027-01-06 06:00")) })

@@ -1,4 +1,4 @@
-import ./helpers { berlin, change, utc, wall }
+import ./helpers { berlin, change, first_instant, last_instant, utc, wall }
 
 fn half_past_two(gap: Gap, repeat: Repeat) -> Schedule {
   Schedule { pattern: Pattern([2], [30]), gap, repeat }
@@ -97,8 +97,8 @@ test "firing at both occurrences goes through the hour twice" {
 
 test "a search can start from any instant" {
   schedule = half_past_two(:skip, :first)
-  (dawn, doom) = (Moment.epoch() - 200_000_000h, Moment.epoch() + 200_000_000h)
-  expect schedule.next(berlin(), dawn)?.at == utc("0000-01-01 01:30")
-  expect schedule.previous(berlin(), doom)?.at == utc("9999-12-31 01:30")
-  expect schedule.previous(berlin(), dawn) is none and schedule.next(berlin(), doom) is none
+  expect schedule.next(berlin(), first_instant)?.at == utc("0000-01-01 01:30")
+  expect schedule.previous(berlin(), last_instant)?.at == utc("9999-12-31 01:30")
+  expect schedule.previous(berlin(), first_instant) is none
+  expect schedule.next(berlin(), last_instant) is none
 }

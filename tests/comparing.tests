@@ -1,7 +1,8 @@
 // Comparing alarms and patterns, with and without a restart after every call.
 
 import alarms { Alarm, Pattern, Schedule, SnoozeError, Weekday }
-import ./phones { Phone, daily, january, london }
+import ../helpers { london }
+import ./phones { Phone, daily, january }
 
 test "an alarm equals its earlier copy until a call changes it" {
   var phone = daily([7])

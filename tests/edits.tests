@@ -1,11 +1,8 @@
 // Editing an alarm's pattern, with and without a restart after every call.
 
 import alarms { Alarm, Anchor, EditError, Pattern, Recurrence, Repeat, Schedule, Weekday, Zone }
-import time { Date }
-import ../helpers { berlin, utc }
-import ./phones { Phone, daily, january, london, new_york, scheduled, snoozed }
-
-fn day(number: Int) -> Date { Date { year: 2027, month: 1, day: number } }
+import ../helpers { berlin, day, last_instant, london, new_york, utc }
+import ./phones { Phone, daily, january, scheduled, snoozed }
 
 fn seven() -> Schedule {
   Schedule { pattern: Pattern([7], [0]), gap: :at_jump, repeat: :first }
@@ -225,10 +222,9 @@ test "skips and pauses from before an edit can be resumed" {
 }
 
 test "an alarm can be edited at the last instant of all" {
-  end = Moment.epoch() + 200_000_000h
   var phone = dozing()
-  phone.edit(end, Pattern([8], [0]))
-  phone.report(Zone(-26h), end)
+  phone.edit(last_instant, Pattern([8], [0]))
+  phone.report(Zone(-26h), last_instant)
   expect phone.ring() == snoozed(6, "07:30").naming(6, "07:00")
   expect phone.ring() is none
 }

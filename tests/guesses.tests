@@ -2,8 +2,8 @@
 
 import alarms { Zone }
 import tzdata
-import ../helpers { utc }
-import ./phones { Phone, daily, january, london }
+import ../helpers { last_instant, london, utc }
+import ./phones { Phone, daily, january }
 
 fn real(name: Str, through: Moment? = none) -> Zone {
   Zone.from_tz(tzdata.load(name) else panic("a test names an unknown zone"), through)
@@ -58,7 +58,6 @@ test "a table that's renewed has no guess until its new cut" {
 }
 
 test "a table that's cut at the last instant of all has no guess" {
-  end = Moment.epoch() + 200_000_000h
-  expect real("Asia/Tokyo", end).first_guess(end) is none
-  expect real("Asia/Tokyo", end - 1us).first_guess(january(6, "00:00")) == end
+  expect real("Asia/Tokyo", last_instant).first_guess(last_instant) is none
+  expect real("Asia/Tokyo", last_instant - 1us).first_guess(january(6, "00:00")) == last_instant
 }

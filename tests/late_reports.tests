@@ -2,7 +2,8 @@
 // the second time the alarm is saved and read back after every call.
 
 import alarms { Alarm, Gap, Pattern, Recurrence, Repeat, Schedule, Zone }
-import ./phones { Phone, Rang, daily, january, london, new_york, scheduled }
+import ../helpers { london, new_york, tokyo }
+import ./phones { Phone, Rang, daily, january, scheduled }
 
 // An alarm for 07:00 and 09:00 that was set at 08:00 in London, and has fired at 09:00.
 fn fired_in_london(repeat: Repeat = :first, recurrence: Recurrence = :recurring) -> Phone {
@@ -63,7 +64,7 @@ test "several times that are owed make one firing, and a skipped one goes by its
 test "a time that fired for a gap only fires again, once the clocks show it, if it's set for both" {
   (repeat, date) = each((Repeat.both, 6), (Repeat.first, 7))
   var phone = daily([7], repeat: repeat)
-  phone.report(Zone(9h), january(6, "05:00"))
+  phone.report(tokyo(), january(6, "05:00"))
   expect phone.ring() == scheduled(6, "05:00").naming(6, "07:00")
   phone.report(london(), january(6, "06:00"))
   expect phone.ring() == scheduled(date, "07:00")

@@ -1,11 +1,8 @@
 // The ways around two limits that README.md gives, with and without a restart after every call.
 
 import alarms { Alarm, Pattern, Pause, Zone }
-import time { Date }
-import ../helpers { utc }
-import ./phones { Phone, daily, january, new_york, scheduled }
-
-fn day(number: Int) -> Date { Date { year: 2027, month: 1, day: number } }
+import ../helpers { day, new_york, utc }
+import ./phones { Phone, daily, january, scheduled }
 
 fn bound_for_new_york() -> Phone {
   var phone = daily([7])

@@ -4,10 +4,9 @@ import alarms { Alarm, Pattern, Pause, every_hour, every_minute }
 import bytes
 import codec
 import time { Date }
-import ../helpers { utc }
-import ./phones { Phone, daily, january, new_york, scheduled }
+import ../helpers { day, new_york, utc }
+import ./phones { Phone, daily, january, scheduled }
 
-fn day(number: Int) -> Date { Date { year: 2027, month: 1, day: number } }
 fn days(first: Int, last: Int?) -> Pause { Pause { first: day(first), last: last.map(day) } }
 
 test "pauses are listed in order and joined where they touch, and skips aren't" {

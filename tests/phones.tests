@@ -4,10 +4,7 @@
 import alarms { Alarm, Firing, Gap, Pattern, Recurrence, Repeat, Schedule, Zone }
 import bytes
 import time { Date }
-import ../helpers { utc }
-
-pub fn london() -> Zone { Zone(0h) }
-pub fn new_york() -> Zone { Zone(-5h) }
+import ../helpers { last_instant, london, utc }
 
 pub fn january(day: Int, time: Str) -> Moment { utc("2027-01-{day.zero_pad(2)} {time}") }
 
@@ -82,7 +79,7 @@ pub fn Phone.fire(edit self, now: Moment) -> Firing? {
 // Takes the next firing, however far off it is.
 pub fn Phone.ring(edit self) -> Rang? {
   announced = @alarm.next()
-  firing = @fire(Moment.epoch() + 200_000_000h)
+  firing = @fire(last_instant)
   expect firing == announced
   firing.map(rang)
 }

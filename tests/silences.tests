@@ -1,11 +1,10 @@
 // Skipping, pausing and resuming, with and without a restart after every call.
 
-import alarms { DatesOutOfOrder, Gap, Recurrence, Repeat, Zone, every_hour, every_minute }
+import alarms { DatesOutOfOrder, Gap, Recurrence, Repeat, every_hour, every_minute }
 import bytes
 import time { Date }
-import ./phones { Phone, daily, january, london, new_york, scheduled, snoozed }
-
-fn day(number: Int) -> Date { Date { year: 2027, month: 1, day: number } }
+import ../helpers { day, first_instant, last_instant, london, new_york, tokyo }
+import ./phones { Phone, daily, january, scheduled, snoozed }
 
 fn paused_twice() -> Phone {
   var phone = daily([7])
@@ -206,7 +205,7 @@ test "a time in a gap is only resumed if it had yet to be due or dropped" {
   (gap, now) = (each(Gap.all), each("04:59", "05:00"))
   var phone = daily([7], gap: gap)
   phone.pause(day(6), day(6))
-  phone.report(Zone(9h), january(6, "05:00"))
+  phone.report(tokyo(), january(6, "05:00"))
   phone.resume(january(6, now), day(6), day(6))
   phone.report(london(), january(6, "05:00"))
   expect phone.ring() == scheduled(if now == "04:59" or gap is :shifted { 6 } else { 7 }, "07:00")
@@ -234,8 +233,8 @@ test "the whole calendar can be paused, and resumed at any instant" {
   (first, last) = (Date { year: 0, month: 1, day: 1 }, Date { year: 9999, month: 12, day: 31 })
   var phone = daily([7])
   phone.pause(first, last)
-  phone.resume(Moment.epoch() + 200_000_000h, first, last)
+  phone.resume(last_instant, first, last)
   expect phone.ring() is none
-  phone.resume(Moment.epoch() - 200_000_000h, first, last)
+  phone.resume(first_instant, first, last)
   expect phone.ring() == scheduled(6, "07:00")
 }

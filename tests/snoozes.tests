@@ -1,7 +1,8 @@
 // Snoozing and dismissing, with and without a restart after every call.
 
-import alarms { Alarm, Pattern, Recurrence, Schedule, SnoozeError }
-import ./phones { Phone, daily, january, london, new_york, scheduled, snoozed }
+import alarms { Recurrence, SnoozeError }
+import ../helpers { last_instant, london, new_york }
+import ./phones { Phone, daily, january, scheduled, snoozed }
 
 // An alarm for 07:00 that has given one snooze, and has another waiting for 07:17.
 fn snoozed_twice(recurrence: Recurrence) -> Phone {
@@ -66,13 +67,13 @@ test "a snooze that's refused for several reasons gives the first" {
 }
 
 test "a snooze can last a microsecond or 24 hours, and end at the last instant of all" {
-  (length, end) = (each(1us, 24h), Moment.epoch() + 200_000_000h)
+  length = each(1us, 24h)
   var phone = daily([7], recurrence: :once)
   expect phone.ring() == scheduled(6, "07:00")
-  expect phone.snooze(end - length + 1us, length) fails :no_such_instant
-  phone.snooze(end - length, length)
-  expect phone.ring()?.at == end
-  phone.report(new_york(), end)
+  expect phone.snooze(last_instant - length + 1us, length) fails :no_such_instant
+  phone.snooze(last_instant - length, length)
+  expect phone.ring()?.at == last_instant
+  phone.report(new_york(), last_instant)
   expect phone.ring() is none
 }
 
