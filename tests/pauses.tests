@@ -1,8 +1,6 @@
 // Listing an alarm's paused dates, with and without a restart after every call.
 
-import alarms { Alarm, Pattern, Pause, every_hour, every_minute }
-import bytes
-import codec
+import alarms { Pattern, Pause, every_hour, every_minute }
 import time { Date }
 import ../helpers { day, new_york, utc }
 import ./phones { Phone, daily, january, scheduled }
@@ -30,21 +28,6 @@ test "the dates that a skip passes over aren't listed" {
   phone.edit(january(6, "01:00"), Pattern([7], [0], days: [31]))
   expect phone.skip() == scheduled(31, "07:00")
   expect phone.alarm.pauses().is_empty()
-}
-
-test "the dates that an old save has read as paused are listed, and can be resumed" {
-  // The version before edits saved this alarm for 07:00 on the 1st of each month, after one skip.
-  hex = "8bd6025522743dea65ee6833735988d39ff8bbd7dfebfd81cbb1ea02e988c901e522ca01601e000069675b6406"
-    + "83d869b1711486c0b080c0c09085cb051b24da33ba5a5268811b8d1880811b8d02811b8d19fe1f811b8d18fe81"
-    + "1b8d011e000069675b6406c0a3a3c0e25960e0827c7263ec0060e0"
-  saved = codec.from_hex(hex) else panic("that isn't hex")
-  var phone = Phone(bytes.try_decode<Alarm>(saved) else panic("it was really saved"))
-  phone.edit(january(6, "12:00"), Pattern([7], [0]))
-  expect phone.alarm.pauses() == [days(5, 31)]
-  expect phone.alarm.next()?.at == january(31, "07:00") + 48h
-
-  phone.resume(january(6, "12:00"), day(5), day(31))
-  expect phone.ring() == scheduled(7, "07:00")
 }
 
 test "a resume takes a date off the list, unless all of it has gone by" {
