@@ -1,14 +1,14 @@
-// Journeys that a clock of quarter hours can't follow. Alarms are set for any minute, offsets and
-// changes can be a microsecond off, and moves are dated around the setting, the last firing and the
-// next. Instants, offsets and readings are all counted in microseconds from tick 0.
+// Takes an alarm through moves, snoozes, silences and edits, beside a model of it. What's due is
+// found by trying each reading in every period of the journey, so that alarms can be set for any
+// minute, and offsets and changes can be a microsecond off. Calls are dated around the setting, the
+// last firing and the next. Instants, offsets and readings are all counted in microseconds from
+// tick 0.
 
-import alarms { Alarm, Anchor, Change, Recurrence, Zone }
-import bytes
+import alarms { Change, Zone }
 import time
-import ./memory { Memory, ring_of }
+import ./memory { ring_of }
 import ./model { Due, Offset, Setting, Tick, instant, tick }
-
-fn moment(at: Int) -> Moment { instant(0) + at * 1us }
+import ./pairs { Pair, Ticks, Way, end, first_tick, last_tick, micros_of, moment, start }
 
 table Skew      | micros: Int {
   exact         | 0
@@ -19,7 +19,7 @@ table Skew      | micros: Int {
 }
 
 // Some ticks, and then a little more or less.
-fn micros(ticks: Int, skew: Skew) -> Int { tick.micros() * ticks + skew.micros }
+fn micros(ticks: Int, skew: Skew) -> Int { micros_of(ticks) + skew.micros }
 
 data Place { first: (Offset, Skew), changes: Changes }
 type Changes = Map<(Tick, Skew), (Offset, Skew)> where it.size <= 3
@@ -83,10 +83,7 @@ fn instants(setting: Setting, journey: [Period], reading: Int) -> List<Int> {
   panic("a reading is either shown or jumped over")
 }
 
-// The test stops at `last_tick`. These readings include all that any offset could make due by then.
-const first_tick = -40
-const last_tick = 100
-
+// These readings include all that any offset could make due from the first tick through the last.
 fn readings(setting: Setting, past: Int) -> List<Int> {
   var all = List<Int>()
   for quarter in first_tick - 110..last_tick + 110 {
@@ -107,8 +104,6 @@ fn all_due(setting: Setting, past: Int, journey: [Period]) -> List<Due> {
 
 // `fire_one` is a caller that moves or restarts before it has caught up.
 type Step = wait(Ticks) | fire_one | move(Way, Dated, Place) | restart
-type Ticks = Int where 0 <= it <= 60
-type Way = travel | change_zone
 type Steps = List<Step> where it.size <= 12
 type Past = Int where 0 <= it < 15
 
@@ -116,80 +111,56 @@ data Dated { near: Landmark, ticks: Notice, skew: Skew }
 type Landmark = set | last_firing | next_firing | now
 type Notice = Int where -30 <= it <= 30
 
-// An alarm and its model, which are given the same calls.
-type Pair {
+// An alarm and its model, with what it takes to work out what's due.
+type Life {
+  pair: Pair,
   setting: Setting,
   past: Past,
-  alarm: Alarm,
-  model: Memory,
   journey: List<Period>,
-  now: Int,
   paused: Set<Day> = Set(),
 }
 
-const end = micros(last_tick, :exact)
-
-fn Pair.new(setting: Setting, past: Past, home: Place) -> Pair {
-  (recurrence, anchor) = (each(Recurrence.all), each(Anchor.all))
-  (journey, now) = (home.periods(), micros(first_tick, :exact))
-  alarm = Alarm(setting.schedule(past), home.zone(), moment(now), recurrence, anchor)
-  model = Memory(setting.repeat, recurrence, now, all_due(setting, past, journey))
-  Pair { setting, past, alarm, model, journey, now }
+fn Life.new(setting: Setting, past: Past, home: Place) -> Life {
+  journey = home.periods()
+  pair = Pair(setting.schedule(past), home.zone(), all_due(setting, past, journey))
+  Life { pair, setting, past, journey }
 }
 
-fn Pair.date(self, dated: Dated) -> Int {
+fn Life.date(self, dated: Dated) -> Int {
   micros(dated.ticks, dated.skew) + match dated.near {
-    :set => micros(first_tick, :exact)
-    :last_firing => @model.done
-    :next_firing => @model.next()?.at else @now
-    :now => @now
+    :set => start
+    :last_firing => @pair.model.done
+    :next_firing => @pair.model.next()?.at else @pair.now
+    :now => @pair.now
   }
 }
 
-fn Pair.step(edit self, step: Step) {
+fn Life.step(edit self, step: Step) {
   match step {
-    :wait(ticks) => {
-      @now = min(@now + micros(ticks, :exact), end)
-      loop {
-        expected = @model.fire(@now)
-        expect @alarm.fire(moment(@now)).map(ring_of) == expected
-        if expected is none { break }
-      }
-    }
-    :fire_one => {
-      expect @alarm.fire(moment(end)).map(ring_of) == @model.fire(end)
-      @now = max(@now, @model.done)
-    }
+    :wait(ticks) => @pair.wait(ticks)
+    :fire_one => @pair.fire_one()
     :move(way, dated, destination) => {
       at = @date(dated)
-      match way {
-        :travel => @alarm.travel(destination.zone(), moment(at))
-        :change_zone => @alarm.change_zone(destination.zone(), moment(at))
-      }
-
-      if way is :change_zone or @alarm.anchor is :traveling {
-        @journey = joined(@journey, destination.periods(), at)
-        @model.move(all_due(@setting, @past, @journey), at)
-      }
+      if @pair.follows(way) { @journey = joined(@journey, destination.periods(), at) }
+      @pair.move(way, destination.zone(), at, all_due(@setting, @past, @journey))
     }
-    :restart =>
-      @alarm = bytes.try_decode<Alarm>(bytes.encode(@alarm)) else panic("it was just saved")
+    :restart => @pair.restart()
   }
 
-  expect @alarm.is_finished() == @model.is_finished()
+  @pair.check_is_finished()
   @check_pauses()
 }
 
 // A paused day is listed while any of it is within the limit, and a listed day is silent
 // throughout.
-fn Pair.check_pauses(self) {
-  pauses = @alarm.pauses()
+fn Life.check_pauses(self) {
+  pauses = @pair.alarm.pauses()
   for day in -2..=2 {
     date = date_of(day)
     if pauses.any(pause => pause.first <= date <= (pause.last else date)) {
-      expect @model.silent.has_all(Set.of(@readings_on(Days { first: day, last: day })))
+      expect @pair.model.silent.has_all(Set.of(@readings_on(Days { first: day, last: day })))
     } else if @paused.has(day) {
-      expect @model.last is some(last) and (24h * (day + 1) - 1m + 26h).micros() <= last.at
+      expect @pair.model.last is some(last) and (24h * (day + 1) - 1m + 26h).micros() <= last.at
     }
   }
 }
@@ -201,8 +172,8 @@ test "an alarm agrees with the model to the microsecond, however late a move is 
   steps: Steps,
 ) {
   set_time_limit(120s)
-  var pair = Pair(setting, past, home)
-  for step in steps + [Step.wait(60), :wait(60), :wait(60)] { pair.step(step) }
+  var life = Life(setting, past, home)
+  for step in steps + [Step.wait(60), :wait(60), :wait(60)] { life.step(step) }
 }
 
 type PutOff =
@@ -232,41 +203,41 @@ fn Days.all(self) -> Set<Day> {
 }
 
 // This has all that any pattern could allow, since an edit may bring them into use.
-fn Pair.readings_on(self, days: Days) -> List<Int> {
+fn Life.readings_on(self, days: Days) -> List<Int> {
   readings(Setting { ..@setting, quarters: 0, hours: 0, days: :daily }, @past).filter(reading => {
     day = reading.floor_div(24h.micros())
     days.first <= day <= (days.last else day)
   })
 }
 
-fn Pair.put_off(edit self, call: PutOff) {
+fn Life.put_off(edit self, call: PutOff) {
   match call {
     :snooze(dated, ticks, skew) => @snooze(@date(dated), micros(ticks, skew))
-    :snooze_now(ticks, skew) => @snooze(@now, micros(ticks, skew))
+    :snooze_now(ticks, skew) => @snooze(@pair.now, micros(ticks, skew))
     :dismiss => {
-      @alarm.dismiss()
-      @model.dismiss()
+      @pair.alarm.dismiss()
+      @pair.model.dismiss()
     }
     :skip => {
       // The model doesn't know all that's due after the end.
-      if @model.next() is some(due) and due.at <= end {
-        expect @alarm.skip().map(ring_of) == @model.skip()
+      if @pair.model.next() is some(due) and due.at <= end {
+        expect @pair.alarm.skip().map(ring_of) == @pair.model.skip()
       }
     }
     :pause(days) => {
       var is_accepted = true
-      @alarm.pause(date_of(days.first), days.last.map(date_of)) catch _ { is_accepted = false }
+      @pair.alarm.pause(date_of(days.first), days.last.map(date_of)) catch _ { is_accepted = false }
       expect is_accepted == days.are_in_order()
-      @model.silence(@readings_on(days))
+      @pair.model.silence(@readings_on(days))
       @paused.add_all(days.all())
     }
     :resume(dated, days) => @resume(@date(dated), days)
   }
 }
 
-fn Pair.resume(edit self, now: Int, days: Days) {
+fn Life.resume(edit self, now: Int, days: Days) {
   var is_accepted = true
-  @alarm.resume(moment(now), date_of(days.first), days.last.map(date_of)) catch _ {
+  @pair.alarm.resume(moment(now), date_of(days.first), days.last.map(date_of)) catch _ {
     is_accepted = false
   }
 
@@ -274,17 +245,17 @@ fn Pair.resume(edit self, now: Int, days: Days) {
 
   // A reading is dropped when it would have fired at the jump.
   judge = Setting { ..@setting, gap: if @setting.gap is :skip { :at_jump } else { @setting.gap } }
-  cutoff = max(now, @model.last?.at else now)
+  cutoff = max(now, @pair.model.last?.at else now)
   to_come =
     @readings_on(days).filter(reading => instants(judge, @journey, reading).all(at => at > cutoff))
   @paused = @paused.difference(days.all())
-  @model.lift(all_due(@setting, @past, @journey), to_come)
+  @pair.model.lift(all_due(@setting, @past, @journey), to_come)
 }
 
-fn Pair.snooze(edit self, now: Int, length: Int) {
+fn Life.snooze(edit self, now: Int, length: Int) {
   var is_accepted = true
-  @alarm.snooze(moment(now), length * 1us) catch _ { is_accepted = false }
-  expect is_accepted == @model.snooze(now, length)
+  @pair.alarm.snooze(moment(now), length * 1us) catch _ { is_accepted = false }
+  expect is_accepted == @pair.model.snooze(now, length)
 }
 
 test "an alarm agrees with the model, however it's put off" (
@@ -294,29 +265,29 @@ test "an alarm agrees with the model, however it's put off" (
   turns: Turns,
 ) {
   set_time_limit(120s)
-  var pair = Pair(setting, past, home)
+  var life = Life(setting, past, home)
   for (calls, step) in turns {
-    for call in calls { pair.put_off(call) }
-    pair.step(step)
+    for call in calls { life.put_off(call) }
+    life.step(step)
   }
 
-  for step in [Step.restart, :wait(60), :wait(60), :wait(60), :restart] { pair.step(step) }
+  for step in [Step.restart, :wait(60), :wait(60), :wait(60), :restart] { life.step(step) }
 }
 
 // Only the setting's pattern is used. Most dates would be refused, so an edit needn't have one.
 data Edit { dated: Dated?, setting: Setting }
 type TurnsWithEdits = List<(PutOffs, Edit?, Step)> where it.size <= 12
 
-fn Pair.edit(edit self, call: Edit) {
-  now = call.dated.map(dated => @date(dated)) else @now
+fn Life.edit(edit self, call: Edit) {
+  now = call.dated.map(dated => @date(dated)) else @pair.now
   setting = Setting { ..call.setting, gap: @setting.gap, repeat: @setting.repeat }
 
   // The model doesn't know all that's due after the end.
   if now > end { return }
   var is_accepted = true
   pattern = setting.schedule(@past).pattern
-  @alarm.edit(moment(now), pattern) catch _ { is_accepted = false }
-  expect is_accepted == @model.edit(all_due(setting, @past, @journey), now)
+  @pair.alarm.edit(moment(now), pattern) catch _ { is_accepted = false }
+  expect is_accepted == @pair.model.edit(all_due(setting, @past, @journey), now)
   if is_accepted { @setting = setting }
 }
 
@@ -327,12 +298,12 @@ test "an alarm agrees with the model, however it's edited" (
   turns: TurnsWithEdits,
 ) {
   set_time_limit(120s)
-  var pair = Pair(setting, past, home)
+  var life = Life(setting, past, home)
   for (calls, change, step) in turns {
-    for call in calls { pair.put_off(call) }
-    if change is some(call) { pair.edit(call) }
-    pair.step(step)
+    for call in calls { life.put_off(call) }
+    if change is some(call) { life.edit(call) }
+    life.step(step)
   }
 
-  for step in [Step.restart, :wait(60), :wait(60), :wait(60), :restart] { pair.step(step) }
+  for step in [Step.restart, :wait(60), :wait(60), :wait(60), :restart] { life.step(step) }
 }
