@@ -58,9 +58,9 @@ pub type Alarm {
   planned_at: Moment,
   fired: Set<WallTime> = Set(),
 
-  // Local times that hadn't fired when a move left them behind. The zone has them due in the past,
-  // so they fire at these instants instead.
-  overdue: Map<WallTime, Moment> = Map(),
+  // A local time is owed if it hadn't fired when a move left it behind. The zone has it due in the
+  // past, so it fires at this instant instead.
+  owed: Map<WallTime, Moment> = Map(),
 
   // When the snooze that's waiting will fire, unless a scheduled firing cancels it.
   pub readonly snoozed_until: Moment? = none,
@@ -87,7 +87,7 @@ pub type Alarm {
       is_on_record
     } else if firing.is_snooze {
       is_on_record
-        or if @overdue.get(firing.wall) is some(at) {
+        or if @owed.get(firing.wall) is some(at) {
           at < firing.at
         } else {
           @schedule.pattern.matches(firing.wall)
@@ -96,7 +96,7 @@ pub type Alarm {
               @planned_at < at < firing.at and @schedule.is_due_for(@zone, firing.wall, at)
             }
         }
-    } else if @overdue.get(firing.wall) is some(at) {
+    } else if @owed.get(firing.wall) is some(at) {
       firing.at == at
     } else {
       @schedule.fires(@zone, firing.wall, firing.at)
@@ -115,17 +115,17 @@ pub type Alarm {
       and wall <= reading_at(min(@planned_at, firing.at), max_offset)
   }
 
-  claim every wall, at in @overdue {
+  claim every wall, at in @owed {
     not @fired.has(wall)
       and not @silenced.has(wall)
-      and is_overdue(@schedule, @zone, wall, at, @planned_at)
+      and can_be_owed_at(@schedule, @zone, wall, at, @planned_at)
   }
 
   // No local time has been forgotten, which would lose it or let it fire twice.
   claim every wall: WallTime {
     if can_still_fire(@schedule, wall, @planned_at)
         and has_passed(@schedule, @zone, wall, @edited_at else @set_at, @planned_at) {
-      @fired.has(wall) or @overdue.has(wall) or @silenced.has(wall)
+      @fired.has(wall) or @owed.has(wall) or @silenced.has(wall)
     }
   }
 
@@ -206,10 +206,10 @@ internal fn Alarm.next_scheduled(self) -> Firing? {
     :both => @schedule.search(@zone, done, :forward, Set(), @silenced)
   }
 
-  for wall, at in @overdue {
+  for wall, at in @owed {
     invariant every other: WallTime {
       every due: Moment {
-        if @awaits(other, due) and not (_rest.has(other) and @overdue.get(other) == due) {
+        if @awaits(other, due) and not (_rest.has(other) and @owed.get(other) == due) {
           is_no_later(best, other, due)
         }
       }
@@ -315,10 +315,10 @@ pub fn Alarm.change_zone(edit self, destination: Zone, at: Moment) {
   soonest = max(at, done + 1us)
   zone = @zone.then(destination, at)
 
-  var fired = @fired_by_earlier_patterns(), overdue = Map<WallTime, Moment>()
+  var fired = @fired_by_earlier_patterns(), owed = Map<WallTime, Moment>()
   near = local_times_near(@schedule, done)
   for i, wall in near {
-    invariant @last is not none or overdue.is_empty()
+    invariant @last is not none or owed.is_empty()
     invariant every other: WallTime {
       fired.has(other)
         == (@fired_by_earlier_patterns().has(other)
@@ -326,17 +326,17 @@ pub fn Alarm.change_zone(edit self, destination: Zone, at: Moment) {
     }
 
     invariant every other: WallTime {
-      overdue.has(other) == (near[..i].has(other) and @is_stranded(zone, other))
+      owed.has(other) == (near[..i].has(other) and @is_owed_in(zone, other))
     }
 
-    invariant every other, instant in overdue {
+    invariant every other, instant in owed {
       done < instant <= instant_of(other, -max_offset)
-        and instant == min(@overdue.get(other) else soonest, soonest)
+        and instant == min(@owed.get(other) else soonest, soonest)
     }
 
     proof @schedule.due_near_its_time(@zone, wall)
     if @recalls(wall) {
-      prove @has_fired_for(wall) and not @is_stranded(zone, wall)
+      prove @has_fired_for(wall) and not @is_owed_in(zone, wall)
       fired.add(wall)
     } else if can_still_fire(@schedule, wall, done)
         and not @silenced.has(wall)
@@ -345,37 +345,37 @@ pub fn Alarm.change_zone(edit self, destination: Zone, at: Moment) {
       prove not @has_fired_for(wall)
       prove @schedule.is_due_for(zone, wall, latest)
       prove @schedule.is_only_due_by(zone, wall, done)
-      prove @is_stranded(zone, wall)
+      prove @is_owed_in(zone, wall)
       proof if at > done {
         @is_not_forgotten(wall)
         @was_due_already(zone, wall)
-        @stranded_from(zone, at, wall)
+        @nothing_promised_before(zone, at, wall)
       }
 
-      prove @overdue.has(wall) or soonest <= instant_of(wall, -max_offset)
-      overdue[wall] = min(@overdue.get(wall) else soonest, soonest)
+      prove @owed.has(wall) or soonest <= instant_of(wall, -max_offset)
+      owed[wall] = min(@owed.get(wall) else soonest, soonest)
     } else {
       prove not @has_fired_for(wall)
-      prove not @is_stranded(zone, wall)
+      prove not @is_owed_in(zone, wall)
     }
   }
 
   prove every wall: WallTime {
     if can_still_fire(@schedule, wall, done)
         and has_passed(@schedule, zone, wall, @begins_at(), done) {
-      fired.has(wall) or overdue.has(wall) or @silenced.has(wall)
+      fired.has(wall) or owed.has(wall) or @silenced.has(wall)
     }
   } by {
     @schedule.due_near_its_time(zone, wall)
     prove near.has(wall)
-    prove @has_fired_for(wall) or @is_stranded(zone, wall)
+    prove @has_fired_for(wall) or @is_owed_in(zone, wall)
   }
 
   proof @last_has_fired()
   @zone = zone
   @planned_at = done
   @fired = fired
-  @overdue = overdue
+  @owed = owed
 }
 
 // Lists the pattern's local times that one zone could put before this instant, and another after
@@ -411,7 +411,7 @@ fn Alarm.instants_for(self, wall: WallTime) -> List<Moment> {
   claim result.is_sorted() and every at: Moment { result.has(at) == @plans(wall, at) }
 
   if @silenced.has(wall) { return [] }
-  if @overdue.get(wall) is some(at) { [at] } else { @schedule.instants_for(@zone, wall) }
+  if @owed.get(wall) is some(at) { [at] } else { @schedule.instants_for(@zone, wall) }
 }
 
 // The claims above are written in terms of these definitions, which are never compiled.
@@ -452,7 +452,7 @@ internal spec fn Alarm.awaits(self, wall: WallTime, at: Moment) -> Bool {
 internal spec fn Alarm.would_await(self, wall: WallTime, at: Moment) -> Bool {
   is_on_schedule =
     @schedule.fires(@zone, wall, at) and (@schedule.repeat is :both or not @fired.has(wall))
-  not @is_schedule_over() and at > @done_through() and (is_on_schedule or @overdue.get(wall) == at)
+  not @is_schedule_over() and at > @done_through() and (is_on_schedule or @owed.get(wall) == at)
 }
 
 // Exactly when a local time fires after a move. It goes by the whole journey, as if that had been
@@ -470,7 +470,7 @@ internal spec fn Alarm.is_replanned(self, before: Alarm, wall: WallTime, moved_a
   every at: Moment {
     goes_by_journey =
       @schedule.fires(@zone, wall, at) and (@schedule.repeat is :both or not has_fired)
-    is_made_up_for = not has_fired
+    is_owed = not has_fired
       and @schedule.is_only_due_by(@zone, wall, done)
       and @schedule.is_due_after(@zone, wall, @begins_at())
       and @schedule.pattern.matches(wall)
@@ -485,7 +485,7 @@ internal spec fn Alarm.is_replanned(self, before: Alarm, wall: WallTime, moved_a
       == (not before.is_schedule_over()
         and not before.silenced.has(wall)
         and at > done
-        and (goes_by_journey or is_made_up_for))
+        and (goes_by_journey or is_owed))
   }
 }
 
@@ -506,7 +506,7 @@ internal spec fn Alarm.keeps_promise(self, before: Alarm, wall: WallTime) -> Boo
 // Whether this local time is due at this instant, by the latest plan.
 spec fn Alarm.plans(self, wall: WallTime, at: Moment) -> Bool {
   not @silenced.has(wall)
-    and if @overdue.get(wall) is some(instant) {
+    and if @owed.get(wall) is some(instant) {
       at == instant
     } else {
       @schedule.is_due_for(@zone, wall, at)
@@ -523,7 +523,7 @@ internal spec fn Alarm.has_fired_for(self, wall: WallTime) -> Bool {
 internal spec fn Alarm.accounts_for(self, wall: WallTime, has_fired: Bool) -> Bool {
   if @has_outlived_schedule() { return true }
   done = @done_through()
-  is_owed = @overdue.get(wall) is some(at) and at > done
+  is_owed = @owed.get(wall) is some(at) and at > done
   (not is_recent(wall, done) or @has_fired_for(wall) == has_fired)
     and (not is_owed or @schedule.is_due_after(@zone, wall, @begins_at()))
     and if @schedule.pattern.matches(wall)
@@ -586,8 +586,8 @@ spec fn has_passed(
     and any at: Moment { at > after and schedule.is_due_for(zone, wall, at) }
 }
 
-// What's true of each entry in `overdue`: the zone has the local time due, but only in the past.
-spec fn is_overdue(
+// What's true of each entry in `owed`: the zone has the local time due, but only in the past.
+spec fn can_be_owed_at(
   schedule: Schedule,
   zone: Zone,
   wall: WallTime,

@@ -252,12 +252,12 @@ test "equal alarms behave alike, whatever order their memories are in" {
   var alarm = in_london(hourly)
   expect alarm.run_until("2027-01-06 03:00").size == 3
   alarm.travel(tokyo(), utc("2027-01-06 02:30"))
-  expect alarm.fired.size > 1 and alarm.overdue.size > 1
+  expect alarm.fired.size > 1 and alarm.owed.size > 1
 
   var other = Alarm {
     ..alarm,
     fired: Set.of(alarm.fired.keys().reversed()),
-    overdue: Map.of_pairs(alarm.overdue.map((time, at) => (time, at)).reversed()),
+    owed: Map.of_pairs(alarm.owed.map((time, at) => (time, at)).reversed()),
   }
 
   expect other == alarm and bytes.encode(other) != bytes.encode(alarm)

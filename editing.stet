@@ -77,6 +77,6 @@ pub fn Alarm.edit(edit self, now: Moment, pattern: Pattern) fails EditError {
   @edited_at = now
   @planned_at = now
   @fired = fired
-  @overdue = Map()
+  @owed = Map()
   @silenced = silenced
 }

@@ -14,7 +14,7 @@ internal data SavedAlarm {
   last: Firing?,
   planned_at: Moment,
   fired: Set<WallTime> = Set(),
-  overdue: Map<WallTime, Moment> = Map(),
+  owed: Map<WallTime, Moment> = Map(),
   snoozed_until: Moment? = none,
   silenced: Spans = Spans(),
 
@@ -22,6 +22,9 @@ internal data SavedAlarm {
   skipped: Spans? = none,
   edited_at: Moment? = none,
 }
+
+// The bytes keep the name that this field was first saved under.
+SavedAlarm is Bytes { owed as "overdue" }
 
 pub Alarm is StandIn {
   fn stand_in(self) -> SavedAlarm {
@@ -35,7 +38,7 @@ pub Alarm is StandIn {
       last: @last,
       planned_at: @planned_at,
       fired: @fired,
-      overdue: @overdue,
+      owed: @owed,
       snoozed_until: @snoozed_until,
       silenced: @silenced.lasting,
       skipped: @silenced.skipped,
@@ -62,7 +65,7 @@ pub Alarm is StandIn {
       last,
       planned_at,
       fired,
-      overdue,
+      owed,
       snoozed_until,
       silenced,
       skipped,
@@ -78,7 +81,7 @@ pub Alarm is StandIn {
       last,
       planned_at,
       fired,
-      overdue,
+      owed,
       snoozed_until,
       silenced: Silences { lasting: silenced, skipped: skipped else Spans() },
     }
@@ -111,12 +114,12 @@ fn SavedAlarm.is_consistent(self) -> Bool {
     // Without these, the search takes far longer.
     prove identical(alarm.schedule, @schedule) and identical(alarm.zone, @zone)
     prove every wall: WallTime { alarm.fired.has(wall) == @fired.has(wall) }
-    prove every wall: WallTime { alarm.overdue.get(wall) == @overdue.get(wall) }
+    prove every wall: WallTime { alarm.owed.get(wall) == @owed.get(wall) }
     prove every wall in @fired { @could_have_fired(wall) }
-    prove every wall, at in @overdue {
+    prove every wall, at in @owed {
       not @fired.has(wall)
         and not @is_silenced(wall)
-        and is_overdue(@schedule, @zone, wall, at, @planned_at)
+        and can_be_owed_at(@schedule, @zone, wall, at, @planned_at)
     }
   }
 
@@ -124,7 +127,7 @@ fn SavedAlarm.is_consistent(self) -> Bool {
     and (@snoozed_until is not some(until) or (@last?.at else until) < until)
     and (@last is not some(firing) or @could_be_last(firing))
     and @fired.all(wall => @could_have_fired(wall))
-    and @overdue.all((wall, at) => @could_be_overdue(wall, at))
+    and @owed.all((wall, at) => @could_be_owed(wall, at))
     and @forgets_nothing()
 }
 
@@ -134,7 +137,7 @@ fn SavedAlarm.could_be_last(self, firing: Firing) -> Bool {
   is_on_record = not is_recent(firing.wall, @planned_at) or @fired.has(firing.wall)
   if firing.at <= @planned_at { return is_on_record }
   if firing.is_snooze { return is_on_record or @had_fired_before(firing) }
-  if @overdue.get(firing.wall) is some(at) { return firing.at == at }
+  if @owed.get(firing.wall) is some(at) { return firing.at == at }
   @schedule.pattern.matches(firing.wall)
     and @schedule.instants_for(@zone, firing.wall).has(firing.at)
     and (@schedule.repeat is :both or not @fired.has(firing.wall))
@@ -142,7 +145,7 @@ fn SavedAlarm.could_be_last(self, firing: Firing) -> Bool {
 }
 
 fn SavedAlarm.had_fired_before(self, snooze: Firing) -> Bool {
-  if @overdue.get(snooze.wall) is some(at) { return at < snooze.at }
+  if @owed.get(snooze.wall) is some(at) { return at < snooze.at }
   @schedule.pattern.matches(snooze.wall)
     and not @is_silenced(snooze.wall)
     and @schedule.instants_for(@zone, snooze.wall).any(at => @planned_at < at < snooze.at)
@@ -156,11 +159,11 @@ fn SavedAlarm.could_have_fired(self, wall: WallTime) -> Bool {
     and wall <= reading_at(min(@planned_at, firing.at), max_offset)
 }
 
-fn SavedAlarm.could_be_overdue(self, wall: WallTime, at: Moment) -> Bool {
+fn SavedAlarm.could_be_owed(self, wall: WallTime, at: Moment) -> Bool {
   claim result
     == (not @fired.has(wall)
       and not @is_silenced(wall)
-      and is_overdue(@schedule, @zone, wall, at, @planned_at))
+      and can_be_owed_at(@schedule, @zone, wall, at, @planned_at))
 
   @schedule.pattern.matches(wall)
     and not @fired.has(wall)
@@ -174,7 +177,7 @@ fn SavedAlarm.forgets_nothing(self) -> Bool {
   claim result == every wall: WallTime {
     if can_still_fire(@schedule, wall, @planned_at)
         and has_passed(@schedule, @zone, wall, @begins_at(), @planned_at) {
-      @fired.has(wall) or @overdue.has(wall) or @is_silenced(wall)
+      @fired.has(wall) or @owed.has(wall) or @is_silenced(wall)
     }
   }
 
@@ -185,13 +188,13 @@ fn SavedAlarm.forgets_nothing(self) -> Bool {
   for i, wall in near {
     invariant every other in near[..i] {
       @fired.has(other)
-        or @overdue.has(other)
+        or @owed.has(other)
         or @is_silenced(other)
         or not can_still_fire(@schedule, other, @planned_at)
         or not has_passed(@schedule, @zone, other, @begins_at(), @planned_at)
     }
 
-    if @fired.has(wall) or @overdue.has(wall) or @is_silenced(wall) { continue }
+    if @fired.has(wall) or @owed.has(wall) or @is_silenced(wall) { continue }
     if not can_still_fire(@schedule, wall, @planned_at) { continue }
     if @schedule.instants_for(@zone, wall).last() is some(latest)
         and @begins_at() < latest <= @planned_at {

@@ -25,7 +25,7 @@ fn well_traveled() -> Alarm {
   alarm.travel(new_york(), utc("2027-01-06 10:00"))
   expect alarm.run_until("2027-01-06 08:00").size == 1
   alarm.travel(tokyo(), utc("2027-01-06 08:00"))
-  expect alarm.fired.size == 1 and alarm.overdue.size == 1
+  expect alarm.fired.size == 1 and alarm.owed.size == 1
   alarm
 }
 
@@ -77,16 +77,16 @@ test "a saved alarm is refused if its last firing couldn't have happened" {
 
 test "a saved alarm is refused if its memory would silence a firing, or make one up" {
   alarm = well_traveled()
-  (owed, at) = (wall("2027-01-06 07:00"), utc("2027-01-06 08:00"))
+  (seven, at) = (wall("2027-01-06 07:00"), utc("2027-01-06 08:00"))
   expect not is_refused(alarm, _ => {})
 
   expect is_refused(alarm, saved => { saved.fired.add(wall("2027-01-07 15:00")) })
-  expect is_refused(alarm, saved => { saved.fired.add(owed) })
+  expect is_refused(alarm, saved => { saved.fired.add(seven) })
   expect is_refused(alarm, saved => { saved.fired = Set() })
-  expect is_refused(alarm, saved => { saved.overdue[wall("2027-01-06 08:00")] = at })
-  expect is_refused(alarm, saved => { saved.overdue[wall("2027-01-07 07:00")] = at })
-  expect is_refused(alarm, saved => { saved.overdue[owed] = saved.planned_at })
-  expect is_refused(alarm, saved => { saved.overdue[owed] = at + 52h })
+  expect is_refused(alarm, saved => { saved.owed[wall("2027-01-06 08:00")] = at })
+  expect is_refused(alarm, saved => { saved.owed[wall("2027-01-07 07:00")] = at })
+  expect is_refused(alarm, saved => { saved.owed[seven] = saved.planned_at })
+  expect is_refused(alarm, saved => { saved.owed[seven] = at + 52h })
 }
 
 test "a late move can leave tomorrow's time as fired, with no trace of why" {
@@ -121,16 +121,16 @@ test "a saved alarm may have let go of a time that's 26 hours back, and no less"
   alarm.change_zone(Zone(-26h + 1m), utc("2027-01-01 00:00"))
 
   // 22:02 and 22:03 have both come due since it was set.
-  expect alarm.overdue.keys() == [wall("2027-01-04 22:03")]
+  expect alarm.owed.keys() == [wall("2027-01-04 22:03")]
   expect restored(bytes.encode(alarm)) == alarm
-  expect is_refused(alarm, saved => { saved.overdue = Map() })
+  expect is_refused(alarm, saved => { saved.owed = Map() })
   expect is_refused(alarm, saved => {
-    saved.overdue[wall("2027-01-04 22:02")] = saved.planned_at + 1us
+    saved.owed[wall("2027-01-04 22:02")] = saved.planned_at + 1us
   })
 }
 
 test "a saved alarm is refused if it has forgotten a local time" {
-  expect is_refused(well_traveled(), saved => { saved.overdue = Map() })
+  expect is_refused(well_traveled(), saved => { saved.owed = Map() })
 
   // Without its memory of 07:00, a trip west would make this one fire for it again.
   var alarm = in_london(Schedule { pattern: Pattern([7, 8], [0]), gap: :at_jump, repeat: :second })

@@ -207,8 +207,8 @@ fn Alarm.set_silenced(edit self, take silenced: Silences) {
   // writes that down, and starts a new plan.
   done = @done_through()
   fired = @recent_firings()
-  var overdue = @overdue
-  overdue.retain((wall, at) => at > done and not silenced.has(wall))
+  var owed = @owed
+  owed.retain((wall, at) => at > done and not silenced.has(wall))
 
   if WallTime.of(@last_to_forget(silenced)) is some(too_old) {
     silenced.lift(calendar.first_minute, too_old)
@@ -217,7 +217,7 @@ fn Alarm.set_silenced(edit self, take silenced: Silences) {
   prove every wall: WallTime {
     if can_still_fire(@schedule, wall, done)
         and has_passed(@schedule, @zone, wall, @begins_at(), done) {
-      fired.has(wall) or overdue.has(wall) or silenced.has(wall)
+      fired.has(wall) or owed.has(wall) or silenced.has(wall)
     }
   } by {
     @is_not_forgotten(wall)
@@ -226,7 +226,7 @@ fn Alarm.set_silenced(edit self, take silenced: Silences) {
   proof @last_has_fired()
   @planned_at = done
   @fired = fired
-  @overdue = overdue
+  @owed = owed
   @silenced = silenced
 }
 

@@ -4,7 +4,7 @@ part of alarms
 
 // Whether this local time has never fired and still can, and the new zone only has it due in the
 // past, but since the alarm was set or last edited.
-spec fn Alarm.is_stranded(self, zone: Zone, wall: WallTime) -> Bool {
+spec fn Alarm.is_owed_in(self, zone: Zone, wall: WallTime) -> Bool {
   opaque
 
   not @has_fired_for(wall)
@@ -15,7 +15,7 @@ spec fn Alarm.is_stranded(self, zone: Zone, wall: WallTime) -> Bool {
 }
 
 // A move can only take away an occurrence that doesn't come before it.
-proof fn Alarm.stranded_from(self, zone: Zone, start: Moment, wall: WallTime) {
+proof fn Alarm.nothing_promised_before(self, zone: Zone, start: Moment, wall: WallTime) {
   require every at: Moment {
     if at < start { zone.offset_at(at) == @zone.offset_at(at) }
   }
@@ -53,9 +53,9 @@ proof fn Alarm.move_is_exact(self, before: Alarm, destination: Zone, at: Moment,
 
   require @has_moved(before, destination, at), @planned_at == done
   require @fired.has(wall) == (is_near and before.has_fired_for(wall))
-  require @overdue.has(wall) == (is_near and before.is_stranded(@zone, wall))
-  require if @overdue.get(wall) is some(instant) {
-    instant == min(before.overdue.get(wall) else soonest, soonest)
+  require @owed.has(wall) == (is_near and before.is_owed_in(@zone, wall))
+  require if @owed.get(wall) is some(instant) {
+    instant == min(before.owed.get(wall) else soonest, soonest)
   }
 
   claim @keeps_promise(before, wall)
@@ -64,7 +64,7 @@ proof fn Alarm.move_is_exact(self, before: Alarm, destination: Zone, at: Moment,
 
   @schedule.due_near_its_time(before.zone, wall)
   @schedule.due_near_its_time(@zone, wall)
-  before.stranded_from(@zone, at, wall)
+  before.nothing_promised_before(@zone, at, wall)
   if at > done { before.was_due_already(@zone, wall) }
   prove @has_fired_for(wall) == @fired.has(wall)
   prove every promised: Moment {
@@ -73,8 +73,8 @@ proof fn Alarm.move_is_exact(self, before: Alarm, destination: Zone, at: Moment,
 
   prove if @schedule.is_only_due_by(@zone, wall, done) { wall <= reading_at(done, max_offset) }
   prove if before.has_fired_for(wall) { wall <= reading_at(done, max_offset) }
-  prove if @overdue.has(wall) { @schedule.is_due_after(@zone, wall, @begins_at()) }
-  prove @overdue.has(wall) == (@schedule.pattern.matches(wall) and before.is_stranded(@zone, wall))
+  prove if @owed.has(wall) { @schedule.is_due_after(@zone, wall, @begins_at()) }
+  prove @owed.has(wall) == (@schedule.pattern.matches(wall) and before.is_owed_in(@zone, wall))
 }
 
 // What the type claims as of the latest plan is still true as of the last firing.
@@ -84,9 +84,7 @@ proof fn Alarm.is_not_forgotten(self, wall: WallTime) {
   claim if can_still_fire(@schedule, wall, done)
       and has_passed(@schedule, @zone, wall, @begins_at(), done) {
     wall <= reading_at(done, max_offset)
-      and (@has_fired_for(wall)
-        or @silenced.has(wall)
-        or @overdue.get(wall) is some(at) and at > done)
+      and (@has_fired_for(wall) or @silenced.has(wall) or @owed.get(wall) is some(at) and at > done)
   }
 }
 
@@ -120,8 +118,8 @@ proof fn Alarm.silencing_is_exact(self, before: Alarm, wall: WallTime, is_silent
 
   require @has_same_course(before), @planned_at == done
   require @fired.has(wall) == (is_near and before.has_fired_for(wall))
-  require @overdue.get(wall)
-    == if not is_silent and before.overdue.get(wall) is some(at) and at > done {
+  require @owed.get(wall)
+    == if not is_silent and before.owed.get(wall) is some(at) and at > done {
       some(at)
     } else {
       none
@@ -175,6 +173,6 @@ internal proof fn Alarm.acts_like(self, other: Alarm) {
   // Without these, the search takes far longer.
   prove identical((@schedule, @zone, @last), (other.schedule, other.zone, other.last))
   prove identical(@silenced, other.silenced)
-  prove every wall: WallTime { @overdue.get(wall) == other.overdue.get(wall) }
+  prove every wall: WallTime { @owed.get(wall) == other.owed.get(wall) }
   prove every wall: WallTime { @has_fired_for(wall) == other.has_fired_for(wall) }
 }
