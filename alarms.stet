@@ -3,7 +3,7 @@
 
 pub module
 
-part snoozing, silencing, editing, saving, proofs/memory
+part snoozing, skipping_and_pausing, editing, saving, proofs/memory
 
 // Tables and instants come from the caller, so no index or sum may fail on any of them.
 must only panic explicitly
@@ -67,7 +67,7 @@ pub type Alarm {
 
   // Local times that are skipped or paused. It makes no difference whether this has those that are
   // too old to fire.
-  internal readonly silenced: Silences = Silences {},
+  internal readonly silences: Silences = Silences {},
 }
   // Every call keeps these true, and saving.stet refuses a saved alarm that breaks one.
   claim @set_at <= (@edited_at else @set_at) <= @planned_at
@@ -91,7 +91,7 @@ pub type Alarm {
           at < firing.at
         } else {
           @schedule.pattern.matches(firing.wall)
-            and not @silenced.has(firing.wall)
+            and not @silences.has_pattern_time(firing.wall)
             and any at: Moment {
               @planned_at < at < firing.at and @schedule.is_due_for(@zone, firing.wall, at)
             }
@@ -101,7 +101,7 @@ pub type Alarm {
     } else {
       @schedule.fires(@zone, firing.wall, firing.at)
         and (@schedule.repeat is :both or not @fired.has(firing.wall))
-        and not @silenced.has(firing.wall)
+        and not @silences.has_pattern_time(firing.wall)
     }
   }
 
@@ -117,7 +117,7 @@ pub type Alarm {
 
   claim every wall, at in @owed {
     not @fired.has(wall)
-      and not @silenced.has(wall)
+      and not @silences.has_pattern_time(wall)
       and can_be_owed_at(@schedule, @zone, wall, at, @planned_at)
   }
 
@@ -125,7 +125,7 @@ pub type Alarm {
   claim every wall: WallTime {
     if can_still_fire(@schedule, wall, @planned_at)
         and has_passed(@schedule, @zone, wall, @edited_at else @set_at, @planned_at) {
-      @fired.has(wall) or @owed.has(wall) or @silenced.has(wall)
+      @fired.has(wall) or @owed.has(wall) or @silences.has_pattern_time(wall)
     }
   }
 
@@ -202,8 +202,8 @@ internal fn Alarm.next_scheduled(self) -> Firing? {
   if @is_schedule_over() { return none }
   done = @done_through()
   var best = match @schedule.repeat {
-    :first | :second => @schedule.search(@zone, done, :forward, @fired, @silenced)
-    :both => @schedule.search(@zone, done, :forward, Set(), @silenced)
+    :first | :second => @schedule.search(@zone, done, :forward, @fired, @silences)
+    :both => @schedule.search(@zone, done, :forward, Set(), @silences)
   }
 
   for wall, at in @owed {
@@ -271,7 +271,7 @@ pub fn Alarm.travel(edit self, destination: Zone, at: Moment) {
 
   claim if @anchor is :traveling and @last is none {
     fresh = Alarm(@schedule, (old @zone).then(destination, at), @begins_at(), @recurrence, @anchor)
-    self == Alarm { ..fresh, set_at: @set_at, edited_at: @edited_at, silenced: @silenced }
+    self == Alarm { ..fresh, set_at: @set_at, edited_at: @edited_at, silences: @silences }
   }
 
   claim @remembers(old self)
@@ -298,7 +298,7 @@ pub fn Alarm.change_zone(edit self, destination: Zone, at: Moment) {
   // and called off. It's just as if it had been set with the whole journey known.
   claim if @last is none {
     fresh = Alarm(@schedule, (old @zone).then(destination, at), @begins_at(), @recurrence, @anchor)
-    self == Alarm { ..fresh, set_at: @set_at, edited_at: @edited_at, silenced: @silenced }
+    self == Alarm { ..fresh, set_at: @set_at, edited_at: @edited_at, silences: @silences }
   }
 
   claim @has_moved(old self, destination, at)
@@ -339,7 +339,7 @@ pub fn Alarm.change_zone(edit self, destination: Zone, at: Moment) {
       prove @has_fired_for(wall) and not @is_owed_in(zone, wall)
       fired.add(wall)
     } else if can_still_fire(@schedule, wall, done)
-        and not @silenced.has(wall)
+        and not @silences.has_pattern_time(wall)
         and @schedule.instants_for(zone, wall).last() is some(latest)
         and @begins_at() < latest <= done {
       prove not @has_fired_for(wall)
@@ -363,7 +363,7 @@ pub fn Alarm.change_zone(edit self, destination: Zone, at: Moment) {
   prove every wall: WallTime {
     if can_still_fire(@schedule, wall, done)
         and has_passed(@schedule, zone, wall, @begins_at(), done) {
-      fired.has(wall) or owed.has(wall) or @silenced.has(wall)
+      fired.has(wall) or owed.has(wall) or @silences.has_pattern_time(wall)
     }
   } by {
     @schedule.due_near_its_time(zone, wall)
@@ -410,7 +410,7 @@ fn Alarm.recalls(self, wall: WallTime) -> Bool {
 fn Alarm.instants_for(self, wall: WallTime) -> List<Moment> {
   claim result.is_sorted() and every at: Moment { result.has(at) == @plans(wall, at) }
 
-  if @silenced.has(wall) { return [] }
+  if @silences.has_pattern_time(wall) { return [] }
   if @owed.get(wall) is some(at) { [at] } else { @schedule.instants_for(@zone, wall) }
 }
 
@@ -428,7 +428,7 @@ internal spec fn Alarm.has_moved(self, before: Alarm, destination: Zone, at: Mom
   (@schedule, @recurrence, @anchor) == (before.schedule, before.recurrence, before.anchor)
     and (@set_at, @last, @snoozed_until) == (before.set_at, before.last, before.snoozed_until)
     and @edited_at == before.edited_at
-    and identical(@silenced, before.silenced)
+    and identical(@silences, before.silences)
     and every instant: Moment {
       @zone.offset_at(instant)
         == if instant < at {
@@ -445,7 +445,7 @@ internal spec fn Alarm.has_moved(self, before: Alarm, destination: Zone, at: Mom
 
 // Whether the alarm has yet to fire for this local time, and will at this instant unless it moves.
 internal spec fn Alarm.awaits(self, wall: WallTime, at: Moment) -> Bool {
-  not @silenced.has(wall) and @would_await(wall, at)
+  not @silences.has_pattern_time(wall) and @would_await(wall, at)
 }
 
 // The same, if nothing were silenced.
@@ -483,7 +483,7 @@ internal spec fn Alarm.is_replanned(self, before: Alarm, wall: WallTime, moved_a
 
     @awaits(wall, at)
       == (not before.is_schedule_over()
-        and not before.silenced.has(wall)
+        and not before.silences.has_pattern_time(wall)
         and at > done
         and (goes_by_journey or is_owed))
   }
@@ -505,7 +505,7 @@ internal spec fn Alarm.keeps_promise(self, before: Alarm, wall: WallTime) -> Boo
 
 // Whether this local time is due at this instant, by the latest plan.
 spec fn Alarm.plans(self, wall: WallTime, at: Moment) -> Bool {
-  not @silenced.has(wall)
+  not @silences.has_pattern_time(wall)
     and if @owed.get(wall) is some(instant) {
       at == instant
     } else {
@@ -528,7 +528,7 @@ internal spec fn Alarm.accounts_for(self, wall: WallTime, has_fired: Bool) -> Bo
     and (not is_owed or @schedule.is_due_after(@zone, wall, @begins_at()))
     and if @schedule.pattern.matches(wall)
         and has_passed(@schedule, @zone, wall, @begins_at(), done) {
-          has_fired or is_owed or @silenced.has(wall)
+          has_fired or is_owed or @silences.has_pattern_time(wall)
         }
 }
 

@@ -187,7 +187,7 @@ test "an alarm forgets the silences that no move could get around" {
   for _ in 0..100 {
     expect alarm.skip() is not none
     expect alarm.fire(utc("2028-01-01 00:00")) is not none
-    expect bytes.encode(alarm.silenced.skipped).size <= 24 and alarm.silenced.lasting == Spans()
+    expect bytes.encode(alarm.silences.skipped).size <= 24 and alarm.silences.lasting == Spans()
   }
 }
 

@@ -72,11 +72,11 @@ pub fn Alarm.edit(edit self, now: Moment, pattern: Pattern) fails EditError {
   }
 
   proof @last_has_fired()
-  silenced = @silenced.for_any_pattern(@schedule.pattern)
+  silences = @silences.for_any_pattern(@schedule.pattern)
   @schedule.pattern = pattern
   @edited_at = now
   @planned_at = now
   @fired = fired
   @owed = Map()
-  @silenced = silenced
+  @silences = silences
 }

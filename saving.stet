@@ -16,15 +16,18 @@ internal data SavedAlarm {
   fired: Set<WallTime> = Set(),
   owed: Map<WallTime, Moment> = Map(),
   snoozed_until: Moment? = none,
-  silenced: Spans = Spans(),
+  lasting: Spans = Spans(),
 
-  // Earlier versions have none, and kept their skips in `silenced`.
+  // Earlier versions have none, and kept their skips in `lasting`.
   skipped: Spans? = none,
   edited_at: Moment? = none,
 }
 
-// The bytes keep the name that this field was first saved under.
-SavedAlarm is Bytes { owed as "overdue" }
+// The bytes keep the names that these fields were first saved under.
+SavedAlarm is Bytes {
+  owed as "overdue"
+  lasting as "silenced"
+}
 
 pub Alarm is StandIn {
   fn stand_in(self) -> SavedAlarm {
@@ -40,8 +43,8 @@ pub Alarm is StandIn {
       fired: @fired,
       owed: @owed,
       snoozed_until: @snoozed_until,
-      silenced: @silenced.lasting,
-      skipped: @silenced.skipped,
+      lasting: @silences.lasting,
+      skipped: @silences.skipped,
     }
   }
 
@@ -67,7 +70,7 @@ pub Alarm is StandIn {
       fired,
       owed,
       snoozed_until,
-      silenced,
+      lasting,
       skipped,
     } = take saved
 
@@ -83,15 +86,15 @@ pub Alarm is StandIn {
       fired,
       owed,
       snoozed_until,
-      silenced: Silences { lasting: silenced, skipped: skipped else Spans() },
+      silences: Silences { lasting: lasting, skipped: skipped else Spans() },
     }
   }
 }
 
 fn SavedAlarm.separate_skips(edit self) {
   if @skipped is not none { return }
-  silences = Silences.from_mixed(@silenced, @schedule.pattern, reading_at(@planned_at, -max_offset))
-  @silenced = silences.lasting
+  silences = Silences.from_mixed(@lasting, @schedule.pattern, reading_at(@planned_at, -max_offset))
+  @lasting = silences.lasting
   @skipped = silences.skipped
 }
 
@@ -103,7 +106,7 @@ fn SavedAlarm.could_have_matched(self, wall: WallTime) -> Bool {
 }
 
 fn SavedAlarm.is_silenced(self, wall: WallTime) -> Bool {
-  @silenced.has(wall) or @skipped is some(skipped) and skipped.has(wall)
+  @lasting.has(wall) or @skipped is some(skipped) and skipped.has(wall)
 }
 
 fn SavedAlarm.is_consistent(self) -> Bool {

@@ -159,12 +159,12 @@ test "a saved alarm is refused if its snooze follows no firing" {
 
 test "a saved alarm is refused if its silences don't fit its memory" {
   (today, tomorrow) = (wall("2027-01-06 07:00"), wall("2027-01-07 07:00"))
-  expect is_refused(well_traveled(), saved => saved.silenced.set(today, today, true))
+  expect is_refused(well_traveled(), saved => saved.lasting.set(today, today, true))
 
   var alarm = in_london(schedule_at(7, 0))
   alarm.pause(calendar.date_of(today), calendar.date_of(today))
   expect alarm.run_until("2027-01-07 08:00").size == 1
-  expect is_refused(alarm, saved => saved.silenced.set(tomorrow, tomorrow, true))
+  expect is_refused(alarm, saved => saved.lasting.set(tomorrow, tomorrow, true))
   expect is_refused(alarm, saved => {
     if edit saved.skipped is some(skipped) { skipped.set(tomorrow, tomorrow, true) }
   })
@@ -172,7 +172,7 @@ test "a saved alarm is refused if its silences don't fit its memory" {
   // The paused time has gone by without firing, and only its silence says why.
   alarm.travel(Zone(0h), utc("2027-01-07 08:00"))
   expect not is_refused(alarm, _ => {})
-  expect is_refused(alarm, saved => { saved.silenced = Spans() })
+  expect is_refused(alarm, saved => { saved.lasting = Spans() })
 }
 
 test "a saved alarm is refused if its edit doesn't fit its memory" {

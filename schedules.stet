@@ -303,7 +303,7 @@ spec fn Schedule.all_are_listed(
   }
 }
 
-// Finds the nearest firing for any local time but those in `except` or `silenced`.
+// Finds the nearest firing for any local time but those in `except` or `silences`.
 //
 // Around a change of offset, local times aren't due in their own order. So the search goes on past
 // its first find, until no other local time could be due sooner. Away from a change, that's at
@@ -314,14 +314,14 @@ internal fn Schedule.search(
   from: Moment,
   direction: Direction,
   except: Set<WallTime>,
-  silenced: Silences,
+  silences: Silences,
 ) -> Firing? {
   claim terminates
   claim if result is some(firing) {
     direction.precedes(from, firing.at)
       and @fires(zone, firing.wall, firing.at)
       and not except.has(firing.wall)
-      and not silenced.has(firing.wall)
+      and not silences.has_pattern_time(firing.wall)
       and not firing.is_snooze
   }
 
@@ -330,7 +330,7 @@ internal fn Schedule.search(
       if direction.precedes(from, at)
           and @fires(zone, wall, at)
           and not except.has(wall)
-          and not silenced.has(wall) {
+          and not silences.has_pattern_time(wall) {
         is_as_near(result, wall, at, direction)
       }
     }
@@ -345,7 +345,7 @@ internal fn Schedule.search(
         if direction.precedes(from, at)
             and @fires(zone, other, at)
             and not except.has(other)
-            and not silenced.has(other)
+            and not silences.has_pattern_time(other)
             and (direction.precedes(other, start) or direction.precedes(limit, other)) {
           is_as_near(best, other, at, direction)
         }
@@ -358,8 +358,8 @@ internal fn Schedule.search(
       start - calendar.first_minute
     }
 
-    if silenced.has(wall) {
-      start = silenced.exit(wall, direction)
+    if silences.has_pattern_time(wall) {
+      start = silences.exit(wall, direction)
       continue
     }
 

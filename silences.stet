@@ -1,4 +1,5 @@
-// The local times that an alarm has been told to stay silent for.
+// The set of local times that an alarm has been told to stay silent for. The calls that change an
+// alarm's set are in skipping_and_pausing.stet.
 
 import ./calendar { Direction, WallTime, minutes_per_day }
 import ./patterns { Pattern }
@@ -14,21 +15,26 @@ pub data Silences {
   skipped: Spans = Spans(),
 }
 
-// Whether one of the pattern's times is silent. For any other time, the answer means nothing.
-pub fn Silences.has(self, wall: WallTime) -> Bool { @lasting.has(wall) or @skipped.has(wall) }
-
-// Whether any local time is silent, even one that only a later pattern may allow.
-pub spec fn Silences.covers(self, pattern: Pattern, wall: WallTime) -> Bool {
+// Whether a local time is skipped or paused, even one that only a later pattern may allow.
+pub spec fn Silences.is_silent(self, pattern: Pattern, wall: WallTime) -> Bool {
   @lasting.has(wall) or pattern.matches(wall) and @skipped.has(wall)
+}
+
+// The quick form of `is_silent`, for a time that the pattern is known to allow. It's also true of
+// the unused minutes that a skip takes in.
+pub fn Silences.has_pattern_time(self, wall: WallTime) -> Bool {
+  @lasting.has(wall) or @skipped.has(wall)
 }
 
 // Returns a minute in this direction, such that all those from this time up to it are silent.
 pub fn Silences.exit(self, from: WallTime, direction: Direction) -> Int {
-  proved require @has(from)
+  proved require @has_pattern_time(from)
   claim direction.precedes(from, result)
   claim calendar.first_minute - 1 <= result <= calendar.last_minute + 1
   claim every wall: WallTime {
-    if not direction.precedes(wall, from) and direction.precedes(wall, result) { @has(wall) }
+    if not direction.precedes(wall, from) and direction.precedes(wall, result) {
+      @has_pattern_time(wall)
+    }
   }
 
   if @lasting.has(from) { @lasting.exit(from, direction) } else { @skipped.exit(from, direction) }
@@ -41,7 +47,7 @@ pub fn Silences.pause(edit self, first: WallTime, last: WallTime) {
 pub fn Silences.skip(edit self, pattern: Pattern, wall: WallTime) {
   claim every other: WallTime {
     if pattern.matches(wall) {
-      @covers(pattern, other) == (other == wall or (old self).covers(pattern, other))
+      @is_silent(pattern, other) == (other == wall or (old self).is_silent(pattern, other))
     }
   }
 
@@ -58,7 +64,7 @@ pub fn Silences.lift(edit self, first: WallTime, last: WallTime) {
 pub fn Silences.for_any_pattern(self, pattern: Pattern) -> Silences {
   claim terminates
   claim every wall: WallTime {
-    result.lasting.has(wall) == @covers(pattern, wall) and not result.skipped.has(wall)
+    result.lasting.has(wall) == @is_silent(pattern, wall) and not result.skipped.has(wall)
   }
 
   var lasting = @lasting, start = calendar.first_minute
@@ -66,7 +72,7 @@ pub fn Silences.for_any_pattern(self, pattern: Pattern) -> Silences {
       and pattern.seek(from, calendar.last_minute, :forward) is some(wall) {
     invariant every other: WallTime {
       lasting.has(other)
-        == if other < start { @covers(pattern, other) } else { @lasting.has(other) }
+        == if other < start { @is_silent(pattern, other) } else { @lasting.has(other) }
     }
 
     decreases calendar.last_minute - start
@@ -82,11 +88,14 @@ pub fn Silences.for_any_pattern(self, pattern: Pattern) -> Silences {
 // `forgotten`. Some such sets could have come from either, so this takes all that it can as paused.
 pub fn Silences.from_mixed(mixed: Spans, pattern: Pattern, forgotten: Int) -> Silences {
   claim terminates
-  claim every wall: WallTime { result.has(wall) == mixed.has(wall) }
+  claim every wall: WallTime { result.has_pattern_time(wall) == mixed.has(wall) }
 
   var silences = Silences {}, start = calendar.first_minute
   while mixed.first_from(start) is some(first) {
-    invariant every wall: WallTime { silences.has(wall) == (wall < start and mixed.has(wall)) }
+    invariant every wall: WallTime {
+      silences.has_pattern_time(wall) == (wall < start and mixed.has(wall))
+    }
+
     decreases calendar.last_minute - start
 
     start = mixed.exit(first, :forward)

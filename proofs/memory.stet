@@ -8,7 +8,7 @@ spec fn Alarm.is_owed_in(self, zone: Zone, wall: WallTime) -> Bool {
   opaque
 
   not @has_fired_for(wall)
-    and not @silenced.has(wall)
+    and not @silences.has_pattern_time(wall)
     and can_still_fire(@schedule, wall, @done_through())
     and @schedule.is_only_due_by(zone, wall, @done_through())
     and @schedule.is_due_after(zone, wall, @begins_at())
@@ -84,7 +84,9 @@ proof fn Alarm.is_not_forgotten(self, wall: WallTime) {
   claim if can_still_fire(@schedule, wall, done)
       and has_passed(@schedule, @zone, wall, @begins_at(), done) {
     wall <= reading_at(done, max_offset)
-      and (@has_fired_for(wall) or @silenced.has(wall) or @owed.get(wall) is some(at) and at > done)
+      and (@has_fired_for(wall)
+        or @silences.has_pattern_time(wall)
+        or @owed.get(wall) is some(at) and at > done)
   }
 }
 
@@ -111,7 +113,7 @@ proof fn Alarm.last_has_fired(self) {
   if @last is some(firing) { @schedule.due_near_its_time(@zone, firing.wall) }
 }
 
-// From the memory that `set_silenced` builds to what it claims.
+// From the memory that `replan_with_silences` builds to what it claims.
 proof fn Alarm.silencing_is_exact(self, before: Alarm, wall: WallTime, is_silent: Bool) {
   spec done = before.done_through()
   spec is_near = is_recent(wall, done) and wall <= reading_at(done, max_offset)
@@ -127,7 +129,7 @@ proof fn Alarm.silencing_is_exact(self, before: Alarm, wall: WallTime, is_silent
 
   require @is_silent(wall) == is_silent or is_silent and wall <= reading_at(done, -max_offset)
   require if @schedule.pattern.matches(wall)
-      and before.silenced.has(wall)
+      and before.silences.has_pattern_time(wall)
       and has_passed(@schedule, @zone, wall, @begins_at(), done) {
     is_silent
   }
@@ -172,7 +174,7 @@ internal proof fn Alarm.acts_like(self, other: Alarm) {
 
   // Without these, the search takes far longer.
   prove identical((@schedule, @zone, @last), (other.schedule, other.zone, other.last))
-  prove identical(@silenced, other.silenced)
+  prove identical(@silences, other.silences)
   prove every wall: WallTime { @owed.get(wall) == other.owed.get(wall) }
   prove every wall: WallTime { @has_fired_for(wall) == other.has_fired_for(wall) }
 }

@@ -1,4 +1,5 @@
-// Silences belong to local dates and times, and not to instants, so no move can get around one.
+// The calls that skip, pause and resume. Their silences belong to local dates and times, and not to
+// instants, so no move can get around one.
 
 part of alarms
 
@@ -32,30 +33,30 @@ pub fn Alarm.skip(edit self) -> Firing? {
   // Without this, the search takes far longer.
   prove every wall: WallTime { @is_next_for(wall) == @awaits(wall, firing.at) }
 
-  @set_silenced(@silenced_with_firing(firing.at))
+  @replan_with_silences(@silences_with_firing(firing.at))
   firing
 }
 
 // Adds the local times that are due at this instant to those that are silenced.
-fn Alarm.silenced_with_firing(self, at: Moment) -> Silences {
+fn Alarm.silences_with_firing(self, at: Moment) -> Silences {
   claim every wall: WallTime {
-    result.covers(@schedule.pattern, wall) == (@is_silent(wall) or @awaits(wall, at))
+    result.is_silent(@schedule.pattern, wall) == (@is_silent(wall) or @awaits(wall, at))
   } by {
     @schedule.due_near_its_time(@zone, wall)
   }
 
-  var silenced = @silenced
+  var silences = @silences
   near = local_times_near(@schedule, at)
   for i, wall in near {
     invariant every other: WallTime {
-      silenced.covers(@schedule.pattern, other)
+      silences.is_silent(@schedule.pattern, other)
         == (@is_silent(other) or near[..i].has(other) and @awaits(other, at))
     }
 
-    if @is_waiting_for(wall, at) { silenced.skip(@schedule.pattern, wall) }
+    if @is_waiting_for(wall, at) { silences.skip(@schedule.pattern, wall) }
   }
 
-  silenced
+  silences
 }
 
 fn Alarm.is_waiting_for(self, wall: WallTime, at: Moment) -> Bool {
@@ -87,9 +88,21 @@ pub fn Alarm.pause(edit self, first: Date, last: Date? = none) fails DatesOutOfO
   }
 
   (start, end) = local_times_on(first, last)
-  var silenced = @silenced
-  silenced.pause(start, end)
-  @set_silenced(silenced)
+  var silences = @silences
+  silences.pause(start, end)
+  @replan_with_silences(silences)
+}
+
+// Lists the dates that are silent all day whatever the pattern, in order and joined where they
+// touch.
+pub fn Alarm.pauses(self) -> List<Pause> {
+  claim are_apart(result)
+  claim every day: DayNumber { result.any(pause => pause.has(day)) == @is_paused(day) }
+  claim every wall: WallTime {
+    if result.any(pause => is_on_dates(wall, pause.first, pause.last)) { @is_silent(wall) }
+  }
+
+  pauses_in(@silences.lasting)
 }
 
 // Lifts the skips and pauses on these dates. A local time stays silent if it has been due, or been
@@ -119,26 +132,14 @@ pub fn Alarm.resume(edit self, now: Moment, first: Date, last: Date? = none) fai
   }
 
   (start, end) = local_times_on(first, last)
-  @set_silenced(@silenced_without(start, end, max(now, @last?.at else now)))
-}
-
-// Lists the dates that are silent all day whatever the pattern, in order and joined where they
-// touch.
-pub fn Alarm.pauses(self) -> List<Pause> {
-  claim are_apart(result)
-  claim every day: DayNumber { result.any(pause => pause.has(day)) == @is_paused(day) }
-  claim every wall: WallTime {
-    if result.any(pause => is_on_dates(wall, pause.first, pause.last)) { @is_silent(wall) }
-  }
-
-  pauses_in(@silenced.lasting)
+  @replan_with_silences(@silences_without(start, end, max(now, @last?.at else now)))
 }
 
 // Takes the local times from start through end out of those that are silenced, unless they've gone
 // by.
-fn Alarm.silenced_without(self, start: WallTime, end: WallTime, now: Moment) -> Silences {
+fn Alarm.silences_without(self, start: WallTime, end: WallTime, now: Moment) -> Silences {
   claim every wall: WallTime {
-    result.covers(@schedule.pattern, wall)
+    result.is_silent(@schedule.pattern, wall)
       == (@is_silent(wall)
         and (not (start <= wall <= end) or @schedule.is_gone_by(@zone, wall, now)))
   } by {
@@ -146,25 +147,27 @@ fn Alarm.silenced_without(self, start: WallTime, end: WallTime, now: Moment) -> 
   }
 
   claim every wall: WallTime {
-    if not (start <= wall <= end) { result.lasting.has(wall) == @silenced.lasting.has(wall) }
+    if not (start <= wall <= end) { result.lasting.has(wall) == @silences.lasting.has(wall) }
   }
 
   // In any zone, the times before `near` have gone by, and those from `far` on are still to come.
   near = max(start, reading_at(now, -max_offset) + 1)
   far = max(start, reading_at(now, max_offset) + 1)
-  var silenced = @silenced
+  var silences = @silences
   for wall in near..min(far, end + 1) {
     invariant every other: WallTime {
-      silenced.covers(@schedule.pattern, other)
+      silences.is_silent(@schedule.pattern, other)
         == (@is_silent(other)
           and (not (near <= other < wall) or @schedule.is_gone_by(@zone, other, now)))
     }
 
-    if silenced.has(wall) and @schedule.goes_by_at(@zone, wall) > now { silenced.lift(wall, wall) }
+    if silences.has_pattern_time(wall) and @schedule.goes_by_at(@zone, wall) > now {
+      silences.lift(wall, wall)
+    }
   }
 
-  if far <= end { silenced.lift(far, end) }
-  silenced
+  if far <= end { silences.lift(far, end) }
+  silences
 }
 
 // Returns the first local time on these dates, and the last.
@@ -182,25 +185,26 @@ fn local_times_on(first: Date, last: Date?) -> (WallTime, WallTime) fails DatesO
   (start, (date.day_number() + 1) * minutes_per_day - 1)
 }
 
-fn Alarm.set_silenced(edit self, take silenced: Silences) {
+// Replaces the silences, apart from those that are too old to matter, and starts a new plan.
+fn Alarm.replan_with_silences(edit self, take silences: Silences) {
   // A time that has passed in silence stays silent, or else it would be lost.
   proved require every wall: WallTime {
     if @schedule.pattern.matches(wall)
-        and @silenced.has(wall)
+        and @silences.has_pattern_time(wall)
         and has_passed(@schedule, @zone, wall, @begins_at(), @done_through()) {
-      silenced.has(wall)
+      silences.has_pattern_time(wall)
     }
   }
 
   claim @has_same_course(old self) and @remembers(old self)
   claim every wall: WallTime {
-    @is_resilenced(old self, wall, (old silenced).covers(@schedule.pattern, wall))
+    @is_resilenced(old self, wall, (old silences).is_silent(@schedule.pattern, wall))
   } by {
-    @silencing_is_exact(old self, wall, (old silenced).covers(@schedule.pattern, wall))
+    @silencing_is_exact(old self, wall, (old silences).is_silent(@schedule.pattern, wall))
   }
 
   claim every day: DayNumber {
-    if (old silenced).lasting.has_day(day) { @is_paused(day) or @is_past_limit(day) }
+    if (old silences).lasting.has_day(day) { @is_paused(day) or @is_past_limit(day) }
   }
 
   // What has fired since the last plan depends on what was silenced then. So, as a move does, this
@@ -208,16 +212,16 @@ fn Alarm.set_silenced(edit self, take silenced: Silences) {
   done = @done_through()
   fired = @recent_firings()
   var owed = @owed
-  owed.retain((wall, at) => at > done and not silenced.has(wall))
+  owed.retain((wall, at) => at > done and not silences.has_pattern_time(wall))
 
-  if WallTime.of(@last_to_forget(silenced)) is some(too_old) {
-    silenced.lift(calendar.first_minute, too_old)
+  if WallTime.of(@last_to_forget(silences)) is some(too_old) {
+    silences.lift(calendar.first_minute, too_old)
   }
 
   prove every wall: WallTime {
     if can_still_fire(@schedule, wall, done)
         and has_passed(@schedule, @zone, wall, @begins_at(), done) {
-      fired.has(wall) or owed.has(wall) or silenced.has(wall)
+      fired.has(wall) or owed.has(wall) or silences.has_pattern_time(wall)
     }
   } by {
     @is_not_forgotten(wall)
@@ -227,22 +231,22 @@ fn Alarm.set_silenced(edit self, take silenced: Silences) {
   @planned_at = done
   @fired = fired
   @owed = owed
-  @silenced = silenced
+  @silences = silences
 }
 
 // No move can bring back a time that's this old, so its silence needn't take up space. It stops
 // short of any paused date that has yet to pass the 26-hour limit, since that has to be listed.
-fn Alarm.last_to_forget(self, silenced: Silences) -> Int {
+fn Alarm.last_to_forget(self, silences: Silences) -> Int {
   claim result <= reading_at(@done_through(), -max_offset)
   claim every day: DayNumber {
-    if silenced.lasting.has_day(day) and not @is_past_limit(day) { result < day * minutes_per_day }
+    if silences.lasting.has_day(day) and not @is_past_limit(day) { result < day * minutes_per_day }
   }
 
   too_old = reading_at(@done_through(), -max_offset)
   within_limit =
     @last.map(firing => reading_at(firing.at, -max_offset) + 1) else calendar.first_minute
   midnight = within_limit.floor_div(minutes_per_day) * minutes_per_day
-  (first, _) = silenced.lasting.days_from(midnight, too_old) else return too_old
+  (first, _) = silences.lasting.days_from(midnight, too_old) else return too_old
   min(too_old, first * minutes_per_day - 1)
 }
 
@@ -259,12 +263,11 @@ fn Alarm.recent_firings(self) -> Set<WallTime> {
   fired
 }
 
-// Whether this local time is skipped or paused, whether or not today's pattern allows it.
 internal spec fn Alarm.is_silent(self, wall: WallTime) -> Bool {
-  @silenced.covers(@schedule.pattern, wall)
+  @silences.is_silent(@schedule.pattern, wall)
 }
 
-internal spec fn Alarm.is_paused(self, day: DayNumber) -> Bool { @silenced.lasting.has_day(day) }
+internal spec fn Alarm.is_paused(self, day: DayNumber) -> Bool { @silences.lasting.has_day(day) }
 
 // Whether even the last minute of this day is 26 hours or more before the last firing.
 internal spec fn Alarm.is_past_limit(self, day: DayNumber) -> Bool {
