@@ -250,19 +250,6 @@ fn Alarm.last_to_forget(self, silences: Silences) -> Int {
   min(too_old, first * minutes_per_day - 1)
 }
 
-fn Alarm.recent_firings(self) -> Set<WallTime> {
-  claim every wall: WallTime {
-    result.has(wall)
-      == (is_recent(wall, @done_through())
-        and wall <= reading_at(@done_through(), max_offset)
-        and @has_fired_for(wall))
-  }
-
-  var fired = @fired_by_earlier_patterns()
-  fired.extend(local_times_near(@schedule, @done_through()).filter(wall => @recalls(wall)))
-  fired
-}
-
 internal spec fn Alarm.is_silent(self, wall: WallTime) -> Bool {
   @silences.is_silent(@schedule.pattern, wall)
 }

@@ -1,0 +1,195 @@
+// A move changes an alarm's zone from any instant on, however early or late it's reported.
+
+part of alarms
+
+// Tells the alarm that its owner is in another zone from this instant on. A tied alarm ignores it,
+// so a caller can tell all of its alarms.
+pub fn Alarm.travel(edit self, destination: Zone, at: Moment) {
+  claim if @anchor is :tied {
+    identical(self, old self)
+  } else {
+    @has_moved(old self, destination, at)
+  }
+
+  claim if @anchor is :traveling and @last is none {
+    fresh = Alarm(@schedule, (old @zone).then(destination, at), @begins_at(), @recurrence, @anchor)
+    self == Alarm { ..fresh, set_at: @set_at, edited_at: @edited_at, silences: @silences }
+  }
+
+  claim @remembers(old self)
+  claim every wall: WallTime {
+    @keeps_account(old self, wall, none) or @anchor is :traveling and @is_too_late_for(wall, at)
+  }
+
+  claim every wall: WallTime {
+    if @anchor is :traveling {
+      @keeps_promise(old self, wall) and @is_replanned(old self, wall, at)
+    }
+  }
+
+  if @anchor is :traveling { @change_zone(destination, at) }
+}
+
+// Puts any alarm in another zone from this instant on, as when a zone's table is revised. The
+// instant may be in the future, and the call replaces any moves that were planned from then on.
+// It may be in the past too, even before the last firing. What has fired stays as it was, and a
+// local time that turns out to have been missed fires at once, if it's later than the last firing's
+// UTC date and time less 26 hours.
+pub fn Alarm.change_zone(edit self, destination: Zone, at: Moment) {
+  // Until it has fired, it makes no difference when an alarm hears of a move, or what was planned
+  // and called off. It's just as if it had been set with the whole journey known.
+  claim if @last is none {
+    fresh = Alarm(@schedule, (old @zone).then(destination, at), @begins_at(), @recurrence, @anchor)
+    self == Alarm { ..fresh, set_at: @set_at, edited_at: @edited_at, silences: @silences }
+  }
+
+  claim @has_moved(old self, destination, at)
+  claim @remembers(old self)
+  claim every wall: WallTime {
+    @keeps_promise(old self, wall)
+      and @is_replanned(old self, wall, at)
+      and (@keeps_account(old self, wall, none) or @is_too_late_for(wall, at))
+  } by {
+    @move_is_exact(old self, destination, at, wall)
+  }
+
+  done = @done_through()
+  soonest = max(at, done + 1us)
+  zone = @zone.then(destination, at)
+
+  var fired = @fired_by_earlier_patterns(), owed = Map<WallTime, Moment>()
+  near = local_times_near(@schedule, done)
+  for i, wall in near {
+    invariant @last is not none or owed.is_empty()
+    invariant every other: WallTime {
+      fired.has(other)
+        == (@fired_by_earlier_patterns().has(other)
+          or near[..i].has(other) and @has_fired_for(other))
+    }
+
+    invariant every other: WallTime {
+      owed.has(other) == (near[..i].has(other) and @is_owed_in(zone, other))
+    }
+
+    invariant every other, instant in owed {
+      done < instant <= instant_of(other, -max_offset)
+        and instant == min(@owed.get(other) else soonest, soonest)
+    }
+
+    proof @schedule.due_near_its_time(@zone, wall)
+    if @recalls(wall) {
+      prove @has_fired_for(wall) and not @is_owed_in(zone, wall)
+      fired.add(wall)
+    } else if can_still_fire(@schedule, wall, done)
+        and not @silences.has_pattern_time(wall)
+        and @schedule.instants_for(zone, wall).last() is some(latest)
+        and @begins_at() < latest <= done {
+      prove not @has_fired_for(wall)
+      prove @schedule.is_due_for(zone, wall, latest)
+      prove @schedule.is_only_due_by(zone, wall, done)
+      prove @is_owed_in(zone, wall)
+      proof if at > done {
+        @is_not_forgotten(wall)
+        @was_due_already(zone, wall)
+        @nothing_promised_before(zone, at, wall)
+      }
+
+      prove @owed.has(wall) or soonest <= instant_of(wall, -max_offset)
+      owed[wall] = min(@owed.get(wall) else soonest, soonest)
+    } else {
+      prove not @has_fired_for(wall)
+      prove not @is_owed_in(zone, wall)
+    }
+  }
+
+  prove every wall: WallTime {
+    if can_still_fire(@schedule, wall, done)
+        and has_passed(@schedule, zone, wall, @begins_at(), done) {
+      fired.has(wall) or owed.has(wall) or @silences.has_pattern_time(wall)
+    }
+  } by {
+    @schedule.due_near_its_time(zone, wall)
+    prove near.has(wall)
+    prove @has_fired_for(wall) or @is_owed_in(zone, wall)
+  }
+
+  proof @last_has_fired()
+  @zone = zone
+  @planned_at = done
+  @fired = fired
+  @owed = owed
+}
+
+// A move changes the alarm's offsets and guesses from then on, and none of its settings or its
+// record.
+internal spec fn Alarm.has_moved(self, before: Alarm, destination: Zone, at: Moment) -> Bool {
+  (@schedule, @recurrence, @anchor) == (before.schedule, before.recurrence, before.anchor)
+    and (@set_at, @last, @snoozed_until) == (before.set_at, before.last, before.snoozed_until)
+    and @edited_at == before.edited_at
+    and identical(@silences, before.silences)
+    and every instant: Moment {
+      @zone.offset_at(instant)
+        == if instant < at {
+          before.zone.offset_at(instant)
+        } else {
+          destination.offset_at(instant)
+        }
+    }
+    and every instant: Moment {
+      @zone.is_guess(instant)
+        == if instant < at { before.zone.is_guess(instant) } else { destination.is_guess(instant) }
+    }
+}
+
+// Exactly when a local time fires after a move. It goes by the whole journey, as if that had been
+// known all along, with two exceptions. One that has fired stays silent, unless it's set for both.
+// And one that has never fired, but is now only due in the past, is owed, unless it was due before
+// the alarm was set or last edited, or is past the limit. It fires at the move or just after the
+// last firing, whichever is later, and no later than it was already going to. A silenced time never
+// fires.
+internal spec fn Alarm.is_replanned(self, before: Alarm, wall: WallTime, moved_at: Moment) -> Bool {
+  opaque
+
+  done = before.done_through()
+  soonest = max(moved_at, done + 1us)
+  has_fired = before.has_fired_for(wall)
+  every at: Moment {
+    goes_by_journey =
+      @schedule.fires(@zone, wall, at) and (@schedule.repeat is :both or not has_fired)
+    is_owed = not has_fired
+      and @schedule.is_only_due_by(@zone, wall, done)
+      and @schedule.is_due_after(@zone, wall, @begins_at())
+      and @schedule.pattern.matches(wall)
+      and instant_of(wall, 0h) + 26h > done
+      and at <= soonest
+      and (at == soonest or before.awaits(wall, at))
+      and every promised: Moment {
+        if before.awaits(wall, promised) { at <= promised }
+      }
+
+    @awaits(wall, at)
+      == (not before.is_schedule_over()
+        and not before.silences.has_pattern_time(wall)
+        and at > done
+        and (goes_by_journey or is_owed))
+  }
+}
+
+// If this local time had yet to fire, it still will, unless the gap policy now skips it or the
+// journey only has it due before the alarm was set or last edited.
+internal spec fn Alarm.keeps_promise(self, before: Alarm, wall: WallTime) -> Bool {
+  opaque
+
+  every promised: Moment {
+    if before.awaits(wall, promised)
+        and not before.is_spent(wall)
+        and @schedule.is_due_after(@zone, wall, @begins_at()) {
+      any at: Moment { @awaits(wall, at) }
+    }
+  }
+}
+
+// Whether a move with this date rewrites the past, when this local time is too old to be owed.
+internal spec fn Alarm.is_too_late_for(self, wall: WallTime, moved_at: Moment) -> Bool {
+  @last is some(firing) and moved_at <= firing.at and instant_of(wall, -max_offset) <= firing.at
+}
