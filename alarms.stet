@@ -52,16 +52,7 @@ pub type Alarm {
   pub readonly set_at: Moment,
   pub readonly edited_at: Moment? = none,
   pub readonly last: Firing?,
-
-  // A move, a silence or an edit can change when a local time fires, so the plan only accounts for
-  // the firings since this instant. `fired` has the local times of the earlier ones, by any
-  // pattern, if a move could bring them back.
-  planned_at: Moment,
-  fired: Set<WallTime> = Set(),
-
-  // A local time is owed if it hadn't fired when a move left it behind. The zone has it due in the
-  // past, so it fires at this instant instead.
-  owed: Map<WallTime, Moment> = Map(),
+  plan: Plan,
 
   // When the snooze that's waiting will fire, unless a scheduled firing cancels it.
   pub readonly snoozed_until: Moment? = none,
@@ -71,8 +62,8 @@ pub type Alarm {
   internal readonly silences: Silences = Silences {},
 }
   // Every call keeps these true, and saving.stet refuses a saved alarm that breaks one.
-  claim @set_at <= (@edited_at else @set_at) <= @planned_at
-  claim @planned_at <= max(@last?.at else @set_at, @edited_at else @set_at)
+  claim @set_at <= (@edited_at else @set_at) <= @plan.made_at
+  claim @plan.made_at <= max(@last?.at else @set_at, @edited_at else @set_at)
   claim if @snoozed_until is some(until) { @last is some(firing) and firing.at < until }
 
   claim if @last is some(firing) {
@@ -83,50 +74,50 @@ pub type Alarm {
 
   // The last firing was one that the alarm was waiting for, or a snooze of one that had fired.
   claim if @last is some(firing) {
-    is_on_record = not is_recent(firing.wall, @planned_at) or @fired.has(firing.wall)
-    if firing.at <= @planned_at {
+    is_on_record = not is_recent(firing.wall, @plan.made_at) or @plan.fired.has(firing.wall)
+    if firing.at <= @plan.made_at {
       is_on_record
     } else if firing.is_snooze {
       is_on_record
-        or if @owed.get(firing.wall) is some(at) {
+        or if @plan.owed.get(firing.wall) is some(at) {
           at < firing.at
         } else {
           @schedule.pattern.matches(firing.wall)
             and not @silences.has_pattern_time(firing.wall)
             and any at: Moment {
-              @planned_at < at < firing.at and @schedule.is_due_for(@zone, firing.wall, at)
+              @plan.made_at < at < firing.at and @schedule.is_due_for(@zone, firing.wall, at)
             }
         }
-    } else if @owed.get(firing.wall) is some(at) {
+    } else if @plan.owed.get(firing.wall) is some(at) {
       firing.at == at
     } else {
       @schedule.fires(@zone, firing.wall, firing.at)
-        and (@schedule.repeat is :both or not @fired.has(firing.wall))
+        and (@schedule.repeat is :both or not @plan.fired.has(firing.wall))
         and not @silences.has_pattern_time(firing.wall)
     }
   }
 
   // No local time is marked as fired before it could have been, which would silence it. A late
   // move may have replaced the clocks that it fired by, so this allows for any offset.
-  claim every wall in @fired {
-    @planned_at > @set_at
+  claim every wall in @plan.fired {
+    @plan.made_at > @set_at
       and (@edited_at is not none or @schedule.pattern.matches(wall))
-      and is_recent(wall, @planned_at)
+      and is_recent(wall, @plan.made_at)
       and @last is some(firing)
-      and wall <= reading_at(min(@planned_at, firing.at), max_offset)
+      and wall <= reading_at(min(@plan.made_at, firing.at), max_offset)
   }
 
-  claim every wall, at in @owed {
-    not @fired.has(wall)
+  claim every wall, at in @plan.owed {
+    not @plan.fired.has(wall)
       and not @silences.has_pattern_time(wall)
-      and can_be_owed_at(@schedule, @zone, wall, at, @planned_at)
+      and can_be_owed_at(@schedule, @zone, wall, at, @plan.made_at)
   }
 
   // No local time has been forgotten, which would lose it or let it fire twice.
   claim every wall: WallTime {
-    if can_still_fire(@schedule, wall, @planned_at)
-        and has_passed(@schedule, @zone, wall, @edited_at else @set_at, @planned_at) {
-      @fired.has(wall) or @owed.has(wall) or @silences.has_pattern_time(wall)
+    if can_still_fire(@schedule, wall, @plan.made_at)
+        and has_passed(@schedule, @zone, wall, @edited_at else @set_at, @plan.made_at) {
+      @plan.fired.has(wall) or @plan.owed.has(wall) or @silences.has_pattern_time(wall)
     }
   }
 
@@ -151,7 +142,7 @@ pub fn Alarm.new(
 
   claim every wall: WallTime { result.accounts_for(wall, false) }
 
-  Alarm { schedule, zone, recurrence, anchor, set_at: now, last: none, planned_at: now }
+  Alarm { schedule, zone, recurrence, anchor, set_at: now, last: none, plan: Plan { made_at: now } }
 }
 
 // Whether it's a once-only alarm that has fired, and has no snooze waiting.

@@ -178,7 +178,7 @@ test "an alarm forgets the firings that no move could bring back" {
     now = utc("2027-01-06 12:00") + 24h * days
     expect alarm.fire(now) is not none
     alarm.travel(Zone(0h), now)
-    expect alarm.fired.size <= 2
+    expect alarm.plan.fired.size <= 2
   }
 }
 
@@ -252,14 +252,15 @@ test "equal alarms behave alike, whatever order their memories are in" {
   var alarm = in_london(hourly)
   expect alarm.run_until("2027-01-06 03:00").size == 3
   alarm.travel(tokyo(), utc("2027-01-06 02:30"))
-  expect alarm.fired.size > 1 and alarm.owed.size > 1
+  expect alarm.plan.fired.size > 1 and alarm.plan.owed.size > 1
 
-  var other = Alarm {
-    ..alarm,
-    fired: Set.of(alarm.fired.keys().reversed()),
-    owed: Map.of_pairs(alarm.owed.map((time, at) => (time, at)).reversed()),
+  reversed = Plan {
+    ..alarm.plan,
+    fired: Set.of(alarm.plan.fired.keys().reversed()),
+    owed: Map.of_pairs(alarm.plan.owed.map((time, at) => (time, at)).reversed()),
   }
 
+  var other = Alarm { ..alarm, plan: reversed }
   expect other == alarm and bytes.encode(other) != bytes.encode(alarm)
   now = utc("2027-01-06 03:00")
   for _ in 0..2 {

@@ -62,21 +62,11 @@ pub fn Alarm.edit(edit self, now: Moment, pattern: Pattern) fails EditError {
   if @edited_at is some(at) and now < at { fail :before_last_edit(at) }
   if now < @set_at { fail :before_set(@set_at) }
 
-  // A later edit could bring back a time that has fired, so it's kept even if this pattern lacks
-  // it.
-  fired = @recent_firings().filter(wall => is_recent(wall, now))
-  prove every wall: WallTime {
-    fired.has(wall) == (is_recent(wall, now) and @has_fired_for(wall))
-  } by {
-    @schedule.due_near_its_time(@zone, wall)
-  }
-
   proof @last_has_fired()
+  plan = @new_plan(now, _ => none)
   silences = @silences.for_any_pattern(@schedule.pattern)
   @schedule.pattern = pattern
   @edited_at = now
-  @planned_at = now
-  @fired = fired
-  @owed = Map()
+  @plan = plan
   @silences = silences
 }

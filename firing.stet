@@ -40,14 +40,14 @@ internal fn Alarm.next_scheduled(self) -> Firing? {
   if @is_schedule_over() { return none }
   done = @done_through()
   var best = match @schedule.repeat {
-    :first | :second => @schedule.search(@zone, done, :forward, @fired, @silences)
+    :first | :second => @schedule.search(@zone, done, :forward, @plan.fired, @silences)
     :both => @schedule.search(@zone, done, :forward, Set(), @silences)
   }
 
-  for wall, at in @owed {
+  for wall, at in @plan.owed {
     invariant every other: WallTime {
       every due: Moment {
-        if @awaits(other, due) and not (_rest.has(other) and @owed.get(other) == due) {
+        if @awaits(other, due) and not (_rest.has(other) and @plan.owed.get(other) == due) {
           is_no_later(best, other, due)
         }
       }

@@ -53,71 +53,39 @@ pub fn Alarm.change_zone(edit self, destination: Zone, at: Moment) {
     @move_is_exact(old self, destination, at, wall)
   }
 
-  done = @done_through()
-  soonest = max(at, done + 1us)
   zone = @zone.then(destination, at)
-
-  var fired = @fired_by_earlier_patterns(), owed = Map<WallTime, Moment>()
-  near = local_times_near(@schedule, done)
-  for i, wall in near {
-    invariant @last is not none or owed.is_empty()
-    invariant every other: WallTime {
-      fired.has(other)
-        == (@fired_by_earlier_patterns().has(other)
-          or near[..i].has(other) and @has_fired_for(other))
-    }
-
-    invariant every other: WallTime {
-      owed.has(other) == (near[..i].has(other) and @is_owed_in(zone, other))
-    }
-
-    invariant every other, instant in owed {
-      done < instant <= instant_of(other, -max_offset)
-        and instant == min(@owed.get(other) else soonest, soonest)
-    }
-
-    proof @schedule.due_near_its_time(@zone, wall)
-    if @recalls(wall) {
-      prove @has_fired_for(wall) and not @is_owed_in(zone, wall)
-      fired.add(wall)
-    } else if can_still_fire(@schedule, wall, done)
-        and not @silences.has_pattern_time(wall)
-        and @schedule.instants_for(zone, wall).last() is some(latest)
-        and @begins_at() < latest <= done {
-      prove not @has_fired_for(wall)
-      prove @schedule.is_due_for(zone, wall, latest)
-      prove @schedule.is_only_due_by(zone, wall, done)
-      prove @is_owed_in(zone, wall)
-      proof if at > done {
-        @is_not_forgotten(wall)
-        @was_due_already(zone, wall)
-        @nothing_promised_before(zone, at, wall)
-      }
-
-      prove @owed.has(wall) or soonest <= instant_of(wall, -max_offset)
-      owed[wall] = min(@owed.get(wall) else soonest, soonest)
-    } else {
-      prove not @has_fired_for(wall)
-      prove not @is_owed_in(zone, wall)
-    }
+  plan = @new_plan(@done_through(), wall => @owed_after_move(zone, at, wall))
+  prove every wall: WallTime { plan.owed.has(wall) == @is_owed_in(zone, wall) } by {
+    @schedule.due_near_its_time(zone, wall)
   }
 
-  prove every wall: WallTime {
-    if can_still_fire(@schedule, wall, done)
-        and has_passed(@schedule, zone, wall, @begins_at(), done) {
-      fired.has(wall) or owed.has(wall) or @silences.has_pattern_time(wall)
-    }
+  prove every wall, instant in plan.owed {
+    can_be_owed_at(@schedule, zone, wall, instant, plan.made_at)
   } by {
-    @schedule.due_near_its_time(zone, wall)
-    prove near.has(wall)
-    prove @has_fired_for(wall) or @is_owed_in(zone, wall)
+    @owed_in_time(zone, at, wall)
   }
 
   proof @last_has_fired()
   @zone = zone
-  @planned_at = done
-  @fired = fired
-  @owed = owed
+  @plan = plan
+}
+
+// When a local time that hasn't fired will fire, if a move to this journey leaves it owed.
+fn Alarm.owed_after_move(self, zone: Zone, moved_at: Moment, wall: WallTime) -> Moment? {
+  claim @has_fired_for(wall) or (result is not none) == @is_owed_in(zone, wall)
+  claim if result is some(at) {
+    soonest = max(moved_at, @done_through() + 1us)
+    at == min(@plan.owed.get(wall) else soonest, soonest)
+  }
+
+  done = @done_through()
+  if not can_still_fire(@schedule, wall, done) or @silences.has_pattern_time(wall) { return none }
+  latest = try @schedule.instants_for(zone, wall).last()
+  if not (@begins_at() < latest <= done) { return none }
+
+  // A move can bring an owed firing forward, but never puts it off.
+  soonest = max(moved_at, done + 1us)
+  min(@plan.owed.get(wall) else soonest, soonest)
 }
 
 // A move changes the alarm's offsets and guesses from then on, and none of its settings or its

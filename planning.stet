@@ -2,17 +2,66 @@
 
 part of alarms
 
-fn Alarm.recent_firings(self) -> Set<WallTime> {
+// An alarm doesn't record each firing. It works out what has fired from its schedule, its zone and
+// its silences, so it starts a new plan whenever one of those changes.
+data Plan {
+  made_at: Moment,
+
+  // The local times that fired before the plan was made, by any pattern, if they're recent.
+  fired: Set<WallTime> = Set(),
+
+  // A local time is owed if it hadn't fired when a move left it behind. The zone has it due in the
+  // past, so it fires at this instant instead.
+  owed: Map<WallTime, Moment> = Map(),
+}
+
+// Returns a plan that has what has fired so far. `owed_at` is asked about each of the pattern's
+// other times that a zone could leave behind. Call this before changing the schedule, zone or
+// silences.
+fn Alarm.new_plan(self, made_at: Moment, owed_at: pure fn(WallTime) -> Moment?) -> Plan {
+  spec done = @done_through()
+
+  proved require made_at >= done
+  claim result.made_at == made_at
   claim every wall: WallTime {
-    result.has(wall)
-      == (is_recent(wall, @done_through())
-        and wall <= reading_at(@done_through(), max_offset)
-        and @has_fired_for(wall))
+    result.fired.has(wall) == (is_recent(wall, made_at) and @has_fired_for(wall))
+  } by {
+    @schedule.due_near_its_time(@zone, wall)
   }
 
-  var fired = @fired_by_earlier_patterns()
-  fired.extend(local_times_near(@schedule, @done_through()).filter(wall => @recalls(wall)))
-  fired
+  claim every wall: WallTime {
+    is_asked = @schedule.pattern.matches(wall)
+      and reading_at(done, -max_offset) <= wall <= reading_at(done, max_offset)
+      and not @has_fired_for(wall)
+    result.owed.get(wall) == if is_asked { owed_at(wall) } else { none }
+  }
+
+  // A later edit could bring back a time that has fired, so it's kept even if the pattern lacks it.
+  var fired =
+    @plan.fired.filter(wall => is_recent(wall, made_at) and not @schedule.pattern.matches(wall))
+  var owed = Map<WallTime, Moment>()
+  near = local_times_near(@schedule, @done_through())
+  for i, wall in near {
+    invariant every other: WallTime {
+      fired.has(other)
+        == (is_recent(other, made_at)
+          and @has_fired_for(other)
+          and (near[..i].has(other) or not @schedule.pattern.matches(other)))
+    }
+
+    invariant every other: WallTime {
+      owed.get(other)
+        == if near[..i].has(other) and not @has_fired_for(other) { owed_at(other) } else { none }
+    }
+
+    if @recalls(wall) {
+      if is_recent(wall, made_at) { fired.add(wall) }
+    } else if owed_at(wall) is some(at) {
+      owed[wall] = at
+    }
+  }
+
+  Plan { made_at, fired, owed }
 }
 
 // Lists the pattern's local times that one zone could put before this instant, and another after
@@ -32,23 +81,19 @@ fn local_times_near(schedule: Schedule, at: Moment) -> List<WallTime> {
   near
 }
 
-// The recent local times that have fired, and that an edit has since taken out of the pattern.
-fn Alarm.fired_by_earlier_patterns(self) -> Set<WallTime> {
-  @fired.filter(wall => is_recent(wall, @done_through()) and not @schedule.pattern.matches(wall))
-}
-
 // Whether the alarm knows that this time of its pattern has fired.
 fn Alarm.recalls(self, wall: WallTime) -> Bool {
   claim if @schedule.pattern.matches(wall) { result == @has_fired_for(wall) }
 
-  @fired.has(wall) or @instants_for(wall).any(at => @planned_at < at <= @done_through())
+  @plan.fired.has(wall) or @instants_for(wall).any(at => @plan.made_at < at <= @done_through())
 }
 
+// Lists the instants at which the plan has this local time due.
 fn Alarm.instants_for(self, wall: WallTime) -> List<Moment> {
   claim result.is_sorted() and every at: Moment { result.has(at) == @plans(wall, at) }
 
   if @silences.has_pattern_time(wall) { return [] }
-  if @owed.get(wall) is some(at) { [at] } else { @schedule.instants_for(@zone, wall) }
+  if @plan.owed.get(wall) is some(at) { [at] } else { @schedule.instants_for(@zone, wall) }
 }
 
 // Whether a local time is no earlier than the minute that the slowest clocks read at this instant.

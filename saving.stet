@@ -39,9 +39,9 @@ pub Alarm is StandIn {
       set_at: @set_at,
       edited_at: @edited_at,
       last: @last,
-      planned_at: @planned_at,
-      fired: @fired,
-      owed: @owed,
+      planned_at: @plan.made_at,
+      fired: @plan.fired,
+      owed: @plan.owed,
       snoozed_until: @snoozed_until,
       lasting: @silences.lasting,
       skipped: @silences.skipped,
@@ -82,9 +82,7 @@ pub Alarm is StandIn {
       set_at,
       edited_at,
       last,
-      planned_at,
-      fired,
-      owed,
+      plan: Plan { made_at: planned_at, fired, owed },
       snoozed_until,
       silences: Silences { lasting: lasting, skipped: skipped else Spans() },
     }
@@ -116,8 +114,8 @@ fn SavedAlarm.is_consistent(self) -> Bool {
   } by {
     // Without these, the search takes far longer.
     prove identical(alarm.schedule, @schedule) and identical(alarm.zone, @zone)
-    prove every wall: WallTime { alarm.fired.has(wall) == @fired.has(wall) }
-    prove every wall: WallTime { alarm.owed.get(wall) == @owed.get(wall) }
+    prove every wall: WallTime { alarm.plan.fired.has(wall) == @fired.has(wall) }
+    prove every wall: WallTime { alarm.plan.owed.get(wall) == @owed.get(wall) }
     prove every wall in @fired { @could_have_fired(wall) }
     prove every wall, at in @owed {
       not @fired.has(wall)

@@ -25,7 +25,7 @@ fn well_traveled() -> Alarm {
   alarm.travel(new_york(), utc("2027-01-06 10:00"))
   expect alarm.run_until("2027-01-06 08:00").size == 1
   alarm.travel(tokyo(), utc("2027-01-06 08:00"))
-  expect alarm.fired.size == 1 and alarm.owed.size == 1
+  expect alarm.plan.fired.size == 1 and alarm.plan.owed.size == 1
   alarm
 }
 
@@ -121,7 +121,7 @@ test "a saved alarm may have let go of a time that's 26 hours back, and no less"
   alarm.change_zone(Zone(-26h + 1m), utc("2027-01-01 00:00"))
 
   // 22:02 and 22:03 have both come due since it was set.
-  expect alarm.owed.keys() == [wall("2027-01-04 22:03")]
+  expect alarm.plan.owed.keys() == [wall("2027-01-04 22:03")]
   expect restored(bytes.encode(alarm)) == alarm
   expect is_refused(alarm, saved => { saved.owed = Map() })
   expect is_refused(alarm, saved => {

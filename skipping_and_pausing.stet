@@ -65,7 +65,7 @@ fn Alarm.is_waiting_for(self, wall: WallTime, at: Moment) -> Bool {
   not @is_schedule_over()
     and at > @done_through()
     and @schedule.pattern.matches(wall)
-    and (@schedule.repeat is :both or not @fired.has(wall))
+    and (@schedule.repeat is :both or not @plan.fired.has(wall))
     and @instants_for(wall).has(at)
 }
 
@@ -207,12 +207,9 @@ fn Alarm.replan_with_silences(edit self, take silences: Silences) {
     if (old silences).lasting.has_day(day) { @is_paused(day) or @is_past_limit(day) }
   }
 
-  // What has fired since the last plan depends on what was silenced then. So, as a move does, this
-  // writes that down, and starts a new plan.
   done = @done_through()
-  fired = @recent_firings()
-  var owed = @owed
-  owed.retain((wall, at) => at > done and not silences.has_pattern_time(wall))
+  var plan = @new_plan(done, _ => none)
+  plan.owed = @plan.owed.filter((wall, at) => at > done and not silences.has_pattern_time(wall))
 
   if WallTime.of(@last_to_forget(silences)) is some(too_old) {
     silences.lift(calendar.first_minute, too_old)
@@ -221,16 +218,14 @@ fn Alarm.replan_with_silences(edit self, take silences: Silences) {
   prove every wall: WallTime {
     if can_still_fire(@schedule, wall, done)
         and has_passed(@schedule, @zone, wall, @begins_at(), done) {
-      fired.has(wall) or owed.has(wall) or silences.has_pattern_time(wall)
+      plan.fired.has(wall) or plan.owed.has(wall) or silences.has_pattern_time(wall)
     }
   } by {
     @is_not_forgotten(wall)
   }
 
   proof @last_has_fired()
-  @planned_at = done
-  @fired = fired
-  @owed = owed
+  @plan = plan
   @silences = silences
 }
 

@@ -10,14 +10,16 @@ internal spec fn Alarm.awaits(self, wall: WallTime, at: Moment) -> Bool {
 // The same, if nothing were silenced.
 internal spec fn Alarm.would_await(self, wall: WallTime, at: Moment) -> Bool {
   is_on_schedule =
-    @schedule.fires(@zone, wall, at) and (@schedule.repeat is :both or not @fired.has(wall))
-  not @is_schedule_over() and at > @done_through() and (is_on_schedule or @owed.get(wall) == at)
+    @schedule.fires(@zone, wall, at) and (@schedule.repeat is :both or not @plan.fired.has(wall))
+  not @is_schedule_over()
+    and at > @done_through()
+    and (is_on_schedule or @plan.owed.get(wall) == at)
 }
 
 // Whether this local time is due at this instant, by the latest plan.
 spec fn Alarm.plans(self, wall: WallTime, at: Moment) -> Bool {
   not @silences.has_pattern_time(wall)
-    and if @owed.get(wall) is some(instant) {
+    and if @plan.owed.get(wall) is some(instant) {
       at == instant
     } else {
       @schedule.is_due_for(@zone, wall, at)
@@ -25,16 +27,16 @@ spec fn Alarm.plans(self, wall: WallTime, at: Moment) -> Bool {
 }
 
 internal spec fn Alarm.has_fired_for(self, wall: WallTime) -> Bool {
-  @fired.has(wall)
+  @plan.fired.has(wall)
     or @schedule.pattern.matches(wall)
-      and any at: Moment { @planned_at < at <= @done_through() and @plans(wall, at) }
+      and any at: Moment { @plan.made_at < at <= @done_through() and @plans(wall, at) }
 }
 
 // Whether the alarm's memory of a local time agrees with what has really happened to it.
 internal spec fn Alarm.accounts_for(self, wall: WallTime, has_fired: Bool) -> Bool {
   if @has_outlived_schedule() { return true }
   done = @done_through()
-  is_owed = @owed.get(wall) is some(at) and at > done
+  is_owed = @plan.owed.get(wall) is some(at) and at > done
   (not is_recent(wall, done) or @has_fired_for(wall) == has_fired)
     and (not is_owed or @schedule.is_due_after(@zone, wall, @begins_at()))
     and if @schedule.pattern.matches(wall)

@@ -45,17 +45,39 @@ proof fn Alarm.was_due_already(self, zone: Zone, wall: WallTime) {
   }
 }
 
+// A time that a move leaves owed fires before it's past the limit. If the move is too far off for
+// that, the time was owed already.
+proof fn Alarm.owed_in_time(self, zone: Zone, moved_at: Moment, wall: WallTime) {
+  spec done = @done_through()
+
+  require every at: Moment {
+    if at < moved_at { zone.offset_at(at) == @zone.offset_at(at) }
+  }
+
+  claim if @is_owed_in(zone, wall) {
+    soonest = max(moved_at, done + 1us)
+    done < min(@plan.owed.get(wall) else soonest, soonest) <= instant_of(wall, -max_offset)
+  }
+
+  @schedule.due_near_its_time(@zone, wall)
+  if moved_at > done {
+    @is_not_forgotten(wall)
+    @was_due_already(zone, wall)
+    @nothing_promised_before(zone, moved_at, wall)
+  }
+}
+
 // From the memory that `change_zone` builds to what it claims.
 proof fn Alarm.move_is_exact(self, before: Alarm, destination: Zone, at: Moment, wall: WallTime) {
   spec done = before.done_through()
   spec soonest = max(at, done + 1us)
   spec is_near = is_recent(wall, done) and wall <= reading_at(done, max_offset)
 
-  require @has_moved(before, destination, at), @planned_at == done
-  require @fired.has(wall) == (is_near and before.has_fired_for(wall))
-  require @owed.has(wall) == (is_near and before.is_owed_in(@zone, wall))
-  require if @owed.get(wall) is some(instant) {
-    instant == min(before.owed.get(wall) else soonest, soonest)
+  require @has_moved(before, destination, at), @plan.made_at == done
+  require @plan.fired.has(wall) == (is_near and before.has_fired_for(wall))
+  require @plan.owed.has(wall) == (is_near and before.is_owed_in(@zone, wall))
+  require if @plan.owed.get(wall) is some(instant) {
+    instant == min(before.plan.owed.get(wall) else soonest, soonest)
   }
 
   claim @keeps_promise(before, wall)
@@ -66,15 +88,15 @@ proof fn Alarm.move_is_exact(self, before: Alarm, destination: Zone, at: Moment,
   @schedule.due_near_its_time(@zone, wall)
   before.nothing_promised_before(@zone, at, wall)
   if at > done { before.was_due_already(@zone, wall) }
-  prove @has_fired_for(wall) == @fired.has(wall)
+  prove @has_fired_for(wall) == @plan.fired.has(wall)
   prove every promised: Moment {
     if before.awaits(wall, promised) { before.plans(wall, promised) and is_recent(wall, done) }
   }
 
   prove if @schedule.is_only_due_by(@zone, wall, done) { wall <= reading_at(done, max_offset) }
   prove if before.has_fired_for(wall) { wall <= reading_at(done, max_offset) }
-  prove if @owed.has(wall) { @schedule.is_due_after(@zone, wall, @begins_at()) }
-  prove @owed.has(wall) == (@schedule.pattern.matches(wall) and before.is_owed_in(@zone, wall))
+  prove if @plan.owed.has(wall) { @schedule.is_due_after(@zone, wall, @begins_at()) }
+  prove @plan.owed.has(wall) == (@schedule.pattern.matches(wall) and before.is_owed_in(@zone, wall))
 }
 
 // What the type claims as of the latest plan is still true as of the last firing.
@@ -86,7 +108,7 @@ proof fn Alarm.is_not_forgotten(self, wall: WallTime) {
     wall <= reading_at(done, max_offset)
       and (@has_fired_for(wall)
         or @silences.has_pattern_time(wall)
-        or @owed.get(wall) is some(at) and at > done)
+        or @plan.owed.get(wall) is some(at) and at > done)
   }
 }
 
@@ -118,10 +140,10 @@ proof fn Alarm.silencing_is_exact(self, before: Alarm, wall: WallTime, is_silent
   spec done = before.done_through()
   spec is_near = is_recent(wall, done) and wall <= reading_at(done, max_offset)
 
-  require @has_same_course(before), @planned_at == done
-  require @fired.has(wall) == (is_near and before.has_fired_for(wall))
-  require @owed.get(wall)
-    == if not is_silent and before.owed.get(wall) is some(at) and at > done {
+  require @has_same_course(before), @plan.made_at == done
+  require @plan.fired.has(wall) == (is_near and before.has_fired_for(wall))
+  require @plan.owed.get(wall)
+    == if not is_silent and before.plan.owed.get(wall) is some(at) and at > done {
       some(at)
     } else {
       none
@@ -175,6 +197,6 @@ internal proof fn Alarm.acts_like(self, other: Alarm) {
   // Without these, the search takes far longer.
   prove identical((@schedule, @zone, @last), (other.schedule, other.zone, other.last))
   prove identical(@silences, other.silences)
-  prove every wall: WallTime { @owed.get(wall) == other.owed.get(wall) }
+  prove every wall: WallTime { @plan.owed.get(wall) == other.plan.owed.get(wall) }
   prove every wall: WallTime { @has_fired_for(wall) == other.has_fired_for(wall) }
 }
