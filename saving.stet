@@ -5,6 +5,7 @@ part of alarms
 
 pub Alarm is Bytes
 
+// The saved form, which has to go on reading what every earlier version wrote.
 internal data SavedAlarm {
   schedule: Schedule,
   zone: Zone,
@@ -56,158 +57,207 @@ pub Alarm is StandIn {
       if alarm.stand_in() == old saved { result == alarm }
     }
 
-    saved.separate_skips()
-    if not saved.is_consistent() { return none }
-    SavedAlarm {
-      schedule,
-      zone,
-      recurrence,
-      anchor,
-      set_at,
-      edited_at,
-      last,
-      planned_at,
-      fired,
-      owed,
-      snoozed_until,
-      lasting,
-      skipped,
-    } = take saved
-
+    found = saved.into_unchecked()
+    if not found.is_consistent() { return none }
     Alarm {
-      schedule,
-      zone,
-      recurrence,
-      anchor,
-      set_at,
-      edited_at,
-      last,
-      plan: Plan { made_at: planned_at, fired, owed },
-      snoozed_until,
-      silences: Silences { lasting: lasting, skipped: skipped else Spans() },
+      schedule: found.schedule,
+      zone: found.zone,
+      recurrence: found.recurrence,
+      anchor: found.anchor,
+      set_at: found.set_at,
+      edited_at: found.edited_at,
+      last: found.last,
+      plan: found.plan,
+      snoozed_until: found.snoozed_until,
+      silences: found.silences,
     }
   }
 }
 
-fn SavedAlarm.separate_skips(edit self) {
-  if @skipped is not none { return }
-  silences = Silences.from_mixed(@lasting, @schedule.pattern, reading_at(@planned_at, -max_offset))
-  @lasting = silences.lasting
-  @skipped = silences.skipped
+// An Alarm's fields, before they're known to keep its claims.
+data Unchecked {
+  schedule: Schedule,
+  zone: Zone,
+  recurrence: Recurrence,
+  anchor: Anchor,
+  set_at: Moment,
+  edited_at: Moment?,
+  last: Firing?,
+  plan: Plan,
+  snoozed_until: Moment?,
+  silences: Silences,
 }
 
-fn SavedAlarm.begins_at(self) -> Moment { @edited_at else @set_at }
+// Nothing after this needs to know which version saved the alarm.
+fn SavedAlarm.into_unchecked(take self) -> Unchecked {
+  silences = match take @skipped {
+    some(skipped) => Silences { lasting: @lasting, skipped }
+    none => separate_skips(@lasting, @schedule.pattern, reading_at(@planned_at, -max_offset))
+  }
+
+  Unchecked {
+    schedule: @schedule,
+    zone: @zone,
+    recurrence: @recurrence,
+    anchor: @anchor,
+    set_at: @set_at,
+    edited_at: @edited_at,
+    last: @last,
+    plan: Plan { made_at: @planned_at, fired: @fired, owed: @owed },
+    snoozed_until: @snoozed_until,
+    silences,
+  }
+}
+
+// Earlier versions saved skips and pauses in one set, and may have dropped its times through
+// `forgotten`. Some such sets could have come from either, so this takes all that it can as paused.
+fn separate_skips(mixed: Spans, pattern: Pattern, forgotten: Int) -> Silences {
+  claim terminates
+  claim every wall: WallTime { result.has_pattern_time(wall) == mixed.has(wall) }
+
+  var silences = Silences {}, start = calendar.first_minute
+  while mixed.first_from(start) is some(first) {
+    invariant every wall: WallTime {
+      silences.has_pattern_time(wall) == (wall < start and mixed.has(wall))
+    }
+
+    decreases calendar.last_minute - start
+
+    start = mixed.exit(first, :forward)
+    last = start - 1
+
+    // A pause begins at midnight. A skip ends at one of the pattern's times, and a resume can end a
+    // pause at any other.
+    paused_from = if first - 1 <= forgotten {
+      first
+    } else {
+      start_of_day(first + minutes_per_day - 1)
+    }
+
+    paused_until = if pattern.matches(last) { start_of_day(start) } else { start }
+    silences.skipped.set(first, last, true)
+    if paused_from < paused_until {
+      silences.lift(paused_from, paused_until - 1)
+      silences.pause(paused_from, paused_until - 1)
+    }
+  }
+
+  silences
+}
+
+inline fn start_of_day(minute: Int) -> Int { minute - minute.floor_mod(minutes_per_day) }
+
+fn Unchecked.begins_at(self) -> Moment { @edited_at else @set_at }
 
 // An alarm keeps no record of its earlier patterns.
-fn SavedAlarm.could_have_matched(self, wall: WallTime) -> Bool {
+fn Unchecked.could_have_matched(self, wall: WallTime) -> Bool {
   @edited_at is not none or @schedule.pattern.matches(wall)
 }
 
-fn SavedAlarm.is_silenced(self, wall: WallTime) -> Bool {
-  @lasting.has(wall) or @skipped is some(skipped) and skipped.has(wall)
-}
-
-fn SavedAlarm.is_consistent(self) -> Bool {
+fn Unchecked.is_consistent(self) -> Bool {
   // No alarm that was really saved is refused.
   claim every alarm: Alarm {
-    if alarm.stand_in() == self { result }
+    if @has_fields_of(alarm) { result }
   } by {
     // Without these, the search takes far longer.
     prove identical(alarm.schedule, @schedule) and identical(alarm.zone, @zone)
-    prove every wall: WallTime { alarm.plan.fired.has(wall) == @fired.has(wall) }
-    prove every wall: WallTime { alarm.plan.owed.get(wall) == @owed.get(wall) }
-    prove every wall in @fired { @could_have_fired(wall) }
-    prove every wall, at in @owed {
-      not @fired.has(wall)
-        and not @is_silenced(wall)
-        and can_be_owed_at(@schedule, @zone, wall, at, @planned_at)
+    prove every wall: WallTime { alarm.plan.fired.has(wall) == @plan.fired.has(wall) }
+    prove every wall: WallTime { alarm.plan.owed.get(wall) == @plan.owed.get(wall) }
+    prove every wall in @plan.fired { @could_have_fired(wall) }
+    prove every wall, at in @plan.owed {
+      not @plan.fired.has(wall)
+        and not @silences.has_pattern_time(wall)
+        and can_be_owed_at(@schedule, @zone, wall, at, @plan.made_at)
     }
   }
 
-  @set_at <= @begins_at() <= @planned_at <= max(@last?.at else @set_at, @begins_at())
+  @set_at <= @begins_at() <= @plan.made_at <= max(@last?.at else @set_at, @begins_at())
     and (@snoozed_until is not some(until) or (@last?.at else until) < until)
     and (@last is not some(firing) or @could_be_last(firing))
-    and @fired.all(wall => @could_have_fired(wall))
-    and @owed.all((wall, at) => @could_be_owed(wall, at))
+    and @plan.fired.all(wall => @could_have_fired(wall))
+    and @plan.owed.all((wall, at) => @could_be_owed(wall, at))
     and @forgets_nothing()
 }
 
-fn SavedAlarm.could_be_last(self, firing: Firing) -> Bool {
+fn Unchecked.could_be_last(self, firing: Firing) -> Bool {
   if firing.at <= @set_at or not @could_have_matched(firing.wall) { return false }
   if not firing.is_snooze and not is_recent(firing.wall, firing.at) { return false }
-  is_on_record = not is_recent(firing.wall, @planned_at) or @fired.has(firing.wall)
-  if firing.at <= @planned_at { return is_on_record }
+  is_on_record = not is_recent(firing.wall, @plan.made_at) or @plan.fired.has(firing.wall)
+  if firing.at <= @plan.made_at { return is_on_record }
   if firing.is_snooze { return is_on_record or @had_fired_before(firing) }
-  if @owed.get(firing.wall) is some(at) { return firing.at == at }
+  if @plan.owed.get(firing.wall) is some(at) { return firing.at == at }
   @schedule.pattern.matches(firing.wall)
     and @schedule.instants_for(@zone, firing.wall).has(firing.at)
-    and (@schedule.repeat is :both or not @fired.has(firing.wall))
-    and not @is_silenced(firing.wall)
+    and (@schedule.repeat is :both or not @plan.fired.has(firing.wall))
+    and not @silences.has_pattern_time(firing.wall)
 }
 
-fn SavedAlarm.had_fired_before(self, snooze: Firing) -> Bool {
-  if @owed.get(snooze.wall) is some(at) { return at < snooze.at }
+fn Unchecked.had_fired_before(self, snooze: Firing) -> Bool {
+  if @plan.owed.get(snooze.wall) is some(at) { return at < snooze.at }
   @schedule.pattern.matches(snooze.wall)
-    and not @is_silenced(snooze.wall)
-    and @schedule.instants_for(@zone, snooze.wall).any(at => @planned_at < at < snooze.at)
+    and not @silences.has_pattern_time(snooze.wall)
+    and @schedule.instants_for(@zone, snooze.wall).any(at => @plan.made_at < at < snooze.at)
 }
 
-fn SavedAlarm.could_have_fired(self, wall: WallTime) -> Bool {
-  @planned_at > @set_at
+fn Unchecked.could_have_fired(self, wall: WallTime) -> Bool {
+  @plan.made_at > @set_at
     and @could_have_matched(wall)
-    and is_recent(wall, @planned_at)
+    and is_recent(wall, @plan.made_at)
     and @last is some(firing)
-    and wall <= reading_at(min(@planned_at, firing.at), max_offset)
+    and wall <= reading_at(min(@plan.made_at, firing.at), max_offset)
 }
 
-fn SavedAlarm.could_be_owed(self, wall: WallTime, at: Moment) -> Bool {
+fn Unchecked.could_be_owed(self, wall: WallTime, at: Moment) -> Bool {
   claim result
-    == (not @fired.has(wall)
-      and not @is_silenced(wall)
-      and can_be_owed_at(@schedule, @zone, wall, at, @planned_at))
+    == (not @plan.fired.has(wall)
+      and not @silences.has_pattern_time(wall)
+      and can_be_owed_at(@schedule, @zone, wall, at, @plan.made_at))
 
   @schedule.pattern.matches(wall)
-    and not @fired.has(wall)
-    and not @is_silenced(wall)
-    and @planned_at < at <= instant_of(wall, -max_offset)
+    and not @plan.fired.has(wall)
+    and not @silences.has_pattern_time(wall)
+    and @plan.made_at < at <= instant_of(wall, -max_offset)
     and @schedule.instants_for(@zone, wall).last() is some(latest)
-    and latest <= @planned_at
+    and latest <= @plan.made_at
 }
 
-fn SavedAlarm.forgets_nothing(self) -> Bool {
+fn Unchecked.forgets_nothing(self) -> Bool {
   claim result == every wall: WallTime {
-    if can_still_fire(@schedule, wall, @planned_at)
-        and has_passed(@schedule, @zone, wall, @begins_at(), @planned_at) {
-      @fired.has(wall) or @owed.has(wall) or @is_silenced(wall)
+    if can_still_fire(@schedule, wall, @plan.made_at)
+        and has_passed(@schedule, @zone, wall, @begins_at(), @plan.made_at) {
+      @plan.fired.has(wall) or @plan.owed.has(wall) or @silences.has_pattern_time(wall)
     }
   }
 
   // Most alarms have never moved, and this saves them the search.
-  if @planned_at == @begins_at() { return true }
+  if @plan.made_at == @begins_at() { return true }
 
-  near = local_times_near(@schedule, @planned_at)
+  near = local_times_near(@schedule, @plan.made_at)
   for i, wall in near {
     invariant every other in near[..i] {
-      @fired.has(other)
-        or @owed.has(other)
-        or @is_silenced(other)
-        or not can_still_fire(@schedule, other, @planned_at)
-        or not has_passed(@schedule, @zone, other, @begins_at(), @planned_at)
+      @plan.fired.has(other)
+        or @plan.owed.has(other)
+        or @silences.has_pattern_time(other)
+        or not can_still_fire(@schedule, other, @plan.made_at)
+        or not has_passed(@schedule, @zone, other, @begins_at(), @plan.made_at)
     }
 
-    if @fired.has(wall) or @owed.has(wall) or @is_silenced(wall) { continue }
-    if not can_still_fire(@schedule, wall, @planned_at) { continue }
+    if @plan.fired.has(wall) or @plan.owed.has(wall) or @silences.has_pattern_time(wall) {
+      continue
+    }
+
+    if not can_still_fire(@schedule, wall, @plan.made_at) { continue }
     if @schedule.instants_for(@zone, wall).last() is some(latest)
-        and @begins_at() < latest <= @planned_at {
+        and @begins_at() < latest <= @plan.made_at {
       return false
     }
 
-    prove not has_passed(@schedule, @zone, wall, @begins_at(), @planned_at)
+    prove not has_passed(@schedule, @zone, wall, @begins_at(), @plan.made_at)
   }
 
   prove every wall: WallTime {
-    if can_still_fire(@schedule, wall, @planned_at)
-        and has_passed(@schedule, @zone, wall, @begins_at(), @planned_at) {
+    if can_still_fire(@schedule, wall, @plan.made_at)
+        and has_passed(@schedule, @zone, wall, @begins_at(), @plan.made_at) {
       near.has(wall)
     }
   } by {
@@ -215,4 +265,11 @@ fn SavedAlarm.forgets_nothing(self) -> Bool {
   }
 
   true
+}
+
+spec fn Unchecked.has_fields_of(self, alarm: Alarm) -> Bool {
+  (@schedule, @zone, @set_at, @edited_at)
+      == (alarm.schedule, alarm.zone, alarm.set_at, alarm.edited_at)
+    and (@last, @plan, @snoozed_until) == (alarm.last, alarm.plan, alarm.snoozed_until)
+    and @silences == alarm.silences
 }

@@ -1,7 +1,7 @@
 // The set of local times that an alarm has been told to stay silent for. The calls that change an
 // alarm's set are in skipping_and_pausing.stet.
 
-import ./calendar { Direction, WallTime, minutes_per_day }
+import ./calendar { Direction, WallTime }
 import ./patterns { Pattern }
 import ./spans { Spans }
 
@@ -83,41 +83,3 @@ pub fn Silences.for_any_pattern(self, pattern: Pattern) -> Silences {
 
   Silences { lasting }
 }
-
-// Earlier versions saved skips and pauses in one set, and may have dropped its times through
-// `forgotten`. Some such sets could have come from either, so this takes all that it can as paused.
-pub fn Silences.from_mixed(mixed: Spans, pattern: Pattern, forgotten: Int) -> Silences {
-  claim terminates
-  claim every wall: WallTime { result.has_pattern_time(wall) == mixed.has(wall) }
-
-  var silences = Silences {}, start = calendar.first_minute
-  while mixed.first_from(start) is some(first) {
-    invariant every wall: WallTime {
-      silences.has_pattern_time(wall) == (wall < start and mixed.has(wall))
-    }
-
-    decreases calendar.last_minute - start
-
-    start = mixed.exit(first, :forward)
-    last = start - 1
-
-    // A pause begins at midnight. A skip ends at one of the pattern's times, and a resume can end a
-    // pause at any other.
-    paused_from = if first - 1 <= forgotten {
-      first
-    } else {
-      start_of_day(first + minutes_per_day - 1)
-    }
-
-    paused_until = if pattern.matches(last) { start_of_day(start) } else { start }
-    silences.skipped.set(first, last, true)
-    if paused_from < paused_until {
-      silences.lift(paused_from, paused_until - 1)
-      silences.pause(paused_from, paused_until - 1)
-    }
-  }
-
-  silences
-}
-
-inline fn start_of_day(minute: Int) -> Int { minute - minute.floor_mod(minutes_per_day) }
