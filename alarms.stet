@@ -115,10 +115,7 @@ pub type Alarm {
 
   // No local time has been forgotten, which would lose it or let it fire twice.
   claim every wall: WallTime {
-    if can_still_fire(@schedule, wall, @plan.made_at)
-        and has_passed(@schedule, @zone, wall, @edited_at else @set_at, @plan.made_at) {
-      @plan.fired.has(wall) or @plan.owed.has(wall) or @silences.has_pattern_time(wall)
-    }
+    not @plan.has_forgotten(@schedule, @zone, @silences, @edited_at else @set_at, wall)
   }
 
 // Alarms are equal if their settings and their memories are, so equal ones behave alike.

@@ -65,6 +65,15 @@ pub fn Alarm.change_zone(edit self, destination: Zone, at: Moment) {
     @owed_in_time(zone, at, wall)
   }
 
+  prove every wall: WallTime {
+    not plan.has_forgotten(@schedule, zone, @silences, @begins_at(), wall)
+  } by {
+    @schedule.due_near_its_time(zone, wall)
+    prove if needs_a_record(@schedule, zone, wall, @begins_at(), plan.made_at) {
+      @has_fired_for(wall) or @is_owed_in(zone, wall) or @silences.has_pattern_time(wall)
+    }
+  }
+
   proof @last_has_fired()
   @zone = zone
   @plan = plan

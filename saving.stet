@@ -223,10 +223,7 @@ fn Unchecked.could_be_owed(self, wall: WallTime, at: Moment) -> Bool {
 
 fn Unchecked.forgets_nothing(self) -> Bool {
   claim result == every wall: WallTime {
-    if can_still_fire(@schedule, wall, @plan.made_at)
-        and has_passed(@schedule, @zone, wall, @begins_at(), @plan.made_at) {
-      @plan.fired.has(wall) or @plan.owed.has(wall) or @silences.has_pattern_time(wall)
-    }
+    not @plan.has_forgotten(@schedule, @zone, @silences, @begins_at(), wall)
   }
 
   // Most alarms have never moved, and this saves them the search.
@@ -235,11 +232,7 @@ fn Unchecked.forgets_nothing(self) -> Bool {
   near = local_times_near(@schedule, @plan.made_at)
   for i, wall in near {
     invariant every other in near[..i] {
-      @plan.fired.has(other)
-        or @plan.owed.has(other)
-        or @silences.has_pattern_time(other)
-        or not can_still_fire(@schedule, other, @plan.made_at)
-        or not has_passed(@schedule, @zone, other, @begins_at(), @plan.made_at)
+      not @plan.has_forgotten(@schedule, @zone, @silences, @begins_at(), other)
     }
 
     if @plan.fired.has(wall) or @plan.owed.has(wall) or @silences.has_pattern_time(wall) {
@@ -256,10 +249,7 @@ fn Unchecked.forgets_nothing(self) -> Bool {
   }
 
   prove every wall: WallTime {
-    if can_still_fire(@schedule, wall, @plan.made_at)
-        and has_passed(@schedule, @zone, wall, @begins_at(), @plan.made_at) {
-      near.has(wall)
-    }
+    if needs_a_record(@schedule, @zone, wall, @begins_at(), @plan.made_at) { near.has(wall) }
   } by {
     @schedule.due_near_its_time(@zone, wall)
   }

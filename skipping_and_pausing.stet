@@ -216,10 +216,7 @@ fn Alarm.replan_with_silences(edit self, take silences: Silences) {
   }
 
   prove every wall: WallTime {
-    if can_still_fire(@schedule, wall, done)
-        and has_passed(@schedule, @zone, wall, @begins_at(), done) {
-      plan.fired.has(wall) or plan.owed.has(wall) or silences.has_pattern_time(wall)
-    }
+    not plan.has_forgotten(@schedule, @zone, silences, @begins_at(), wall)
   } by {
     @is_not_forgotten(wall)
   }

@@ -71,6 +71,30 @@ internal spec fn Alarm.remembers(self, before: Alarm) -> Bool {
   }
 }
 
+// Whether a plan has lost track of a local time, so that it would never fire, or could fire twice.
+spec fn Plan.has_forgotten(
+  self,
+  schedule: Schedule,
+  zone: Zone,
+  silences: Silences,
+  begins_at: Moment,
+  wall: WallTime,
+) -> Bool {
+  needs_a_record(schedule, zone, wall, begins_at, @made_at)
+    and not (@fired.has(wall) or @owed.has(wall) or silences.has_pattern_time(wall))
+}
+
+// Whether this local time has passed between these instants, and a move could still bring it back.
+spec fn needs_a_record(
+  schedule: Schedule,
+  zone: Zone,
+  wall: WallTime,
+  after: Moment,
+  through: Moment,
+) -> Bool {
+  can_still_fire(schedule, wall, through) and has_passed(schedule, zone, wall, after, through)
+}
+
 // Whether the last instant at which this local time is due came between these two.
 spec fn has_passed(
   schedule: Schedule,

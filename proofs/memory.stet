@@ -103,8 +103,7 @@ proof fn Alarm.move_is_exact(self, before: Alarm, destination: Zone, at: Moment,
 proof fn Alarm.is_not_forgotten(self, wall: WallTime) {
   spec done = @done_through()
 
-  claim if can_still_fire(@schedule, wall, done)
-      and has_passed(@schedule, @zone, wall, @begins_at(), done) {
+  claim if needs_a_record(@schedule, @zone, wall, @begins_at(), done) {
     wall <= reading_at(done, max_offset)
       and (@has_fired_for(wall)
         or @silences.has_pattern_time(wall)
