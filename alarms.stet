@@ -12,6 +12,9 @@ must only panic explicitly
 import bytes { Bytes }
 import time { Date, DayNumber }
 import ./calendar { WallTime, instant_of, minutes_per_day, reading_at }
+import ./look_back {
+  can_still_fire, first_within_limit, is_recent, last_chance, last_past_limit, last_reached,
+}
 import ./patterns
 import ./pauses { are_apart, pauses_in }
 import ./schedules

@@ -18,7 +18,7 @@ pub fn Alarm.travel(edit self, destination: Zone, at: Moment) {
 
   claim @remembers(old self)
   claim every wall: WallTime {
-    @keeps_account(old self, wall, none) or @anchor is :traveling and @is_too_late_for(wall, at)
+    @keeps_account(old self, wall, none) or @anchor is :traveling and @move_may_lose(wall, at)
   }
 
   claim every wall: WallTime {
@@ -48,7 +48,7 @@ pub fn Alarm.change_zone(edit self, destination: Zone, at: Moment) {
   claim every wall: WallTime {
     @keeps_promise(old self, wall)
       and @is_replanned(old self, wall, at)
-      and (@keeps_account(old self, wall, none) or @is_too_late_for(wall, at))
+      and (@keeps_account(old self, wall, none) or @move_may_lose(wall, at))
   } by {
     @move_is_exact(old self, destination, at, wall)
   }
@@ -88,7 +88,10 @@ fn Alarm.owed_after_move(self, zone: Zone, moved_at: Moment, wall: WallTime) -> 
   }
 
   done = @done_through()
-  if not can_still_fire(@schedule, wall, done) or @silences.has_pattern_time(wall) { return none }
+  if not can_still_fire(@schedule.pattern, wall, done) or @silences.has_pattern_time(wall) {
+    return none
+  }
+
   latest = try @schedule.instants_for(zone, wall).last()
   if not (@begins_at() < latest <= done) { return none }
 
@@ -166,7 +169,8 @@ internal spec fn Alarm.keeps_promise(self, before: Alarm, wall: WallTime) -> Boo
   }
 }
 
-// Whether a move with this date rewrites the past, when this local time is too old to be owed.
-internal spec fn Alarm.is_too_late_for(self, wall: WallTime, moved_at: Moment) -> Bool {
+// Whether a move with this date rewrites the past, when this local time is too old to be owed. It
+// counts from the last firing, since a move can leave nothing behind that's due after that.
+internal spec fn Alarm.move_may_lose(self, wall: WallTime, moved_at: Moment) -> Bool {
   @last is some(firing) and moved_at <= firing.at and instant_of(wall, -max_offset) <= firing.at
 }

@@ -64,8 +64,7 @@ fn Alarm.new_plan(self, made_at: Moment, owed_at: pure fn(WallTime) -> Moment?) 
   Plan { made_at, fired, owed }
 }
 
-// Lists the pattern's local times that one zone could put before this instant, and another after
-// it.
+// Lists the pattern's local times that are recent at this instant, and that some zone has reached.
 fn local_times_near(schedule: Schedule, at: Moment) -> List<WallTime> {
   claim every wall: WallTime {
     result.has(wall)
@@ -74,7 +73,7 @@ fn local_times_near(schedule: Schedule, at: Moment) -> List<WallTime> {
   }
 
   var near = List<WallTime>()
-  for minute in reading_at(at, -max_offset)..reading_at(at, max_offset) + 1 {
+  for minute in last_past_limit(at)..last_reached(at) + 1 {
     if WallTime.of(minute) is some(wall) and schedule.pattern.matches(wall) { near.push(wall) }
   }
 
@@ -94,13 +93,4 @@ fn Alarm.instants_for(self, wall: WallTime) -> List<Moment> {
 
   if @silences.has_pattern_time(wall) { return [] }
   if @plan.owed.get(wall) is some(at) { [at] } else { @schedule.instants_for(@zone, wall) }
-}
-
-// Whether a local time is no earlier than the minute that the slowest clocks read at this instant.
-fn is_recent(wall: WallTime, at: Moment) -> Bool { wall >= reading_at(at, -max_offset) }
-
-// Whether it's one of the pattern's local times, and some zone could make it due after this
-// instant. Nothing older is owed, since an alarm soon forgets whether those have fired.
-fn can_still_fire(schedule: Schedule, wall: WallTime, after: Moment) -> Bool {
-  schedule.pattern.matches(wall) and wall > reading_at(after, -max_offset)
 }

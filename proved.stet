@@ -88,8 +88,9 @@ spec fn reported_zone(home: Zone, anchor: Anchor, calls: [Call], instant: Moment
 }
 
 // Whether this call is a move that's dated at or before the last firing, when that firing is
-// already 26 hours or more past this local time.
-spec fn Call.comes_too_late(self, alarm: Alarm, wall: WallTime) -> Bool {
+// already 26 hours or more past this local time. It's `Alarm.move_may_lose` in the owner's terms,
+// and is written apart so that the law doesn't take its limit from the code.
+spec fn Call.may_lose(self, alarm: Alarm, wall: WallTime) -> Bool {
   @move(alarm.anchor) is some((_, since))
     and alarm.last is some(firing)
     and since <= firing.at
@@ -210,12 +211,12 @@ pub fn next_of_equals(alarm: Alarm, other: Alarm) -> (Firing?, Firing?) {
 // Makes one call, and returns the firing that it gave, if any.
 fn make(edit alarm: Alarm, call: Call) -> Firing? {
   claim every wall: WallTime {
-    call.keeps_track(old alarm, alarm, wall, result) or call.comes_too_late(old alarm, wall)
+    call.keeps_track(old alarm, alarm, wall, result) or call.may_lose(old alarm, wall)
   }
 
   claim every day: DayNumber {
     if call.leaves_paused(day, (old alarm).is_paused(day)) {
-      alarm.is_paused(day) or alarm.is_past_limit(day)
+      alarm.is_paused(day) or alarm.is_day_past_limit(day)
     }
   }
 
@@ -365,7 +366,7 @@ pub fn pauses_after(
 
   // No pause is left off the list until all of it is past the limit.
   claim if is_paused {
-    result.0.any(pause => pause.has(day)) or alarm.is_past_limit(day)
+    result.0.any(pause => pause.has(day)) or alarm.is_day_past_limit(day)
   }
 
   // Nobody is woken for that day.
@@ -381,7 +382,7 @@ pub fn pauses_after(
   spec var was_paused = alarm.pauses().any(pause => pause.has(day))
   for call in calls {
     // A day is either still silent all through, or too old to fire in any zone.
-    invariant if was_paused { alarm.is_paused(day) or alarm.is_past_limit(day) }
+    invariant if was_paused { alarm.is_paused(day) or alarm.is_day_past_limit(day) }
 
     _ = make(edit alarm, call)
     spec was_paused = call.leaves_paused(day, was_paused)
@@ -523,7 +524,7 @@ pub fn one_local_time(
     firing = make(edit living, call)
     proof call.stays_tracked(before, living, wall, firing, was_given, was_silenced)
     spec was_given = was_given or firing is some(given) and before.awaits(wall, given.at)
-    spec was_too_late = was_too_late or call.comes_too_late(before, wall)
+    spec was_too_late = was_too_late or call.may_lose(before, wall)
     spec was_silenced = call.leaves_silent(before, wall, was_silenced)
   }
 

@@ -92,7 +92,7 @@ data Unchecked {
 fn SavedAlarm.into_unchecked(take self) -> Unchecked {
   silences = match take @skipped {
     some(skipped) => Silences { lasting: @lasting, skipped }
-    none => separate_skips(@lasting, @schedule.pattern, reading_at(@planned_at, -max_offset))
+    none => separate_skips(@lasting, @schedule.pattern, last_past_limit(@planned_at))
   }
 
   Unchecked {
@@ -204,7 +204,7 @@ fn Unchecked.could_have_fired(self, wall: WallTime) -> Bool {
     and @could_have_matched(wall)
     and is_recent(wall, @plan.made_at)
     and @last is some(firing)
-    and wall <= reading_at(min(@plan.made_at, firing.at), max_offset)
+    and wall <= last_reached(min(@plan.made_at, firing.at))
 }
 
 fn Unchecked.could_be_owed(self, wall: WallTime, at: Moment) -> Bool {
@@ -216,7 +216,7 @@ fn Unchecked.could_be_owed(self, wall: WallTime, at: Moment) -> Bool {
   @schedule.pattern.matches(wall)
     and not @plan.fired.has(wall)
     and not @silences.has_pattern_time(wall)
-    and @plan.made_at < at <= instant_of(wall, -max_offset)
+    and @plan.made_at < at <= last_chance(wall)
     and @schedule.instants_for(@zone, wall).last() is some(latest)
     and latest <= @plan.made_at
 }
@@ -239,7 +239,7 @@ fn Unchecked.forgets_nothing(self) -> Bool {
       continue
     }
 
-    if not can_still_fire(@schedule, wall, @plan.made_at) { continue }
+    if not can_still_fire(@schedule.pattern, wall, @plan.made_at) { continue }
     if @schedule.instants_for(@zone, wall).last() is some(latest)
         and @begins_at() < latest <= @plan.made_at {
       return false

@@ -15,7 +15,7 @@ pub fn Alarm.skip(edit self) -> Firing? {
   claim @has_same_course(old self) and @remembers(old self)
   claim if result is none { identical(self, old self) }
   claim every day: DayNumber {
-    if (old self).is_paused(day) { @is_paused(day) or @is_past_limit(day) }
+    if (old self).is_paused(day) { @is_paused(day) or @is_day_past_limit(day) }
   }
 
   claim every wall: WallTime {
@@ -83,7 +83,7 @@ pub fn Alarm.pause(edit self, first: Date, last: Date? = none) fails DatesOutOfO
 
   claim every day: DayNumber {
     if (old self).is_paused(day) or succeeds and Pause { first, last }.has(day) {
-      @is_paused(day) or @is_past_limit(day)
+      @is_paused(day) or @is_day_past_limit(day)
     }
   }
 
@@ -120,7 +120,7 @@ pub fn Alarm.resume(edit self, now: Moment, first: Date, last: Date? = none) fai
 
   claim every day: DayNumber {
     if (old self).is_paused(day) and not Pause { first, last }.has(day) {
-      @is_paused(day) or @is_past_limit(day)
+      @is_paused(day) or @is_day_past_limit(day)
     }
   }
 
@@ -151,8 +151,8 @@ fn Alarm.silences_without(self, start: WallTime, end: WallTime, now: Moment) -> 
   }
 
   // In any zone, the times before `near` have gone by, and those from `far` on are still to come.
-  near = max(start, reading_at(now, -max_offset) + 1)
-  far = max(start, reading_at(now, max_offset) + 1)
+  near = max(start, first_within_limit(now))
+  far = max(start, last_reached(now) + 1)
   var silences = @silences
   for wall in near..min(far, end + 1) {
     invariant every other: WallTime {
@@ -204,7 +204,7 @@ fn Alarm.replan_with_silences(edit self, take silences: Silences) {
   }
 
   claim every day: DayNumber {
-    if (old silences).lasting.has_day(day) { @is_paused(day) or @is_past_limit(day) }
+    if (old silences).lasting.has_day(day) { @is_paused(day) or @is_day_past_limit(day) }
   }
 
   done = @done_through()
@@ -231,13 +231,14 @@ fn Alarm.replan_with_silences(edit self, take silences: Silences) {
 fn Alarm.last_to_forget(self, silences: Silences) -> Int {
   claim result <= reading_at(@done_through(), -max_offset)
   claim every day: DayNumber {
-    if silences.lasting.has_day(day) and not @is_past_limit(day) { result < day * minutes_per_day }
+    if silences.lasting.has_day(day) and not @is_day_past_limit(day) {
+      result < day * minutes_per_day
+    }
   }
 
-  too_old = reading_at(@done_through(), -max_offset)
-  within_limit =
-    @last.map(firing => reading_at(firing.at, -max_offset) + 1) else calendar.first_minute
-  midnight = within_limit.floor_div(minutes_per_day) * minutes_per_day
+  too_old = last_past_limit(@done_through())
+  listed_from = @last.map(firing => first_within_limit(firing.at)) else calendar.first_minute
+  midnight = listed_from.floor_div(minutes_per_day) * minutes_per_day
   (first, _) = silences.lasting.days_from(midnight, too_old) else return too_old
   min(too_old, first * minutes_per_day - 1)
 }
@@ -249,7 +250,7 @@ internal spec fn Alarm.is_silent(self, wall: WallTime) -> Bool {
 internal spec fn Alarm.is_paused(self, day: DayNumber) -> Bool { @silences.lasting.has_day(day) }
 
 // Whether even the last minute of this day is 26 hours or more before the last firing.
-internal spec fn Alarm.is_past_limit(self, day: DayNumber) -> Bool {
+internal spec fn Alarm.is_day_past_limit(self, day: DayNumber) -> Bool {
   @last is some(firing) and instant_of(day * 1440 + 1439, 0h) + 26h <= firing.at
 }
 

@@ -92,7 +92,8 @@ spec fn needs_a_record(
   after: Moment,
   through: Moment,
 ) -> Bool {
-  can_still_fire(schedule, wall, through) and has_passed(schedule, zone, wall, after, through)
+  can_still_fire(schedule.pattern, wall, through)
+    and has_passed(schedule, zone, wall, after, through)
 }
 
 // Whether the last instant at which this local time is due came between these two.

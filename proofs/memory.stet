@@ -9,7 +9,7 @@ spec fn Alarm.is_owed_in(self, zone: Zone, wall: WallTime) -> Bool {
 
   not @has_fired_for(wall)
     and not @silences.has_pattern_time(wall)
-    and can_still_fire(@schedule, wall, @done_through())
+    and can_still_fire(@schedule.pattern, wall, @done_through())
     and @schedule.is_only_due_by(zone, wall, @done_through())
     and @schedule.is_due_after(zone, wall, @begins_at())
 }
@@ -82,7 +82,7 @@ proof fn Alarm.move_is_exact(self, before: Alarm, destination: Zone, at: Moment,
 
   claim @keeps_promise(before, wall)
   claim @is_replanned(before, wall, at)
-  claim @keeps_account(before, wall, none) or @is_too_late_for(wall, at)
+  claim @keeps_account(before, wall, none) or @move_may_lose(wall, at)
 
   @schedule.due_near_its_time(before.zone, wall)
   @schedule.due_near_its_time(@zone, wall)
