@@ -63,7 +63,7 @@ pub fn Alarm.edit(edit self, now: Moment, pattern: Pattern) fails EditError {
   if now < @set_at { fail :before_set(@set_at) }
 
   proof @last_has_fired()
-  plan = @new_plan(now, _ => none)
+  plan = @new_plan(now)
   silences = @silences.for_any_pattern(@schedule.pattern)
   @schedule.pattern = pattern
   @edited_at = now

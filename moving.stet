@@ -54,11 +54,7 @@ pub fn Alarm.change_zone(edit self, destination: Zone, at: Moment) {
   }
 
   zone = @zone.then(destination, at)
-  plan = @new_plan(@done_through(), wall => @owed_after_move(zone, at, wall))
-  prove every wall: WallTime { plan.owed.has(wall) == @is_owed_in(zone, wall) } by {
-    @schedule.due_near_its_time(zone, wall)
-  }
-
+  plan = @new_plan(@done_through(), Move { journey: zone, at })
   prove every wall, instant in plan.owed {
     can_be_owed_at(@schedule, zone, wall, instant, plan.made_at)
   } by {
@@ -79,24 +75,23 @@ pub fn Alarm.change_zone(edit self, destination: Zone, at: Moment) {
   @plan = plan
 }
 
-// When a local time that hasn't fired will fire, if a move to this journey leaves it owed.
-fn Alarm.owed_after_move(self, zone: Zone, moved_at: Moment, wall: WallTime) -> Moment? {
-  claim @has_fired_for(wall) or (result is not none) == @is_owed_in(zone, wall)
-  claim if result is some(at) {
-    soonest = max(moved_at, @done_through() + 1us)
-    at == min(@plan.owed.get(wall) else soonest, soonest)
-  }
+// The whole journey once a move has been joined to it, and the move's date.
+data Move { journey: read Zone, at: Moment }
+
+// When a local time that hasn't fired will fire, if the move leaves it owed.
+fn Alarm.owed_after(self, move: Move, wall: WallTime) -> Moment? {
+  claim @has_fired_for(wall) or result == @owed_entry(move, wall)
 
   done = @done_through()
   if not can_still_fire(@schedule.pattern, wall, done) or @silences.has_pattern_time(wall) {
     return none
   }
 
-  latest = try @schedule.instants_for(zone, wall).last()
+  latest = try @schedule.instants_for(move.journey, wall).last()
   if not (@begins_at() < latest <= done) { return none }
 
   // A move can bring an owed firing forward, but never puts it off.
-  soonest = max(moved_at, done + 1us)
+  soonest = max(move.at, done + 1us)
   min(@plan.owed.get(wall) else soonest, soonest)
 }
 

@@ -15,13 +15,10 @@ data Plan {
   owed: Map<WallTime, Moment> = Map(),
 }
 
-// Returns a plan that has what has fired so far. `owed_at` is asked about each of the pattern's
-// other times that a zone could leave behind. Call this before changing the schedule, zone or
-// silences.
-fn Alarm.new_plan(self, made_at: Moment, owed_at: pure fn(WallTime) -> Moment?) -> Plan {
-  spec done = @done_through()
-
-  proved require made_at >= done
+// Returns a plan that has what has fired so far, and owes just what the move leaves behind, if
+// there is one. Call this before changing the schedule, the zone or the silences.
+fn Alarm.new_plan(self, made_at: Moment, move: Move? = none) -> Plan {
+  proved require made_at >= @done_through()
   claim result.made_at == made_at
   claim every wall: WallTime {
     result.fired.has(wall) == (is_recent(wall, made_at) and @has_fired_for(wall))
@@ -29,11 +26,15 @@ fn Alarm.new_plan(self, made_at: Moment, owed_at: pure fn(WallTime) -> Moment?) 
     @schedule.due_near_its_time(@zone, wall)
   }
 
-  claim every wall: WallTime {
-    is_asked = @schedule.pattern.matches(wall)
-      and reading_at(done, -max_offset) <= wall <= reading_at(done, max_offset)
-      and not @has_fired_for(wall)
-    result.owed.get(wall) == if is_asked { owed_at(wall) } else { none }
+  claim every wall: WallTime { result.owed.get(wall) == @owed_entry(move, wall) } by {
+    if move is some(made) { @schedule.due_near_its_time(made.journey, wall) }
+  }
+
+  claim if @last is none { result.fired.is_empty() and result.owed.is_empty() }
+  claim every wall in result.fired {
+    @last is some(firing) and wall <= reading_at(firing.at, max_offset)
+  } by {
+    @schedule.due_near_its_time(@zone, wall)
   }
 
   // A later edit could bring back a time that has fired, so it's kept even if the pattern lacks it.
@@ -50,13 +51,12 @@ fn Alarm.new_plan(self, made_at: Moment, owed_at: pure fn(WallTime) -> Moment?) 
     }
 
     invariant every other: WallTime {
-      owed.get(other)
-        == if near[..i].has(other) and not @has_fired_for(other) { owed_at(other) } else { none }
+      owed.get(other) == if near[..i].has(other) { @owed_entry(move, other) } else { none }
     }
 
     if @recalls(wall) {
       if is_recent(wall, made_at) { fired.add(wall) }
-    } else if owed_at(wall) is some(at) {
+    } else if move is some(made) and @owed_after(made, wall) is some(at) {
       owed[wall] = at
     }
   }

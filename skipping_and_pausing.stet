@@ -208,7 +208,7 @@ fn Alarm.replan_with_silences(edit self, take silences: Silences) {
   }
 
   done = @done_through()
-  var plan = @new_plan(done, _ => none)
+  var plan = @new_plan(done)
   plan.owed = @plan.owed.filter((wall, at) => at > done and not silences.has_pattern_time(wall))
 
   if WallTime.of(@last_to_forget(silences)) is some(too_old) {

@@ -14,6 +14,17 @@ spec fn Alarm.is_owed_in(self, zone: Zone, wall: WallTime) -> Bool {
     and @schedule.is_due_after(zone, wall, @begins_at())
 }
 
+// The entry that a new plan has for this local time among those that it owes.
+spec fn Alarm.owed_entry(self, move: Move?, wall: WallTime) -> Moment? {
+  made = move else return none
+  soonest = max(made.at, @done_through() + 1us)
+  if @is_owed_in(made.journey, wall) {
+    min(@plan.owed.get(wall) else soonest, soonest)
+  } else {
+    none
+  }
+}
+
 // A move can only take away an occurrence that doesn't come before it.
 proof fn Alarm.nothing_promised_before(self, zone: Zone, start: Moment, wall: WallTime) {
   require every at: Moment {
@@ -71,11 +82,10 @@ proof fn Alarm.owed_in_time(self, zone: Zone, moved_at: Moment, wall: WallTime) 
 proof fn Alarm.move_is_exact(self, before: Alarm, destination: Zone, at: Moment, wall: WallTime) {
   spec done = before.done_through()
   spec soonest = max(at, done + 1us)
-  spec is_near = is_recent(wall, done) and wall <= reading_at(done, max_offset)
 
   require @has_moved(before, destination, at), @plan.made_at == done
-  require @plan.fired.has(wall) == (is_near and before.has_fired_for(wall))
-  require @plan.owed.has(wall) == (is_near and before.is_owed_in(@zone, wall))
+  require @plan.fired.has(wall) == (is_recent(wall, done) and before.has_fired_for(wall))
+  require @plan.owed.has(wall) == before.is_owed_in(@zone, wall)
   require if @plan.owed.get(wall) is some(instant) {
     instant == min(before.plan.owed.get(wall) else soonest, soonest)
   }
@@ -137,10 +147,9 @@ proof fn Alarm.last_has_fired(self) {
 // From the memory that `replan_with_silences` builds to what it claims.
 proof fn Alarm.silencing_is_exact(self, before: Alarm, wall: WallTime, is_silent: Bool) {
   spec done = before.done_through()
-  spec is_near = is_recent(wall, done) and wall <= reading_at(done, max_offset)
 
   require @has_same_course(before), @plan.made_at == done
-  require @plan.fired.has(wall) == (is_near and before.has_fired_for(wall))
+  require @plan.fired.has(wall) == (is_recent(wall, done) and before.has_fired_for(wall))
   require @plan.owed.get(wall)
     == if not is_silent and before.plan.owed.get(wall) is some(at) and at > done {
       some(at)
