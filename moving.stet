@@ -22,9 +22,7 @@ pub fn Alarm.travel(edit self, destination: Zone, at: Moment) {
   }
 
   claim every wall: WallTime {
-    if @anchor is :traveling {
-      @keeps_promise(old self, wall) and @is_replanned(old self, wall, at)
-    }
+    if @anchor is :traveling { @is_replanned(old self, wall, at) }
   }
 
   if @anchor is :traveling { @change_zone(destination, at) }
@@ -46,8 +44,7 @@ pub fn Alarm.change_zone(edit self, destination: Zone, at: Moment) {
   claim @has_moved(old self, destination, at)
   claim @remembers(old self)
   claim every wall: WallTime {
-    @keeps_promise(old self, wall)
-      and @is_replanned(old self, wall, at)
+    @is_replanned(old self, wall, at)
       and (@keeps_account(old self, wall, none) or @move_may_lose(wall, at))
   } by {
     @move_is_exact(old self, destination, at, wall)
@@ -147,20 +144,6 @@ internal spec fn Alarm.is_replanned(self, before: Alarm, wall: WallTime, moved_a
         and not before.silences.has_pattern_time(wall)
         and at > done
         and (goes_by_journey or is_owed))
-  }
-}
-
-// If this local time had yet to fire, it still will, unless the gap policy now skips it or the
-// journey only has it due before the alarm was set or last edited.
-internal spec fn Alarm.keeps_promise(self, before: Alarm, wall: WallTime) -> Bool {
-  opaque
-
-  every promised: Moment {
-    if before.awaits(wall, promised)
-        and not before.is_spent(wall)
-        and @schedule.is_due_after(@zone, wall, @begins_at()) {
-      any at: Moment { @awaits(wall, at) }
-    }
   }
 }
 

@@ -90,7 +90,6 @@ proof fn Alarm.move_is_exact(self, before: Alarm, destination: Zone, at: Moment,
     instant == min(before.plan.owed.get(wall) else soonest, soonest)
   }
 
-  claim @keeps_promise(before, wall)
   claim @is_replanned(before, wall, at)
   claim @keeps_account(before, wall, none) or @move_may_lose(wall, at)
 
@@ -107,6 +106,45 @@ proof fn Alarm.move_is_exact(self, before: Alarm, destination: Zone, at: Moment,
   prove if before.has_fired_for(wall) { wall <= reading_at(done, max_offset) }
   prove if @plan.owed.has(wall) { @schedule.is_due_after(@zone, wall, @begins_at()) }
   prove @plan.owed.has(wall) == (@schedule.pattern.matches(wall) and before.is_owed_in(@zone, wall))
+}
+
+// The harm that `is_replanned` has to rule out. If a local time had yet to fire, it still will,
+// unless the gap policy now skips it or the journey only has it due before the alarm was set or
+// last edited.
+internal proof fn Alarm.replanning_keeps_promises(
+  self,
+  before: Alarm,
+  destination: Zone,
+  moved_at: Moment,
+  wall: WallTime,
+  promised: Moment,
+) {
+  spec done = before.done_through()
+
+  require @has_moved(before, destination, moved_at), @is_replanned(before, wall, moved_at)
+  require before.awaits(wall, promised), not before.is_spent(wall)
+  require @schedule.is_due_after(@zone, wall, @begins_at())
+
+  claim any at: Moment { @awaits(wall, at) }
+
+  decreases promised.micros() - done.micros()
+
+  // If it's owed, it goes by the earliest instant that it was promised for.
+  prove every earlier: Moment {
+    if earlier < promised and before.awaits(wall, earlier) {
+      any at: Moment { @awaits(wall, at) }
+    }
+  } by {
+    @replanning_keeps_promises(before, destination, moved_at, wall, earlier)
+  }
+
+  @schedule.due_near_its_time(before.zone, wall)
+  prove not before.has_fired_for(wall)
+  prove instant_of(wall, 0h) + 26h > done
+  prove if @schedule.is_only_due_by(@zone, wall, done)
+      and not (any earlier: Moment { earlier < promised and before.awaits(wall, earlier) }) {
+    @awaits(wall, min(promised, max(moved_at, done + 1us)))
+  }
 }
 
 // What the type claims as of the latest plan is still true as of the last firing.
