@@ -51,9 +51,7 @@ pub fn Alarm.edit(edit self, now: Moment, pattern: Pattern) fails EditError {
   }
 
   claim @remembers(old self)
-  claim every wall: WallTime { @keeps_account(old self, wall, none) } by {
-    (old @schedule).due_near_its_time(@zone, wall)
-  }
+  claim every wall: WallTime { @keeps_account(old self, wall, none) }
 
   if @last is some(firing) and firing.at > max(now, @begins_at()) {
     fail :before_last_firing(firing.at)

@@ -33,8 +33,6 @@ fn Alarm.new_plan(self, made_at: Moment, move: Move? = none) -> Plan {
   claim if @last is none { result.fired.is_empty() and result.owed.is_empty() }
   claim every wall in result.fired {
     @last is some(firing) and wall <= reading_at(firing.at, max_offset)
-  } by {
-    @schedule.due_near_its_time(@zone, wall)
   }
 
   // A later edit could bring back a time that has fired, so it's kept even if the pattern lacks it.

@@ -72,7 +72,6 @@ proof fn Alarm.owed_in_time(self, zone: Zone, moved_at: Moment, wall: WallTime) 
 
   @schedule.due_near_its_time(@zone, wall)
   if moved_at > done {
-    @is_not_forgotten(wall)
     @was_due_already(zone, wall)
     @nothing_promised_before(zone, moved_at, wall)
   }
@@ -103,7 +102,6 @@ proof fn Alarm.move_is_exact(self, before: Alarm, destination: Zone, at: Moment,
   }
 
   prove if @schedule.is_only_due_by(@zone, wall, done) { wall <= reading_at(done, max_offset) }
-  prove if before.has_fired_for(wall) { wall <= reading_at(done, max_offset) }
   prove if @plan.owed.has(wall) { @schedule.is_due_after(@zone, wall, @begins_at()) }
   prove @plan.owed.has(wall) == (@schedule.pattern.matches(wall) and before.is_owed_in(@zone, wall))
 }
@@ -205,7 +203,6 @@ proof fn Alarm.silencing_is_exact(self, before: Alarm, wall: WallTime, is_silent
   claim @is_resilenced(before, wall, is_silent)
 
   @schedule.due_near_its_time(@zone, wall)
-  prove if before.has_fired_for(wall) { wall <= reading_at(done, max_offset) }
 
   prove every at: Moment {
     @awaits(wall, at) == (not is_silent and before.would_await(wall, at))
