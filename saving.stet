@@ -19,7 +19,7 @@ internal data SavedAlarm {
   snoozed_until: Moment? = none,
   lasting: Spans = Spans(),
 
-  // Earlier versions have none, and kept their skips in `lasting`.
+  // The versions before edits have none, and kept their skips in `lasting`.
   skipped: Spans? = none,
   edited_at: Moment? = none,
 }

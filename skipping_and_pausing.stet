@@ -161,6 +161,7 @@ fn Alarm.silences_without(self, start: WallTime, end: WallTime, now: Moment) -> 
           and (not (near <= other < wall) or @schedule.is_gone_by(@zone, other, now)))
     }
 
+    // This lifts a skip's unused minutes too, so that they don't take up space.
     if silences.has_pattern_time(wall) and @schedule.goes_by_at(@zone, wall) > now {
       silences.lift(wall, wall)
     }
