@@ -71,8 +71,10 @@ fn local_times_near(schedule: Schedule, at: Moment) -> List<WallTime> {
   }
 
   var near = List<WallTime>()
-  for minute in last_past_limit(at)..last_reached(at) + 1 {
-    if WallTime.of(minute) is some(wall) and schedule.pattern.matches(wall) { near.push(wall) }
+  first = max(last_past_limit(at), calendar.first_minute)
+  last = min(last_reached(at), calendar.last_minute)
+  for wall in first..last + 1 {
+    if schedule.pattern.matches(wall) { near.push(wall) }
   }
 
   near
